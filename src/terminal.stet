@@ -1,0 +1,54 @@
+// The terminal's stacks, and the rule that decides a move. Every node applies this same rule.
+
+// These are positions in the scenario's lists, which also hold the names.
+pub type Container = Size
+pub type Place = Size
+pub type NodeId = Size
+
+// A move's position in the agreed order, counted from 0 across all the batches.
+pub type Position = Size
+
+// The containers in one place, from the bottom to the top.
+pub type Stack = List<Container>
+
+// A ship's bay, a yard's stack or a gate's lane.
+pub data Site { owner: NodeId, limit: Size, start: Stack }
+
+// What every node knows before the first move. `sites` has an item for each Place.
+pub data Layout { node_count: Size, sites: List<Site> }
+
+// One attempt, counted from 1, at a request to take a container to a place.
+pub data Order { request: Size, attempt: Size = 1, container: Container, to: Place }
+
+// An order, with where its container was seen and all that was in that stack at the time.
+pub data Move { order: Order, from: Place, predicted: Stack }
+
+pub type Verdict =
+  | accepted
+  | stale          // The source isn't as predicted, so the order has to be resubmitted.
+  | already_there  // The source is the destination.
+  | buried         // The container isn't on top.
+  | full           // The destination has no room.
+
+// Decides a move from what its two stacks hold. `limit` is the destination's.
+pub fn judge(move: Move, source: [Container], target: [Container], limit: Size) -> Verdict {
+  // No container is lifted from under another, or put where there's no room.
+  claim if result == :accepted {
+    source.last() == move.order.container and target.size < limit
+  }
+
+  if source != move.predicted { return :stale }
+  if move.from == move.order.to { return :already_there }
+  if source.last() != move.order.container { return :buried }
+  if target.size >= limit { return :full }
+  :accepted
+}
+
+// Does one stack's half of an accepted move.
+pub fn carry_out(move: Move, place: Place, edit stack: Stack) {
+  if place == move.from {
+    _ = stack.pop() else panic("an accepted move has a container to lift")
+  } else {
+    stack.push(move.order.container)
+  }
+}
