@@ -1,0 +1,76 @@
+// What it means to run moves one at a time, in order, and why that harms no container. The nodes
+// never run any of this. Their claims say that they get the same results.
+import ./terminal { Container, Layout, Move, Verdict }
+
+// A move that names a place which doesn't exist would stop a node. Here it changes nothing.
+pub spec fn verdict_on(layout: Layout, stacks: [[Container]], move: Move) -> Verdict {
+  site = layout.sites.get(move.order.to) else return :stale
+  source = stacks.get(move.from) else return :stale
+  target = stacks.get(move.order.to) else return :stale
+  if source != move.predicted {
+    :stale
+  } else if move.from == move.order.to {
+    :already_there
+  } else if source.size == 0 or source[source.size - 1] != move.order.container {
+    :buried
+  } else if target.size >= site.limit {
+    :full
+  } else {
+    :accepted
+  }
+}
+
+pub spec fn step(layout: Layout, stacks: [[Container]], move: Move) -> [[Container]] {
+  claim result.size == stacks.size
+
+  if verdict_on(layout, stacks, move) != :accepted { return stacks }
+  source = stacks[move.from]
+  stacks
+    .with_item_at(move.from, source[..source.size - 1])
+    .with_item_at(move.order.to, stacks[move.order.to] + [move.order.container])
+}
+
+// Every stack, after the first `count` moves of the plan.
+pub spec fn stacks_after(layout: Layout, plan: [Move], count: Int) -> [[Container]] {
+  claim result.size == layout.sites.size
+
+  if count <= 0 or count > plan.size { return layout.sites.map(site => site.start[..]) }
+  step(layout, stacks_after(layout, plan, count - 1), plan[count - 1])
+}
+
+// One of those stacks.
+pub spec fn stack_after(layout: Layout, plan: [Move], count: Int, place: Int) -> [Container] {
+  stacks_after(layout, plan, count).get(place) else []
+}
+
+pub spec fn verdict_at(layout: Layout, plan: [Move], position: Int) -> Verdict {
+  move = plan.get(position) else return :stale
+  verdict_on(layout, stacks_after(layout, plan, position), move)
+}
+
+pub spec fn copies(stacks: [[Container]], container: Container) -> Int {
+  stacks.sum(stack => stack.count_of(container))
+}
+
+// A move can only put its own container on top of a stack, or lift it from the top.
+pub proof fn only_tops_change(layout: Layout, stacks: [[Container]], move: Move, place: Int) {
+  require 0 <= place < stacks.size
+
+  spec was = stacks[place]
+  spec now = step(layout, stacks, move)[place]
+  claim now == was or now == was + [move.order.container] or was == now + [move.order.container]
+}
+
+// No container is ever lost or in two places: there are as many of it as at the start.
+pub proof fn containers_are_kept(layout: Layout, plan: [Move], count: Int, container: Container) {
+  claim copies(stacks_after(layout, plan, count), container)
+    == layout.sites.sum(site => site.start.count_of(container))
+}
+
+// A stack that starts within its limit stays within it.
+pub proof fn limits_are_kept(layout: Layout, plan: [Move], count: Int, place: Int) {
+  require 0 <= place < layout.sites.size
+  require layout.sites[place].start.size <= layout.sites[place].limit
+
+  claim stack_after(layout, plan, count, place).size <= layout.sites[place].limit
+}
