@@ -1,0 +1,155 @@
+// The rules that each node follows. A step takes one event, changes the node, and lists the
+// messages to send. Its writes to the disk come before any of those leave.
+import ./desk { Desk }
+import ./partition { Decision, Partition, Progress, Reading, Topic }
+import ./sequencer { Log, Part, Sequencer, Slot }
+import ./terminal { Container, Layout, Move, NodeId, Order, Place }
+
+// No message carries a verdict: there's no vote and no commit.
+pub type Message =
+  | search(Order)  // Where is this order's container?
+  | found(Move)
+  | want_part(Slot)
+  | part(Part)
+  | want_reading(Topic)
+  | reading(Reading)
+
+// A node also sends messages to itself, so its own stacks and parts are no special case.
+pub data Envelope { from: NodeId, to: NodeId, message: Message }
+
+pub data Output { sent: List<Envelope> = [], decisions: List<Decision> = [] }
+
+// All that survives a crash. It has only inputs, and no stacks, readings or verdicts.
+pub data Disk { requests: List<Order> = [], log: Log = Log {} }
+
+pub type Node {
+  pub readonly sequencer: Sequencer,
+  pub readonly partition: Partition,
+  desk: Desk,
+  requests: List<Order>,
+  arrivals: Arrivals,
+}
+
+// The position of the move that last brought each container to this node, and the place. This saves
+// searching every stack. A container that started here has the position -1.
+type Arrivals { latest: Map<Container, (Int, Place)> = Map() }
+
+// Stacks replay at their own pace, so an earlier arrival can be noted after a later one.
+fn Arrivals.note(edit self, container: Container, position: Int, place: Place) {
+  edit latest = @latest.get_or_insert(container, (position, place))
+  if position > latest.0 { latest = (position, place) }
+}
+
+fn Arrivals.at_start(layout: Layout, me: NodeId) -> Arrivals {
+  var arrivals = Arrivals {}
+  for place, site in layout.sites {
+    if site.owner != me { continue }
+    for container in site.start { arrivals.note(container, -1, place) }
+  }
+
+  arrivals
+}
+
+// Starts a node, with an empty disk or the one that a crash left. It replays the logged batches on
+// the first stacks, and asks at once for all the readings that those need.
+pub fn Node.start(layout: Layout, me: NodeId, take disk: Disk, edit output: Output) -> Node {
+  var node = Node {
+    desk: Desk.recover(disk.requests, disk.log.proposals),
+    requests: disk.requests,
+    sequencer: Sequencer(me, layout.node_count, disk.log),
+    partition: Partition(layout, me),
+    arrivals: Arrivals.at_start(layout, me),
+  }
+
+  node.catch_up(edit output)
+  node.ask(node.partition.admitted, edit output)
+  node
+}
+
+pub fn Node.disk(self) -> Disk { Disk { requests: @requests, log: @sequencer.log } }
+
+pub fn Node.request(edit self, order: Order, edit output: Output) {
+  @requests.push(order)
+  @desk.open(order)
+  @broadcast(:search(order), edit output)
+}
+
+pub fn Node.receive(edit self, from: NodeId, message: Message, edit output: Output) {
+  match message {
+    :search(order) => if @find(order) is some(move) { @send(from, :found(move), edit output) }
+    :found(move) => if @desk.adopt(move) { @sequencer.submit(move) }
+    :want_part(slot) => if @sequencer.recall(slot.epoch) is some(part) {
+      @send(from, :part(part), edit output)
+    }
+    :part(part) => @sequencer.receive(part)
+    :want_reading(topic) => if @partition.reading(topic) is some(reading) {
+      @send(from, :reading(reading), edit output)
+    }
+    :reading(reading) => {
+      var progress = Progress {}
+      @partition.receive(reading, edit progress)
+      @follow_up(progress, edit output)
+    }
+  }
+
+  if @sequencer.agree() { @catch_up(edit output) }
+  if @sequencer.propose() is some(part) { @broadcast(:part(part), edit output) }
+}
+
+// Asks again for whatever is holding it up. Its timer calls this for as long as it isn't idle.
+pub fn Node.retry(self, edit output: Output) { @ask(1, edit output) }
+
+pub fn Node.is_idle(self) -> Bool {
+  @desk.is_idle() and @sequencer.is_idle() and @partition.is_idle()
+}
+
+// The prediction takes no lock, so it may be stale by the time that the move runs.
+fn Node.find(self, order: Order) -> Move? {
+  (_, from) = try @arrivals.latest.get(order.container)
+  stack = try @partition.stack(from)
+  if stack.has(order.container) { Move { order, from, predicted: stack } } else { none }
+}
+
+// Gives the partition the agreed moves that it hasn't had.
+fn Node.catch_up(edit self, edit output: Output) {
+  var progress = Progress {}
+  while @sequencer.log.agreed.get(@partition.admitted) is some(move) {
+    @partition.admit(move, edit progress)
+  }
+
+  @follow_up(progress, edit output)
+}
+
+fn Node.follow_up(edit self, progress: Progress, edit output: Output) {
+  for reading in progress.readings {
+    @send(@owner(reading.topic.partner), :reading(reading), edit output)
+  }
+
+  for decision in progress.decisions {
+    order = decision.move.order
+    if decision.verdict == :accepted and decision.place == order.to {
+      @arrivals.note(order.container, decision.position, order.to)
+    }
+
+    if @desk.conclude(decision) is some(next) { @broadcast(:search(next), edit output) }
+    output.decisions.push(decision)
+  }
+}
+
+fn Node.ask(self, depth: Size, edit output: Output) {
+  for order in @desk.searches() { @broadcast(:search(order), edit output) }
+  for slot in @sequencer.missing() { @send(slot.author, :want_part(slot), edit output) }
+  for topic in @partition.missing(depth) {
+    @send(@owner(topic.place), :want_reading(topic), edit output)
+  }
+}
+
+fn Node.owner(self, place: Place) -> NodeId { @partition.layout.sites[place].owner }
+
+fn Node.send(self, to: NodeId, take message: Message, edit output: Output) {
+  output.sent.push(Envelope { from: @sequencer.me, to, message })
+}
+
+fn Node.broadcast(self, message: Message, edit output: Output) {
+  for to in 0..@sequencer.node_count { @send(to, message, edit output) }
+}

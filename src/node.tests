@@ -1,0 +1,54 @@
+import ./terminal { Site }
+
+const ship_and_yard = Layout {
+  node_count: 2,
+  sites: [Site { owner: 0, limit: 2, start: [0, 1] }, Site { owner: 1, limit: 2, start: [] }],
+}
+
+const unload = Order { request: 0, container: 1, to: 1 }
+
+fn started(edit output: Output) -> List<Node> {
+  List.filled_by(2, me => Node.start(ship_and_yard, me, Disk {}, edit output))
+}
+
+// Delivers the messages in order, along with those that they cause.
+fn deliver_all(edit nodes: List<Node>, edit output: Output) {
+  while not output.sent.is_empty() {
+    envelope = output.sent.remove(0)
+    nodes[envelope.to].receive(envelope.from, envelope.message, edit output)
+  }
+}
+
+test "a request is found, agreed and carried out, and then the nodes fall silent" {
+  var output = Output {}, nodes = started(edit output)
+  nodes[1].request(unload, edit output)
+  deliver_all(edit nodes, edit output)
+  expect nodes[0].partition.stack(0) == [0] and nodes[1].partition.stack(1) == [1]
+  expect output.decisions.map(decision => decision.verdict) == [:accepted, :accepted]
+
+  for node in nodes { node.retry(edit output) }
+  expect nodes.all(node => node.is_idle()) and output.sent == []
+}
+
+test "a crash loses the stacks, and a replay rebuilds them, even if both nodes crash" {
+  var output = Output {}, nodes = started(edit output)
+  nodes[1].request(unload, edit output)
+  deliver_all(edit nodes, edit output)
+
+  crashed: List<NodeId> = each([0], [1], [0, 1])
+  for me in crashed {
+    nodes[me] = Node.start(ship_and_yard, me, nodes[me].disk(), edit output)
+    expect nodes[me].partition.stack(me) == ship_and_yard.sites[me].start
+  }
+
+  deliver_all(edit nodes, edit output)
+  expect nodes[0].partition.stack(0) == [0] and nodes[1].partition.stack(1) == [1]
+  expect nodes.all(node => node.is_idle() and node.sequencer.log.agreed.size == 1)
+}
+
+test "a container's last arrival counts, in whatever order the stacks replay" {
+  var arrivals = Arrivals.at_start(ship_and_yard, 0)
+  arrivals.note(1, 9, 5)
+  arrivals.note(1, 3, 6)
+  expect arrivals.latest.get(1) == (9, 5) and arrivals.latest.get(0) == (-1, 0)
+}
