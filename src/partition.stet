@@ -102,16 +102,15 @@ pub fn Partition.reading(self, topic: Topic) -> Reading? {
   Reading { topic, stack: try @readings.get((topic.position, topic.place)) }
 }
 
-// The readings that it still needs for the first `depth` turns of each stack.
+// The readings that the first `depth` turns of each stack are waiting for. That includes any of its
+// own, since it's the message that wakes the other stack.
 pub fn Partition.missing(self, depth: Size) -> List<Topic> {
   var topics = List<Topic>()
   for place, record in @records {
     for at in 0..min(depth, record.turns.size) {
       turn = record.turns[at]
       other = partner_of(turn.move, place)
-      if not @readings.has((turn.position, other)) {
-        topics.push(Topic { position: turn.position, place: other, partner: place })
-      }
+      topics.push(Topic { position: turn.position, place: other, partner: place })
     }
   }
 

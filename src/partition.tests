@@ -60,3 +60,12 @@ test "a move to the same stack is decided once, with no help" {
   ship.admit(move_of(2, 1, 1, [2]), edit progress)
   expect progress.decisions.map(decision => decision.verdict) == [:already_there]
 }
+
+test "a stack asks again for a reading from its own node, in case that message was lost" {
+  var ship = Partition(two_nodes, 0), progress = Progress {}
+  ship.admit(move_of(1, 0, 1, [0, 1]), edit progress)
+  expect ship.missing(1) == [Topic { position: 0, place: 1, partner: 0 }]
+
+  ship.receive(reading_of(0, 1, 0, [2]), edit progress)
+  expect ship.is_idle() and ship.stack(0) == [0] and ship.stack(1) == [2, 1]
+}

@@ -1,0 +1,67 @@
+import random
+import ./model
+import ./terminal { Position }
+
+// Runs a cluster, and checks rules 1 and 3 of NOTES.md after every event.
+type Watch { cluster: Cluster, verdicts: Map<Position, Verdict> = Map(), agreed: List<Move> = [] }
+
+fn Watch.apply(edit self, event: Event) {
+  for decision in @cluster.apply(event) {
+    expect @verdicts.get_or_insert(decision.position, decision.verdict) == decision.verdict
+  }
+
+  for node in @cluster.nodes {
+    for position, move in node.sequencer.log.agreed {
+      if position == @agreed.size { @agreed.push(move) }
+      expect move == @agreed[position]
+    }
+  }
+}
+
+// From here on nothing is lost, and nothing crashes.
+fn Watch.settle(edit self, edit rng: random.Rng) {
+  for _ in 0..100 {
+    while rng.choice(@cluster.in_flight.keys()) is some(id) { @apply(:deliver(id)) }
+    if @cluster.nodes.all(node => node.is_idle()) { break }
+    for me in 0..@cluster.nodes.size { @apply(:retry(me)) }
+  }
+
+  expect @cluster.is_settled()
+}
+
+test "any schedule of requests, faults and crashes ends as the serial run does" {
+  var seen = Set<Verdict>()
+  for seed in 0..300 {
+    var rng = random.new(seed), requests = List<Order>()
+    layout = model.random_layout(edit rng)
+    var watch = Watch { cluster: Cluster(layout) }
+    for _ in 0..rng.below(800) {
+      me = rng.below(layout.node_count)
+      event: Event = match (rng.below(100), rng.choice(watch.cluster.in_flight.keys())) {
+        (0..=3, _) => {
+          requests.push(model.random_order(edit rng, layout, requests.size))
+          :request(requests[requests.size - 1])
+        }
+        (4, _) => :restart(me)
+        (5..=7, _) | (_, none) => :retry(me)
+        (8..=15, some(id)) => :lose(id)
+        (16..=23, some(id)) => :repeat(id)
+        (_, some(id)) => :deliver(id)
+      }
+
+      watch.apply(event)
+    }
+
+    watch.settle(edit rng)
+    outcome = watch.cluster.outcome()
+    model.check_outcome(layout, requests, outcome)
+    seen.extend(outcome.verdicts)
+
+    // Every node at once can rebuild the same result from its disk.
+    for me in 0..layout.node_count { watch.apply(:restart(me)) }
+    watch.settle(edit rng)
+    expect watch.cluster.outcome() == outcome
+  }
+
+  expect seen == Set.of(Verdict.all)
+}

@@ -1,0 +1,63 @@
+// A plain terminal on one machine, to compare runs with. It calls none of the nodes' code.
+import random
+import ./cluster { Outcome }
+import ./terminal { Layout, Order, Site, Stack, Verdict }
+
+// A few short stacks on up to four nodes, so that moves often meet. Some nodes may have none.
+pub fn random_layout(edit rng: random.Rng) -> Layout {
+  node_count = 1 + rng.below(4)
+  var sites: List<Site> = [Site { owner: rng.below(node_count), limit: 3, start: [0, 1] }]
+  var containers = 2
+  for _ in 0..rng.below(7) {
+    limit = rng.below(5)
+    start = List.filled_by(rng.below(min(limit, 2) + 1), at => Size(containers + at))
+    containers += start.size
+    sites.push(Site { owner: rng.below(node_count), limit, start })
+  }
+
+  Layout { node_count, sites }
+}
+
+pub fn random_order(edit rng: random.Rng, layout: Layout, request: Size) -> Order {
+  container = rng.below(layout.sites.sum(site => site.start.size))
+  Order { request, container, to: rng.below(layout.sites.size) }
+}
+
+// Checks rules 2, 4, 5 and 6 of NOTES.md.
+pub fn check_outcome(layout: Layout, requests: [Order], outcome: Outcome) {
+  var stacks: List<Stack> = layout.sites.map(site => site.start), verdicts = List<Verdict>()
+  for move in outcome.moves {
+    Order { container, to, .. } = move.order
+    expect move.predicted.has(container)
+    verdict: Verdict = if stacks[move.from] != move.predicted {
+      :stale
+    } else if stacks[to].has(container) {
+      :already_there
+    } else if stacks[move.from].find(container) != stacks[move.from].size - 1 {
+      :buried
+    } else if stacks[to].size == layout.sites[to].limit {
+      :full
+    } else {
+      stacks[move.from].retain(other => other != container)
+      stacks[to].push(container)
+      :accepted
+    }
+
+    verdicts.push(verdict)
+  }
+
+  expect outcome.verdicts == verdicts and outcome.stacks == stacks
+  expect outcome.stacks.flat_map(stack => stack).sorted()
+    == layout.sites.flat_map(site => site.start).sorted()
+
+  // Each request is tried until it isn't stale, and then never again.
+  var open = Map.of(requests, order => (order.request, order))
+  for position, move in outcome.moves {
+    expect open.swap_remove(move.order.request) == move.order
+    if verdicts[position] == :stale {
+      open[move.order.request] = Order { ..move.order, attempt: move.order.attempt + 1 }
+    }
+  }
+
+  expect open.is_empty()
+}
