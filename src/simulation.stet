@@ -1,0 +1,242 @@
+// Drives a cluster on a simulated clock and network. A seed chooses every delay and fault, so a run
+// can be repeated exactly.
+import random
+import ./cluster { Cluster, Event, MessageId, Outcome }
+import ./partition { Decision }
+import ./terminal { Layout, NodeId, Order, Place, Position }
+
+// A time or a duration that the user gives. The limit, some 31 years, keeps the clock in range.
+pub type Millis = Int where 0 <= it <= 1_000_000_000_000
+pub type Delay = Int where 1 <= it <= 1_000_000_000
+pub type Percent = Int where 0 <= it <= 99  // At 100, nothing would ever arrive.
+
+pub data Request { at: Millis, order: Order }
+pub data Crash { at: Millis, node: NodeId, outage: Millis }
+pub data Script { layout: Layout, requests: List<Request>, crashes: List<Crash> = [] }
+
+pub data Conditions {
+  seed: Int = 1,
+  max_delay: Delay = 10,
+  loss: Percent = 0,
+  repeats: Percent = 0,
+  random_crashes: u16 = 0,
+  is_traced: Bool = false,
+}
+
+pub type Happening =
+  | requested(Order)
+  | agreed(batch: Size)
+  | decided(Decision)
+  | replayed(Decision)
+  | crashed
+  | restarted(logged_batches: Size)
+
+pub data Entry { at: Int, node: NodeId, what: Happening }
+
+// Messages that a node sends to itself aren't counted.
+pub data Counts { sent: Size = 0, lost: Size = 0, repeated: Size = 0, crashes: Size = 0 }
+
+pub data Run {
+  outcome: Outcome,
+  done_at: List<Int>,  // When each move had first been decided at both its stacks.
+  counts: Counts,
+  trace: List<Entry>,
+}
+
+type Action = request(Order) | arrive(MessageId) | ring(NodeId) | crash(NodeId) | restart(NodeId)
+
+// `number` breaks ties, so that actions for the same time are taken as they were scheduled.
+data Due { at: Int, number: Size, action: Action }
+
+// What the simulation knows about a node, from outside.
+data Host {
+  outages: Size = 0,  // It's down while any is under way.
+  held: List<Order> = [],
+  is_timer_set: Bool = false,
+  progress_at: Int = 0,
+}
+
+type Simulation {
+  cluster: Cluster,
+  conditions: Conditions,
+  rng: random.Rng,
+  hosts: List<Host>,
+  agenda: Heap<Due> = Heap(),
+  scheduled: Size = 0,
+  now: Int = 0,
+  routed: MessageId = 0,
+  decided_at: Map<(Position, Place), Int> = Map(),
+  counts: Counts = Counts {},
+  trace: List<Entry> = [],
+}
+
+const longest_retry_wait = 3_600_000
+
+fn is_sooner(a: Due, b: Due) -> Bool { (a.at, a.number) < (b.at, b.number) }
+
+// Runs until nothing is left to happen.
+pub fn run(script: Script, conditions: Conditions) -> Run {
+  var simulation = Simulation {
+    cluster: Cluster(script.layout),
+    conditions,
+    rng: random.new(conditions.seed),
+    hosts: List.filled(script.layout.node_count, Host {}),
+  }
+
+  simulation.plan(script)
+  while simulation.agenda.pop(is_sooner) is some(due) {
+    simulation.now = due.at
+    simulation.perform(due.action)
+    simulation.route_messages()
+  }
+
+  outcome = simulation.cluster.outcome()
+  done_at = List.filled_by(outcome.moves.size, position => {
+    move = outcome.moves[position]
+    max(
+      simulation.decided_at[(position, move.from)],
+      simulation.decided_at[(position, move.order.to)],
+    )
+  })
+
+  Run { outcome, done_at, counts: simulation.counts, trace: simulation.trace }
+}
+
+fn Simulation.plan(edit self, script: Script) {
+  for crash in script.crashes { @plan_crash(crash.node, crash.at, crash.outage) }
+
+  // Ten delays are about as long as a move takes, if it has to be resubmitted.
+  span = 10 * @conditions.max_delay
+  busy_until = (script.requests.map(request => request.at).max() else 0) + span
+  for _ in 0..@conditions.random_crashes {
+    @plan_crash(@rng.below(@hosts.size), @rng.below(busy_until), 1 + @rng.below(span))
+  }
+
+  for request in script.requests { @schedule(request.at, :request(request.order)) }
+}
+
+fn Simulation.plan_crash(edit self, node: NodeId, at: Int, outage: Int) {
+  @schedule(at, :crash(node))
+  @schedule(at + outage, :restart(node))
+}
+
+fn Simulation.schedule(edit self, at: Int, action: Action) {
+  @agenda.push(Due { at, number: @scheduled, action }, is_sooner)
+  @scheduled += 1
+}
+
+fn Simulation.perform(edit self, action: Action) {
+  match action {
+    :request(order) => @hand_in(order)
+    :arrive(id) => {
+      to = @cluster.in_flight[id].to
+      if @is_up(to) { @step(to, :deliver(id)) } else { @lose(id) }
+    }
+    :ring(node) => @ring(node)
+    :crash(node) => {
+      if @is_up(node) {
+        @counts.crashes += 1
+        @record(node, :crashed)
+      }
+
+      @hosts[node].outages += 1
+    }
+    :restart(node) => {
+      @hosts[node].outages -= 1
+      if not @is_up(node) { return }
+      @record(node, :restarted(@epoch(node)))
+      @hosts[node].progress_at = @now
+      @step(node, :restart(node))
+      for order in replace(edit @hosts[node].held, []) { @hand_in(order) }
+    }
+  }
+}
+
+// Whoever makes a request keeps it until its node is up.
+fn Simulation.hand_in(edit self, order: Order) {
+  node = @cluster.layout.sites[order.to].owner
+  if @is_up(node) {
+    @record(node, :requested(order))
+    @step(node, :request(order))
+  } else {
+    @hosts[node].held.push(order)
+  }
+}
+
+fn Simulation.step(edit self, node: NodeId, event: Event) {
+  epoch = @epoch(node)
+  decisions = @cluster.apply(event)
+  if @epoch(node) > epoch { @record(node, :agreed(epoch)) }
+  for decision in decisions {
+    if @decided_at.has((decision.position, decision.place)) {
+      @record(node, :replayed(decision))
+    } else {
+      @decided_at[(decision.position, decision.place)] = @now
+      @record(node, :decided(decision))
+    }
+  }
+
+  if @epoch(node) > epoch or not decisions.is_empty() or not @hosts[node].is_timer_set {
+    @hosts[node].progress_at = @now
+  }
+
+  if not @hosts[node].is_timer_set { @set_timer(node) }
+}
+
+// A node waits for more than a round trip, and longer once it has been stuck for a while.
+fn Simulation.set_timer(edit self, node: NodeId) {
+  stuck_for = @now - @hosts[node].progress_at
+  wait = max(2 * @conditions.max_delay + 1, min(stuck_for / 8, longest_retry_wait))
+  @hosts[node].is_timer_set = true
+  @schedule(@now + wait, :ring(node))
+}
+
+fn Simulation.ring(edit self, node: NodeId) {
+  if @is_up(node) and not @cluster.nodes[node].is_idle() {
+    @step(node, :retry(node))
+    @set_timer(node)
+  } else {
+    @hosts[node].is_timer_set = false
+  }
+}
+
+// Chooses the fate of each new message. A repeat is a new message too.
+fn Simulation.route_messages(edit self) {
+  while @routed < @cluster.sent_count {
+    id = @routed
+    @routed += 1
+    if @is_local(id) {
+      @schedule(@now, :arrive(id))
+      continue
+    }
+
+    @counts.sent += 1
+    if @rng.below(100) < @conditions.repeats {
+      @counts.repeated += 1
+      _ = @cluster.apply(:repeat(id))
+    }
+
+    if @rng.below(100) < @conditions.loss {
+      @lose(id)
+    } else {
+      @schedule(@now + 1 + @rng.below(@conditions.max_delay), :arrive(id))
+    }
+  }
+}
+
+fn Simulation.lose(edit self, id: MessageId) {
+  if not @is_local(id) { @counts.lost += 1 }
+  _ = @cluster.apply(:lose(id))
+}
+
+fn Simulation.record(edit self, node: NodeId, take what: Happening) {
+  if @conditions.is_traced { @trace.push(Entry { at: @now, node, what }) }
+}
+
+fn Simulation.is_local(self, id: MessageId) -> Bool {
+  @cluster.in_flight[id].from == @cluster.in_flight[id].to
+}
+
+fn Simulation.is_up(self, node: NodeId) -> Bool { @hosts[node].outages == 0 }
+
+fn Simulation.epoch(self, node: NodeId) -> Size { @cluster.nodes[node].sequencer.epoch() }
