@@ -1,0 +1,119 @@
+// Reads a scenario: the terminal, and the moves and crashes to put it through.
+import ./simulation { Crash, Millis, Request, Script }
+import ./terminal { Layout, Order, Site, Stack }
+
+// Each list of names is indexed by the number that the script uses.
+pub data Scenario { script: Script, nodes: List<Text>, places: List<Text>, containers: List<Text> }
+
+pub data Mistake { line: Int?, message: Text }
+
+type Problem { message: Text }
+
+// Numbers the names of one kind, in the order that they're declared.
+type Names { kind: Text, numbers: Map<Text, Size> = Map() }
+
+fn Names.declare(edit self, name: Str) -> Size {
+  if name.chars.any(char => char.is_unsafe_to_print()) {
+    fail Problem { message: "the name of a {@kind} has a control character" }
+  }
+
+  if @numbers.has(name) {
+    fail Problem { message: "there's already a {@kind} called {name}" }
+  }
+
+  number = @numbers.size
+  @numbers[name] = number
+  number
+}
+
+fn Names.find(self, name: Str) -> Size {
+  @numbers.get(name) else fail Problem { message: "no {@kind} called {name} has been declared" }
+}
+
+type Reader {
+  nodes: Names = Names { kind: "node" },
+  places: Names = Names { kind: "stack" },
+  containers: Names = Names { kind: "container" },
+  sites: List<Site> = [],
+  requests: List<Request> = [],
+  crashes: List<Crash> = [],
+}
+
+pub fn parse(text: Str) -> Scenario {
+  var reader = Reader {}
+  for index, line in text.trim_prefix("\u{feff}").lines() {
+    (statement, _) = line.cut('#')
+    reader.read(statement.words().list()) catch problem {
+      fail Mistake { line: index + 1, message: problem.message }
+    }
+  }
+
+  node_count = reader.nodes.numbers.size
+  if node_count == 0 {
+    fail Mistake { line: none, message: "a scenario needs at least one node" }
+  }
+
+  Scenario {
+    script: Script {
+      layout: Layout { node_count, sites: reader.sites },
+      requests: reader.requests,
+      crashes: reader.crashes,
+    },
+    nodes: reader.nodes.numbers.keys(),
+    places: reader.places.numbers.keys(),
+    containers: reader.containers.numbers.keys(),
+  }
+}
+
+fn Reader.read(edit self, words: [Str]) {
+  match words {
+    [] => {}
+    ["node", name] => _ = @nodes.declare(name)
+    ["stack", name, "max", limit] => @add_stack(name, limit, [])
+    ["stack", name, "max", limit, "holds", ..] => @add_stack(name, limit, words[5..])
+    ["at", time, "move", container, "to", place] => {
+      order = Order {
+        request: @requests.size,
+        container: @containers.find(container),
+        to: @places.find(place),
+      }
+
+      @requests.push(Request { at: parse_millis(time), order })
+    }
+    ["at", time, "crash", node, "for", outage] => @crashes.push(Crash {
+      at: parse_millis(time),
+      node: @nodes.find(node),
+      outage: parse_millis(outage),
+    })
+    [first, ..] => fail Problem { message: "expected {expected_form(first)}" }
+  }
+}
+
+table expected_form(first_word: Str) -> Str {
+  "node"  => "'node NAME'"
+  "stack" => "'stack NAME max HEIGHT' or 'stack NAME max HEIGHT holds CONTAINER...'"
+  "at"    => "'at TIME move CONTAINER to STACK' or 'at TIME crash NODE for TIME'"
+  else    => "a line that begins with node, stack or at"
+}
+
+// A stack belongs to the last node that was declared.
+fn Reader.add_stack(edit self, name: Str, height: Str, contents: [Str]) {
+  owner = Size.of(@nodes.numbers.size - 1)
+    else fail Problem { message: "a stack has to come after its node" }
+  limit = parse_height(height) else fail Problem { message: "{height} isn't a stack's height" }
+  if contents.size > limit {
+    fail Problem { message: "{name} holds more than its max of {limit}" }
+  }
+
+  _ = @places.declare(name)
+  var start = Stack()
+  for container in contents { start.push(@containers.declare(container)) }
+  @sites.push(Site { owner, limit, start })
+}
+
+fn parse_height(word: Str) -> Size? { Size.of(try word.parse_digits(10)) }
+
+fn parse_millis(word: Str) -> Millis {
+  if word.parse_digits(10) is some(number) and Millis.of(number) is some(millis) { return millis }
+  fail Problem { message: "{word} isn't a number of milliseconds from 0 to 1000000000000" }
+}

@@ -1,0 +1,62 @@
+const terminal_text = "node ship\nstack BAY max 2 holds A B\nnode yard\nstack Y max 3\n"
+
+test "a scenario is read, with its comments, blank lines and CR LFs" {
+  text = "\u{feff}# Hi\r\n\r\n{terminal_text}\tat 7 move B to Y # Now.\r\nat 1 crash yard for 20"
+  expect parse(text) == Scenario {
+    script: Script {
+      layout: Layout {
+        node_count: 2,
+        sites: [Site { owner: 0, limit: 2, start: [0, 1] }, Site { owner: 1, limit: 3, start: [] }],
+      },
+      requests: [Request { at: 7, order: Order { request: 0, container: 1, to: 1 } }],
+      crashes: [Crash { at: 1, node: 1, outage: 20 }],
+    },
+    nodes: ["ship", "yard"],
+    places: ["BAY", "Y"],
+    containers: ["A", "B"],
+  }
+}
+
+// What's wrong with a fifth line.
+fn complaint(line: Str) -> Text {
+  _ = parse(terminal_text + line) catch mistake {
+    expect mistake.line == 5
+    return mistake.message
+  }
+
+  "nothing"
+}
+
+test "a container can't start in two places, or in a stack that has no room" {
+  expect complaint("stack Z max 1 holds A") == "there's already a container called A"
+  expect complaint("stack Z max 2 holds C C") == "there's already a container called C"
+  expect complaint("stack Z max 1 holds C D") == "Z holds more than its max of 1"
+}
+
+test "a name is declared once, before it's used" {
+  expect complaint("node ship") == "there's already a node called ship"
+  expect complaint("stack BAY max 1") == "there's already a stack called BAY"
+  expect complaint("node a\u{1b}b") == "the name of a node has a control character"
+  expect complaint("at 0 move C to Y") == "no container called C has been declared"
+  expect complaint("at 0 move A to Z") == "no stack called Z has been declared"
+  expect complaint("at 0 crash gate for 1") == "no node called gate has been declared"
+}
+
+test "numbers are in range" {
+  number = each("-1", "x", "1.5", "1000000000001", "99999999999999999999999")
+  line =
+    each("at {number} move A to Y", "at {number} crash ship for 1", "at 1 crash ship for {number}")
+  expect complaint(line) == "{number} isn't a number of milliseconds from 0 to 1000000000000"
+  expect complaint("at 1000000000000 crash ship for 0") == "nothing"
+  expect complaint("stack Z max -1") == "-1 isn't a stack's height"
+}
+
+test "a scenario has the right shape" {
+  expect complaint("node") == "expected 'node NAME'"
+  expect complaint("move A to Y") == "expected a line that begins with node, stack or at"
+  expect parse("") fails Mistake { line: none, message: "a scenario needs at least one node" }
+  expect parse("stack Y max 1") fails Mistake {
+    line: 1,
+    message: "a stack has to come after its node",
+  }
+}
