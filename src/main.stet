@@ -14,6 +14,7 @@ data Options {
   loss: Percent = 0,    // the share of messages that are lost
   repeat: Percent = 0,  // the share of messages that are sent again
   crashes: u16 = 0,     // add this many crashes, at random
+  trace: Bool,          // first print what each node did, and when
 }
 
 Options is cli.Cli {
@@ -27,6 +28,7 @@ fn Options.conditions(self) -> Conditions {
     loss: @loss,
     repeats: @repeat,
     random_crashes: @crashes,
+    is_traced: @trace,
   }
 }
 

@@ -18,6 +18,19 @@ test "the example's report" with scenarios {
   })
 }
 
+test "a trace comes first, shows a replay, and doesn't change the run" with scenarios {
+  with_tool(() => {
+    traced = run_command("morning --trace").stdout
+    expect traced.starts_with("Trace\n") and traced.ends_with(morning_report)
+    expect traced.contains(
+      "200 ms  yard  crashes\n220 ms  gate  is asked to move JUTE to LANE2\n"
+        + "280 ms  yard  restarts with 5 batches in its log\n"
+    )
+    expect traced.count("decides #2 (WOOL BAY1 -> Y1) at Y1: accepted") == 1
+    expect traced.count("replays #2 (WOOL BAY1 -> Y1) at Y1: accepted") == 1
+  })
+}
+
 test "each option changes the run" with scenarios {
   option = each("--seed 2", "--delay 50", "--loss 30", "--repeat 30", "--crashes 3")
   with_tool(() => {

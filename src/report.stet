@@ -1,11 +1,13 @@
 // Puts a run into words.
 import unicode
+import ./partition { Decision }
 import ./scenario { Scenario }
-import ./simulation { Run }
+import ./simulation { Happening, Run }
 import ./terminal { Container, Move, Verdict }
 
 pub fn render(scenario: Scenario, run: Run) -> Text {
-  [moves_table(scenario, run), stacks_table(scenario, run), summary(run)].join("\n")
+  results = [moves_table(scenario, run), stacks_table(scenario, run), summary(run)].join("\n")
+  if run.trace.is_empty() { results } else { trace_table(scenario, run) + "\n" + results }
 }
 
 table verdict_words(verdict: Verdict) -> Str {
@@ -24,6 +26,31 @@ fn containers(scenario: Scenario, stack: [Container]) -> Text {
 fn route(scenario: Scenario, move: Move) -> Text {
   name = scenario.containers[move.order.container]
   "{name} {scenario.places[move.from]} -> {scenario.places[move.order.to]}"
+}
+
+fn decision_words(scenario: Scenario, decision: Decision) -> Text {
+  "#{decision.position + 1} ({route(scenario, decision.move)}) "
+    + "at {scenario.places[decision.place]}: {verdict_words(decision.verdict)}"
+}
+
+fn happening_words(scenario: Scenario, what: Happening) -> Text {
+  match what {
+    :requested(order) =>
+      "is asked to move {scenario.containers[order.container]} to {scenario.places[order.to]}"
+    :agreed(batch) => "logs batch {batch + 1}"
+    :decided(decision) => "decides {decision_words(scenario, decision)}"
+    :replayed(decision) => "replays {decision_words(scenario, decision)}"
+    :crashed => "crashes"
+    :restarted(batches) => "restarts with {batches.with_noun("batch", "batches")} in its log"
+  }
+}
+
+fn trace_table(scenario: Scenario, run: Run) -> Text {
+  rows: List<List<Text>> = run.trace.map(entry => {
+    ["{entry.at} ms", scenario.nodes[entry.node], happening_words(scenario, entry.what)]
+  })
+
+  "Trace\n" + unicode.format_table(rows, [:right])
 }
 
 fn moves_table(scenario: Scenario, run: Run) -> Text {
