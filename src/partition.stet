@@ -3,6 +3,7 @@
 // Each stack serves its moves in the agreed order. When a move's turn comes, the stack is read, and
 // the reading is sent to the move's other stack. Once it has that one's reading too, it has all
 // that `judge` needs. Stacks don't otherwise wait for each other, so unrelated moves overlap.
+import ./serial { stack_after, verdict_at }
 import ./terminal { Layout, Move, NodeId, Place, Position, Stack, Verdict, carry_out, judge }
 
 // Names a reading: what `place` holds just before the move at `position`, whose other stack is
@@ -31,7 +32,51 @@ pub type Partition {
   readings: Map<(Position, Place), Stack> = Map(),
 }
 
+// The claims below are about any `plan`, which stands for all the moves that will ever be agreed.
+// They say that if a partition is given only that plan's moves and true readings, then it holds and
+// sends only what the serial run of the plan has.
+pub spec fn Reading.is_true(self, layout: Layout, plan: [Move]) -> Bool {
+  @stack == stack_after(layout, plan, @topic.position, @topic.place)
+}
+
+pub spec fn Progress.is_true(self, layout: Layout, plan: [Move]) -> Bool {
+  every reading in @readings { reading.is_true(layout, plan) }
+}
+
+// The position of the turn at this index, or of the next move if the turns have run out.
+spec fn Record.position(self, at: Int, admitted: Int) -> Int {
+  if 0 <= at < @turns.size { @turns[at].position } else { admitted }
+}
+
+// The stack is as the serial run has it before its first turn, and that run doesn't change it
+// between one turn and the next.
+spec fn Record.follows(self, layout: Layout, plan: [Move], place: Int, admitted: Int) -> Bool {
+  @stack == stack_after(layout, plan, @position(0, admitted), place)
+    and every at in 0..@turns.size {
+      turn = @turns[at]
+      plan.get(turn.position) == turn.move
+        and turn.move.from < layout.sites.size
+        and turn.move.order.to < layout.sites.size
+        and (place == turn.move.from or place == turn.move.order.to)
+        and stack_after(layout, plan, turn.position + 1, place)
+          == stack_after(layout, plan, @position(at + 1, admitted), place)
+    }
+}
+
+pub spec fn Partition.follows(self, plan: [Move]) -> Bool {
+  (every place, record in @records { record.follows(@layout, plan, place, @admitted) })
+    and (every key, stack in @readings { stack == stack_after(@layout, plan, key.0, key.1) })
+    and (every position, verdict in @verdicts { verdict == verdict_at(@layout, plan, position) })
+}
+
+spec fn Partition.is_turn(self, place: Place, turn: Turn) -> Bool {
+  @records.get(place) is some(record) and record.turns.size > 0 and record.turns[0] == turn
+}
+
 pub fn Partition.new(layout: Layout, me: NodeId) -> Partition {
+  claim result.layout == layout and result.admitted == 0
+  claim every plan: List<Move> { result.follows(plan) }
+
   var records = Map<Place, Record>()
   for place, site in layout.sites {
     if site.owner == me { records[place] = Record { stack: site.start } }
@@ -48,6 +93,15 @@ fn partner_of(move: Move, place: Place) -> Place {
 pub fn Partition.admit(edit self, move: Move, edit progress: Progress) {
   require move.from < @layout.sites.size and move.order.to < @layout.sites.size
 
+  claim @layout == old @layout and @admitted == old @admitted + 1
+  claim every plan: List<Move> {
+    if (old self).follows(plan)
+        and (old progress).is_true(@layout, plan)
+        and plan.get(old @admitted) == move {
+      @follows(plan) and progress.is_true(@layout, plan)
+    }
+  }
+
   turn = Turn { position: @admitted, move }
   if edit @records.get(move.from) is some(source) { source.turns.push_back(turn) }
   if move.order.to != move.from and edit @records.get(move.order.to) is some(target) {
@@ -61,12 +115,35 @@ pub fn Partition.admit(edit self, move: Move, edit progress: Progress) {
 
 // A reading may come more than once, and before its move does.
 pub fn Partition.receive(edit self, reading: Reading, edit progress: Progress) {
+  claim @layout == old @layout and @admitted == old @admitted
+  claim every plan: List<Move> {
+    if (old self).follows(plan)
+        and (old progress).is_true(@layout, plan)
+        and reading.is_true(@layout, plan) {
+      @follows(plan) and progress.is_true(@layout, plan)
+    }
+  }
+
   @readings[(reading.topic.position, reading.topic.place)] = reading.stack
   @advance(reading.topic.partner, edit progress)
 }
 
 fn Partition.advance(edit self, place: Place, edit progress: Progress) {
+  claim @layout == old @layout and @admitted == old @admitted
+  claim every plan: List<Move> {
+    if (old self).follows(plan) and (old progress).is_true(@layout, plan) {
+      @follows(plan) and progress.is_true(@layout, plan)
+    }
+  }
+
   while @records.get(place)?.turns.first() is some(first) {
+    invariant @layout == old @layout and @admitted == old @admitted
+    invariant every plan: List<Move> {
+      if (old self).follows(plan) and (old progress).is_true(@layout, plan) {
+        @follows(plan) and progress.is_true(@layout, plan)
+      }
+    }
+
     turn = copy first
     @read_stack(place, turn, edit progress)
     verdict = @verdict_for(turn) else return
@@ -76,6 +153,15 @@ fn Partition.advance(edit self, place: Place, edit progress: Progress) {
 }
 
 fn Partition.read_stack(edit self, place: Place, turn: Turn, edit progress: Progress) {
+  proved require @is_turn(place, turn)
+  claim @is_turn(place, turn)
+  claim @layout == old @layout and @admitted == old @admitted
+  claim every plan: List<Move> {
+    if (old self).follows(plan) and (old progress).is_true(@layout, plan) {
+      @follows(plan) and progress.is_true(@layout, plan)
+    }
+  }
+
   if @readings.has((turn.position, place)) { return }
   stack = @records[place].stack
   @readings[(turn.position, place)] = stack
@@ -85,12 +171,29 @@ fn Partition.read_stack(edit self, place: Place, turn: Turn, edit progress: Prog
 
 // This is none until both stacks have been read.
 fn Partition.verdict_for(self, turn: Turn) -> Verdict? {
+  claim every plan: List<Move> {
+    if @follows(plan)
+        and plan.get(turn.position) == turn.move
+        and turn.move.from < @layout.sites.size
+        and result is some(verdict) {
+      verdict == verdict_at(@layout, plan, turn.position)
+    }
+  }
+
   source = try @readings.get((turn.position, turn.move.from))
   target = try @readings.get((turn.position, turn.move.order.to))
   judge(turn.move, source, target, @layout.sites[turn.move.order.to].limit)
 }
 
 fn Partition.finish(edit self, place: Place, turn: Turn, verdict: Verdict) {
+  proved require @is_turn(place, turn)
+  claim @layout == old @layout and @admitted == old @admitted
+  claim every plan: List<Move> {
+    if (old self).follows(plan) and verdict == verdict_at(@layout, plan, turn.position) {
+      @follows(plan)
+    }
+  }
+
   edit record = @records[place]
   if verdict == :accepted { carry_out(turn.move, place, edit record.stack) }
   record.turns.pop_front()
@@ -99,6 +202,10 @@ fn Partition.finish(edit self, place: Place, turn: Turn, verdict: Verdict) {
 
 // This is none if the move hasn't had its turn yet. The reading is then sent when it does.
 pub fn Partition.reading(self, topic: Topic) -> Reading? {
+  claim every plan: List<Move> {
+    if @follows(plan) and result is some(reading) { reading.is_true(@layout, plan) }
+  }
+
   Reading { topic, stack: try @readings.get((topic.position, topic.place)) }
 }
 
@@ -118,6 +225,14 @@ pub fn Partition.missing(self, depth: Size) -> List<Topic> {
 }
 
 // What one of its own stacks holds now.
-pub fn Partition.stack(self, place: Place) -> read Stack? { @records.get(place)?.stack }
+pub fn Partition.stack(self, place: Place) -> read Stack? {
+  claim every plan: List<Move> {
+    if @follows(plan) and @is_idle() and result is some(stack) {
+      stack == stack_after(@layout, plan, @admitted, place)
+    }
+  }
+
+  @records.get(place)?.stack
+}
 
 pub fn Partition.is_idle(self) -> Bool { @records.all((_, record) => record.turns.is_empty()) }
