@@ -24,6 +24,49 @@ pub type Sequencer {
   opened: Size = 0,  // How many epochs it has heard of.
 }
 
+// In the claims, this stands for every part that will ever be proposed, by author and then by
+// epoch.
+pub type Proposals = List<List<List<Move>>>
+
+spec fn proposed(all: Proposals, author: Int, epoch: Int) -> [Move] {
+  parts = all.get(author) else return []
+  moves = parts.get(epoch) else return []
+  moves
+}
+
+// The parts of an epoch's batch that come from the first few nodes.
+spec fn batch_of(all: Proposals, epoch: Int, authors: Int) -> [Move] {
+  if authors <= 0 { return [] }
+  batch_of(all, epoch, authors - 1) + proposed(all, authors - 1, epoch)
+}
+
+// The first few batches, end to end.
+pub spec fn order_of(all: Proposals, node_count: Int, epochs: Int) -> [Move] {
+  if epochs <= 0 { return [] }
+  order_of(all, node_count, epochs - 1) + batch_of(all, epochs - 1, node_count)
+}
+
+pub proof fn order_only_grows(all: Proposals, node_count: Int, fewer: Int, more: Int) {
+  require fewer <= more
+
+  claim order_of(all, node_count, fewer).is_prefix_of(order_of(all, node_count, more))
+}
+
+pub spec fn Part.is_true(self, all: Proposals) -> Bool {
+  @moves == proposed(all, @slot.author, @slot.epoch)
+}
+
+// `all` has the parts that this node has proposed so far.
+pub spec fn Sequencer.fits(self, all: Proposals) -> Bool {
+  every epoch, moves in @log.proposals { moves == proposed(all, @me, epoch) }
+}
+
+// What it has heard and agreed is as `all` has it.
+pub spec fn Sequencer.follows(self, all: Proposals) -> Bool {
+  @log.agreed == order_of(all, @node_count, @log.batch_ends.size)
+    and every slot, moves in @parts { moves == proposed(all, slot.author, slot.epoch) }
+}
+
 pub fn Sequencer.new(me: NodeId, node_count: Size, take log: Log) -> Sequencer {
   Sequencer { me, node_count, opened: log.proposals.size, log }
 }
@@ -36,6 +79,17 @@ pub fn Sequencer.submit(edit self, take move: Move) { @waiting.push(move) }
 // Logs its part of the next batch, if that's due, and returns it to be sent to every node. An epoch
 // only opens when some node has a move, so an idle terminal is silent.
 pub fn Sequencer.propose(edit self) -> Part? {
+  claim @me == old @me and @node_count == old @node_count and @log.agreed == old @log.agreed
+  claim every all: Proposals {
+    if (old self).follows(all) { @follows(all) }
+  }
+
+  claim every all: Proposals {
+    if @fits(all) {
+      (old self).fits(all) and if result is some(part) { part.is_true(all) }
+    }
+  }
+
   epoch = @epoch()
   if @log.proposals.size != epoch or @is_idle() { return none }
   moves = replace(edit @waiting, [])
@@ -45,22 +99,40 @@ pub fn Sequencer.propose(edit self) -> Part? {
 }
 
 pub fn Sequencer.receive(edit self, part: Part) {
+  claim every all: Proposals {
+    if (old self).follows(all) and part.is_true(all) { @follows(all) }
+  }
+
   @opened = max(@opened, part.slot.epoch + 1)
   if part.slot.epoch >= @epoch() { @parts[part.slot] = part.moves }
 }
 
 // Answers a node that lacks this one's part. If there's none yet, the question makes it due.
 pub fn Sequencer.recall(edit self, epoch: Size) -> Part? {
+  claim every all: Proposals {
+    if @fits(all) and result is some(part) { part.is_true(all) }
+  }
+
   @opened = max(@opened, epoch + 1)
   Part { slot: Slot { epoch, author: @me }, moves: try @log.proposals.get(epoch) }
 }
 
 // Logs the next batch and returns true, if all its parts are here.
 pub fn Sequencer.agree(edit self) -> Bool {
+  claim @me == old @me and @node_count == old @node_count
+  claim @log.proposals == old @log.proposals and (old @log.agreed).is_prefix_of(@log.agreed)
+  claim every all: Proposals {
+    if (old self).follows(all) { @follows(all) }
+  }
+
   epoch = @epoch()
   var batch = List<Move>()
   if @parts.size < @node_count { return false }
   for author in 0..@node_count {
+    invariant every all: Proposals {
+      if @follows(all) { batch == batch_of(all, epoch, author) }
+    }
+
     moves = @parts.get(Slot { epoch, author }) else return false
     batch.extend(moves)
   }
