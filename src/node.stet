@@ -2,7 +2,7 @@
 // messages to send. Its writes to the disk come before any of those leave.
 import ./desk { Desk }
 import ./partition { Decision, Partition, Progress, Reading, Topic }
-import ./sequencer { Log, Part, Sequencer, Slot }
+import ./sequencer { Log, Part, Proposals, Sequencer, Slot }
 import ./terminal { Container, Layout, Move, NodeId, Order, Place }
 
 // No message carries a verdict: there's no vote and no commit.
@@ -30,6 +30,33 @@ pub type Node {
   arrivals: Arrivals,
 }
 
+// The claims make two promises. If a node is only told of parts that were really proposed, then
+// those are all that it logs and sends. And if it's only told of readings that the serial run of a
+// plan has, then the same goes for those.
+pub spec fn Message.agrees_with(self, all: Proposals) -> Bool {
+  if self is :part(part) { part.is_true(all) } else { true }
+}
+
+pub spec fn Message.follows(self, layout: Layout, plan: [Move]) -> Bool {
+  if self is :reading(reading) { reading.is_true(layout, plan) } else { true }
+}
+
+pub spec fn Output.agrees_with(self, all: Proposals) -> Bool {
+  every envelope in @sent { envelope.message.agrees_with(all) }
+}
+
+pub spec fn Output.follows(self, layout: Layout, plan: [Move]) -> Bool {
+  every envelope in @sent { envelope.message.follows(layout, plan) }
+}
+
+// It's this node of this terminal, and its partition has been given every agreed move.
+pub spec fn Node.is_ready(self, layout: Layout, me: Int) -> Bool {
+  @partition.layout == layout
+    and @sequencer.me == me
+    and @sequencer.node_count == layout.node_count
+    and @partition.admitted == @sequencer.log.agreed.size
+}
+
 // The position of the move that last brought each container to this node, and the place. This saves
 // searching every stack. A container that started here has the position -1.
 type Arrivals { latest: Map<Container, (Int, Place)> = Map() }
@@ -53,6 +80,21 @@ fn Arrivals.at_start(layout: Layout, me: NodeId) -> Arrivals {
 // Starts a node, with an empty disk or the one that a crash left. It replays the logged batches on
 // the first stacks, and asks at once for all the readings that those need.
 pub fn Node.start(layout: Layout, me: NodeId, take disk: Disk, edit output: Output) -> Node {
+  claim result.is_ready(layout, me) and result.sequencer.log == old disk.log
+  claim every all: Proposals {
+    if (old disk.log).follows(all, layout.node_count) { result.sequencer.follows(all) }
+  }
+
+  claim every all: Proposals {
+    if (old output).agrees_with(all) { output.agrees_with(all) }
+  }
+
+  claim every plan: List<Move> {
+    if (old output).follows(layout, plan) and (old disk.log.agreed).is_prefix_of(plan) {
+      output.follows(layout, plan) and result.partition.follows(plan)
+    }
+  }
+
   var node = Node {
     desk: Desk.recover(disk.requests, disk.log.proposals),
     requests: disk.requests,
@@ -69,12 +111,49 @@ pub fn Node.start(layout: Layout, me: NodeId, take disk: Disk, edit output: Outp
 pub fn Node.disk(self) -> Disk { Disk { requests: @requests, log: @sequencer.log } }
 
 pub fn Node.request(edit self, order: Order, edit output: Output) {
+  claim identical(@sequencer, old @sequencer) and identical(@partition, old @partition)
+  claim every all: Proposals {
+    if (old output).agrees_with(all) { output.agrees_with(all) }
+  }
+
+  claim every plan: List<Move> {
+    if (old output).follows(@partition.layout, plan) { output.follows(@partition.layout, plan) }
+  }
+
   @requests.push(order)
   @desk.open(order)
   @broadcast(:search(order), edit output)
 }
 
 pub fn Node.receive(edit self, from: NodeId, message: Message, edit output: Output) {
+  claim if (old self).is_ready(old @partition.layout, old @sequencer.me) {
+    @is_ready(old @partition.layout, old @sequencer.me)
+  }
+
+  // Nothing that it has logged ever changes.
+  claim (old @sequencer.log.agreed).is_prefix_of(@sequencer.log.agreed)
+  claim every all: Proposals {
+    if @sequencer.fits(all) { (old @sequencer).fits(all) }
+  }
+
+  claim every all: Proposals {
+    if @sequencer.fits(all)
+        and (old @sequencer).follows(all)
+        and message.agrees_with(all)
+        and (old output).agrees_with(all) {
+      @sequencer.follows(all) and output.agrees_with(all)
+    }
+  }
+
+  claim every plan: List<Move> {
+    if (old output).follows(@partition.layout, plan)
+        and @sequencer.log.agreed.is_prefix_of(plan)
+        and (old @partition).follows(plan)
+        and message.follows(@partition.layout, plan) {
+      output.follows(@partition.layout, plan) and @partition.follows(plan)
+    }
+  }
+
   match message {
     :search(order) => if @find(order) is some(move) { @send(from, :found(move), edit output) }
     :found(move) => if @desk.adopt(move) { @sequencer.submit(move) }
@@ -112,8 +191,29 @@ fn Node.find(self, order: Order) -> Move? {
 
 // Gives the partition the agreed moves that it hasn't had.
 fn Node.catch_up(edit self, edit output: Output) {
+  claim identical(@sequencer, old @sequencer) and @partition.layout == old @partition.layout
+  claim @partition.admitted == max(old @partition.admitted, @sequencer.log.agreed.size)
+  claim every all: Proposals {
+    if (old output).agrees_with(all) { output.agrees_with(all) }
+  }
+
+  claim every plan: List<Move> {
+    if (old output).follows(@partition.layout, plan)
+        and @sequencer.log.agreed.is_prefix_of(plan)
+        and (old @partition).follows(plan) {
+      output.follows(@partition.layout, plan) and @partition.follows(plan)
+    }
+  }
+
   var progress = Progress {}
   while @sequencer.log.agreed.get(@partition.admitted) is some(move) {
+    invariant @partition.layout == old @partition.layout
+    invariant every plan: List<Move> {
+      if @sequencer.log.agreed.is_prefix_of(plan) and (old @partition).follows(plan) {
+        @partition.follows(plan) and progress.is_true(@partition.layout, plan)
+      }
+    }
+
     @partition.admit(move, edit progress)
   }
 
@@ -121,6 +221,17 @@ fn Node.catch_up(edit self, edit output: Output) {
 }
 
 fn Node.follow_up(edit self, progress: Progress, edit output: Output) {
+  claim identical(@sequencer, old @sequencer) and identical(@partition, old @partition)
+  claim every all: Proposals {
+    if (old output).agrees_with(all) { output.agrees_with(all) }
+  }
+
+  claim every plan: List<Move> {
+    if (old output).follows(@partition.layout, plan) and progress.is_true(@partition.layout, plan) {
+      output.follows(@partition.layout, plan)
+    }
+  }
+
   for reading in progress.readings {
     @send(@owner(reading.topic.partner), :reading(reading), edit output)
   }
@@ -137,6 +248,14 @@ fn Node.follow_up(edit self, progress: Progress, edit output: Output) {
 }
 
 fn Node.ask(self, depth: Size, edit output: Output) {
+  claim every all: Proposals {
+    if (old output).agrees_with(all) { output.agrees_with(all) }
+  }
+
+  claim every plan: List<Move> {
+    if (old output).follows(@partition.layout, plan) { output.follows(@partition.layout, plan) }
+  }
+
   for order in @desk.searches() { @broadcast(:search(order), edit output) }
   for slot in @sequencer.missing() { @send(slot.author, :want_part(slot), edit output) }
   for topic in @partition.missing(depth) {
@@ -151,5 +270,15 @@ fn Node.send(self, to: NodeId, take message: Message, edit output: Output) {
 }
 
 fn Node.broadcast(self, message: Message, edit output: Output) {
+  claim every all: Proposals {
+    if (old output).agrees_with(all) and message.agrees_with(all) { output.agrees_with(all) }
+  }
+
+  claim every plan: List<Move> {
+    if (old output).follows(@partition.layout, plan) and message.follows(@partition.layout, plan) {
+      output.follows(@partition.layout, plan)
+    }
+  }
+
   for to in 0..@sequencer.node_count { @send(to, message, edit output) }
 }

@@ -61,9 +61,13 @@ pub spec fn Sequencer.fits(self, all: Proposals) -> Bool {
   every epoch, moves in @log.proposals { moves == proposed(all, @me, epoch) }
 }
 
+pub spec fn Log.follows(self, all: Proposals, node_count: Int) -> Bool {
+  @agreed == order_of(all, node_count, @batch_ends.size)
+}
+
 // What it has heard and agreed is as `all` has it.
 pub spec fn Sequencer.follows(self, all: Proposals) -> Bool {
-  @log.agreed == order_of(all, @node_count, @log.batch_ends.size)
+  @log.follows(all, @node_count)
     and every slot, moves in @parts { moves == proposed(all, slot.author, slot.epoch) }
 }
 
