@@ -2,7 +2,11 @@
 // but can't forge a message or reach into a node.
 import ./node { Disk, Envelope, Node, Output }
 import ./partition { Decision }
-import ./terminal { Layout, Move, NodeId, Order, Stack, Verdict }
+import ./sequencer { Proposals, order_only_grows }
+import ./serial {
+  containers_are_kept, copies, limits_are_kept, stack_after, stacks_after, verdict_at,
+}
+import ./terminal { Container, Layout, Move, NodeId, Order, Position, Stack, Verdict }
 
 // Messages are numbered as they're sent.
 pub type MessageId = Size
@@ -13,6 +17,24 @@ pub type Cluster {
   pub readonly in_flight: Map<MessageId, Envelope> = Map(),
   pub readonly sent_count: Size = 0,
 }
+  claim @nodes.size == @layout.node_count
+  claim every me, node in @nodes { node.is_ready(@layout, me) }
+
+  // Whatever is proposed from here on, every log and message agrees with it.
+  claim every all: Proposals {
+    if every node in @nodes { node.sequencer.fits(all) } {
+      (every node in @nodes { node.sequencer.follows(all) })
+        and (every _, envelope in @in_flight { envelope.message.agrees_with(all) })
+    }
+  }
+
+  // Whatever is agreed from here on, every stack, verdict and message is as its serial run has it.
+  claim every plan: List<Move> {
+    if every node in @nodes { node.sequencer.log.agreed.is_prefix_of(plan) } {
+      (every node in @nodes { node.partition.follows(plan) })
+        and (every _, envelope in @in_flight { envelope.message.follows(@layout, plan) })
+    }
+  }
 
 pub type Event =
   | request(Order)
@@ -31,40 +53,64 @@ pub data Outcome {
 }
 
 pub fn Cluster.new(layout: Layout) -> Cluster {
+  claim result.layout == layout
+
   var nodes = List<Node>(), output = Output {}
-  for me in 0..layout.node_count { nodes.push(Node.start(layout, me, Disk {}, edit output)) }
-  var cluster = Cluster { layout, nodes }
-  cluster.post(output.sent)
-  cluster
+  for me in 0..layout.node_count {
+    invariant every plan: List<Move> {
+      output.follows(layout, plan) and every node in nodes { node.partition.follows(plan) }
+    }
+
+    nodes.push(Node.start(layout, me, Disk {}, edit output))
+  }
+
+  var in_flight = Map<MessageId, Envelope>(), sent_count: Size = 0
+  post(edit in_flight, edit sent_count, output.sent)
+  Cluster { layout, nodes, in_flight, sent_count }
 }
 
 // Returns the decisions that the event led to.
 pub fn Cluster.apply(edit self, event: Event) -> List<Decision> {
+  claim @layout == old @layout
+
+  // No event, not even a crash, takes back a move that a node has agreed.
+  claim every me, node in @nodes {
+    (old @nodes)[me].sequencer.log.agreed.is_prefix_of(node.sequencer.log.agreed)
+  }
+
   var output = Output {}
   match event {
     :request(order) => @nodes[@layout.sites[order.to].owner].request(order, edit output)
     :deliver(id) => {
-      envelope = @take_message(id)
+      envelope = take_message(edit @in_flight, id)
       @nodes[envelope.to].receive(envelope.from, envelope.message, edit output)
     }
-    :lose(id) => _ = @take_message(id)
+    :lose(id) => _ = take_message(edit @in_flight, id)
     :repeat(id) => output.sent.push(@in_flight[id])
     :retry(me) => @nodes[me].retry(edit output)
     :restart(me) => @nodes[me] = Node.start(@layout, me, @nodes[me].disk(), edit output)
   }
 
-  @post(output.sent)
+  post(edit @in_flight, edit @sent_count, output.sent)
   output.decisions
 }
 
-fn Cluster.take_message(edit self, id: MessageId) -> Envelope {
-  @in_flight.swap_remove(id) else panic("an event names a message that's in flight")
+fn take_message(edit in_flight: Map<MessageId, Envelope>, id: MessageId) -> Envelope {
+  in_flight.swap_remove(id) else panic("an event names a message that's in flight")
 }
 
-fn Cluster.post(edit self, take envelopes: List<Envelope>) {
+fn post(
+  edit in_flight: Map<MessageId, Envelope>,
+  edit sent_count: Size,
+  take envelopes: List<Envelope>,
+) {
+  claim every id, envelope in in_flight {
+    (old in_flight).get(id) == envelope or (old envelopes).has(envelope)
+  }
+
   for envelope in take envelopes {
-    @in_flight[@sent_count] = envelope
-    @sent_count += 1
+    in_flight[sent_count] = envelope
+    sent_count += 1
   }
 }
 
@@ -77,6 +123,36 @@ pub fn Cluster.is_settled(self) -> Bool {
 pub fn Cluster.outcome(self) -> Outcome {
   require @nodes.size > 0 and @is_settled()
 
+  // Every node has agreed these moves, and the results are those of running them one at a time.
+  claim every node in @nodes { node.sequencer.log.agreed == result.moves }
+  claim result.verdicts.size == result.moves.size
+  claim every position, verdict in result.verdicts {
+    verdict == verdict_at(@layout, result.moves, position)
+  }
+
+  claim result.stacks.size == @layout.sites.size
+  claim every place, stack in result.stacks {
+    stack == stack_after(@layout, result.moves, result.moves.size, place)
+  }
+
+  // No container is lost, or in two places.
+  claim every container: Container {
+    result.stacks.sum(stack => stack.count_of(container))
+      == @layout.sites.sum(site => site.start.count_of(container))
+  }
+
+  // No stack has grown past its limit.
+  claim every place, site in @layout.sites {
+    if site.start.size <= site.limit { result.stacks[place].size <= site.limit }
+  }
+
+  prove every me in 0..@nodes.size {
+    @nodes[me].sequencer.log.agreed == @nodes[0].sequencer.log.agreed
+  } by {
+    same_order(self, me, 0)
+    same_order(self, 0, me)
+  }
+
   log = @nodes[0].sequencer.log
   var verdicts = List<Verdict>(), stacks = List<Stack>()
   for position, move in log.agreed {
@@ -88,5 +164,59 @@ pub fn Cluster.outcome(self) -> Outcome {
     stacks.push(@nodes[site.owner].partition.stack(place) else panic("a node has its own stacks"))
   }
 
+  prove stacks == stacks_after(@layout, log.agreed, log.agreed.size)
+  prove every container: Container {
+    copies(stacks, container) == @layout.sites.sum(site => site.start.count_of(container))
+  } by {
+    containers_are_kept(@layout, log.agreed, log.agreed.size, container)
+  }
+
+  prove every place in 0..@layout.sites.size {
+    if @layout.sites[place].start.size <= @layout.sites[place].limit {
+      stacks[place].size <= @layout.sites[place].limit
+    }
+  } by {
+    limits_are_kept(@layout, log.agreed, log.agreed.size, place)
+  }
+
   Outcome { moves: log.agreed, batch_ends: log.batch_ends, verdicts, stacks }
+}
+
+// At any moment, a node has the same moves in the same order as any that's further ahead.
+pub proof fn same_order(cluster: Cluster, behind: NodeId, ahead: NodeId) {
+  require behind < cluster.nodes.size and ahead < cluster.nodes.size
+  require cluster.nodes[behind].sequencer.epoch() <= cluster.nodes[ahead].sequencer.epoch()
+
+  claim cluster.nodes[behind].sequencer.log.agreed.is_prefix_of(
+    cluster.nodes[ahead].sequencer.log.agreed
+  )
+
+  spec all = cluster.nodes.map(node => node.sequencer.log.proposals)
+  prove every node in cluster.nodes { node.sequencer.fits(all) }
+  order_only_grows(
+    all,
+    cluster.layout.node_count,
+    cluster.nodes[behind].sequencer.epoch(),
+    cluster.nodes[ahead].sequencer.epoch(),
+  )
+}
+
+// At any moment, two nodes that have decided a move have the same verdict on it.
+pub proof fn same_verdict(cluster: Cluster, one: NodeId, other: NodeId, position: Position) {
+  require one < cluster.nodes.size and other < cluster.nodes.size
+  require cluster.nodes[one].partition.verdicts.has(position)
+  require cluster.nodes[other].partition.verdicts.has(position)
+
+  claim cluster.nodes[one].partition.verdicts[position]
+    == cluster.nodes[other].partition.verdicts[position]
+
+  // Both follow the serial run of the longest log.
+  if cluster.nodes.find_max_by(node => node.sequencer.epoch()) is some(leader) {
+    spec plan = cluster.nodes[leader].sequencer.log.agreed
+    prove every me in 0..cluster.nodes.size {
+      cluster.nodes[me].sequencer.log.agreed.is_prefix_of(plan)
+    } by {
+      same_order(cluster, me, leader)
+    }
+  }
 }
