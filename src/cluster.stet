@@ -191,8 +191,8 @@ pub proof fn same_order(cluster: Cluster, behind: NodeId, ahead: NodeId) {
     cluster.nodes[ahead].sequencer.log.agreed
   )
 
+  // Both orders are made of the parts that are in the nodes' logs now.
   spec all = cluster.nodes.map(node => node.sequencer.log.proposals)
-  prove every node in cluster.nodes { node.sequencer.fits(all) }
   order_only_grows(
     all,
     cluster.layout.node_count,

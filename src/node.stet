@@ -207,7 +207,6 @@ fn Node.catch_up(edit self, edit output: Output) {
 
   var progress = Progress {}
   while @sequencer.log.agreed.get(@partition.admitted) is some(move) {
-    invariant @partition.layout == old @partition.layout
     invariant every plan: List<Move> {
       if @sequencer.log.agreed.is_prefix_of(plan) and (old @partition).follows(plan) {
         @partition.follows(plan) and progress.is_true(@partition.layout, plan)

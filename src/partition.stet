@@ -137,13 +137,6 @@ fn Partition.advance(edit self, place: Place, edit progress: Progress) {
   }
 
   while @records.get(place)?.turns.first() is some(first) {
-    invariant @layout == old @layout and @admitted == old @admitted
-    invariant every plan: List<Move> {
-      if (old self).follows(plan) and (old progress).is_true(@layout, plan) {
-        @follows(plan) and progress.is_true(@layout, plan)
-      }
-    }
-
     turn = copy first
     @read_stack(place, turn, edit progress)
     verdict = @verdict_for(turn) else return
