@@ -25,12 +25,11 @@ test "every run ends, and ends as the serial run does" (
   orders = List.filled_by(rng.below(12), request => model.random_order(edit rng, layout, request))
   script = Script { layout, requests: orders.map(order => Request { at: rng.below(300), order }) }
 
-  // The worst networks are slow to simulate, so they're left to the next test.
   conditions = Conditions {
     seed,
     max_delay: 1 + rng.below(20),
-    loss: loss * 2 / 3,
-    repeats: repeats * 2 / 3,
+    loss,
+    repeats,
     random_crashes: u16(rng.below(6)),
   }
 
