@@ -1,6 +1,7 @@
 // The command: it reads a scenario, simulates it and prints what happened.
 import cli
 import io
+import system
 import ./report
 import ./scenario
 import ./simulation { Conditions, Delay, Percent }
@@ -32,9 +33,9 @@ fn Options.conditions(self) -> Conditions {
   }
 }
 
+// A message may quote the scenario, so its control characters are escaped.
 fn complain(exit_code: u8, message: Str) -> u8 {
-  io.print_error("yard: {message}")
-  exit_code
+  io.report(exit_code, "yard: {system.unquoted_line(message)}")
 }
 
 fn main() -> u8 {

@@ -58,6 +58,13 @@ test "each way to fail has its message and exit code" with scenarios {
   })
 }
 
+test "a scenario can't color the terminal through an error message" with scenarios {
+  with_tool(() => {
+    refused = run_command("", input: "node a\nat 0 move \u{1b}[31mx to y")
+    expect refused.exit_code == 1 and not refused.stderr.contains("\u{1b}")
+  })
+}
+
 test "a damaged scenario is refused, or else runs to its end" (position: u16, new_byte: u8?) {
   var input = copy morning
   index = Int(position) % input.size
