@@ -14,3 +14,14 @@
 6. Every requested move ends with one outcome. It's resubmitted only if its predicted stack had changed, so it's never carried out twice.
 
 These hold whatever is delayed, lost or repeated, and whichever nodes crash.
+
+## Other rules
+- A request's time is when it's handed in. Requests that are close together may be agreed in either order, and a resubmitted one goes behind those agreed meanwhile.
+- If several verdicts apply, the first of these is given: stale, already there, buried, no room.
+- There's no limit on resubmissions.
+- A request whose node is down waits, and is handed in when the node restarts. Messages that reach a node while it's down are lost.
+- Outages of one node that overlap count as one crash, so the report may count fewer than `--crashes` asked for. Random crashes begin no later than ten of the longest delays after the last request, and last up to ten.
+- A node asks again for what it lacks after one longest round trip. It waits longer, up to an hour, the longer it has been stuck.
+- A move's two stacks act at different moments, so a container can briefly be seen in both or neither. No other move can run on the stack that's behind.
+- A move's "done at" is when both its stacks had first decided it. Replays don't change that.
+- A scenario's times are at most 10^12 ms, which keeps the simulated clock in range.
