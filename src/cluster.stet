@@ -78,6 +78,13 @@ pub fn Cluster.apply(edit self, event: Event) -> List<Decision> {
     (old @nodes)[me].sequencer.log.agreed.is_prefix_of(node.sequencer.log.agreed)
   }
 
+  // Each decision, even in a replay, is the one that the serial run makes.
+  claim every plan: List<Move> {
+    if every node in @nodes { node.sequencer.log.agreed.is_prefix_of(plan) } {
+      every decision in result { decision.is_true(@layout, plan) }
+    }
+  }
+
   var output = Output {}
   match event {
     :request(order) => @nodes[@layout.sites[order.to].owner].request(order, edit output)

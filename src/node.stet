@@ -32,7 +32,7 @@ pub type Node {
 
 // The claims make two promises. If a node is only told of parts that were really proposed, then
 // those are all that it logs and sends. And if it's only told of readings that the serial run of a
-// plan has, then the same goes for those.
+// plan has, then the same goes for those, and for its decisions.
 pub spec fn Message.agrees_with(self, all: Proposals) -> Bool {
   if self is :part(part) { part.is_true(all) } else { true }
 }
@@ -46,7 +46,8 @@ pub spec fn Output.agrees_with(self, all: Proposals) -> Bool {
 }
 
 pub spec fn Output.follows(self, layout: Layout, plan: [Move]) -> Bool {
-  every envelope in @sent { envelope.message.follows(layout, plan) }
+  (every envelope in @sent { envelope.message.follows(layout, plan) })
+    and (every decision in @decisions { decision.is_true(layout, plan) })
 }
 
 // It's this node of this terminal, and its partition has been given every agreed move.

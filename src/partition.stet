@@ -39,8 +39,13 @@ pub spec fn Reading.is_true(self, layout: Layout, plan: [Move]) -> Bool {
   @stack == stack_after(layout, plan, @topic.position, @topic.place)
 }
 
+pub spec fn Decision.is_true(self, layout: Layout, plan: [Move]) -> Bool {
+  plan.get(@position) == @move and @verdict == verdict_at(layout, plan, @position)
+}
+
 pub spec fn Progress.is_true(self, layout: Layout, plan: [Move]) -> Bool {
-  every reading in @readings { reading.is_true(layout, plan) }
+  (every reading in @readings { reading.is_true(layout, plan) })
+    and (every decision in @decisions { decision.is_true(layout, plan) })
 }
 
 // The position of the turn at this index, or of the next move if the turns have run out.
