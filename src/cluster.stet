@@ -1,12 +1,12 @@
 // All the nodes, and the messages between them. A caller chooses what happens next, in any order,
 // but can't forge a message or reach into a node.
 import ./node { Disk, Envelope, Node, Output }
-import ./partition { Decision }
+import ./partition { Decision, idle_has_decided }
 import ./sequencer { Proposals, order_only_grows }
 import ./serial {
   containers_are_kept, copies, limits_are_kept, stack_after, stacks_after, verdict_at,
 }
-import ./terminal { Container, Layout, Move, NodeId, Order, Position, Stack, Verdict }
+import ./terminal { Container, Layout, Move, NodeId, Order, Place, Position, Stack, Verdict }
 
 // Messages are numbered as they're sent.
 pub type MessageId = Size
@@ -226,4 +226,25 @@ pub proof fn same_verdict(cluster: Cluster, one: NodeId, other: NodeId, position
       same_order(cluster, me, leader)
     }
   }
+}
+
+// Once the nodes have settled, the node of each of a move's stacks has decided it, as the serial
+// run does. That goes for the source as much as for the destination.
+pub proof fn both_ends_decide(cluster: Cluster, position: Position, place: Place) {
+  spec plan = cluster.nodes[0].sequencer.log.agreed
+
+  require cluster.nodes.size > 0 and cluster.is_settled()
+  require position < plan.size and plan[position].involves(place)
+  require place < cluster.layout.sites.size
+    and cluster.layout.sites[place].owner < cluster.nodes.size
+
+  spec owner = cluster.nodes[cluster.layout.sites[place].owner]
+  claim owner.partition.verdicts.get(position) == verdict_at(cluster.layout, plan, position)
+
+  prove every me in 0..cluster.nodes.size { cluster.nodes[me].sequencer.log.agreed == plan } by {
+    same_order(cluster, me, 0)
+    same_order(cluster, 0, me)
+  }
+
+  idle_has_decided(owner.partition, plan, position, place)
 }

@@ -53,6 +53,7 @@ pub spec fn Output.follows(self, layout: Layout, plan: [Move]) -> Bool {
 // It's this node of this terminal, and its partition has been given every agreed move.
 pub spec fn Node.is_ready(self, layout: Layout, me: Int) -> Bool {
   @partition.layout == layout
+    and @partition.me == me
     and @sequencer.me == me
     and @sequencer.node_count == layout.node_count
     and @partition.admitted == @sequencer.log.agreed.size

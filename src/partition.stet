@@ -25,12 +25,16 @@ data Record { stack: Stack, turns: Deque<Turn> = Deque() }
 
 pub type Partition {
   pub readonly layout: Layout,
+  pub readonly me: NodeId,
   pub readonly admitted: Size = 0,  // How many of the agreed moves it has been given.
   pub readonly verdicts: Map<Position, Verdict> = Map(),
   records: Map<Place, Record>,
   // Its own readings are never dropped, since a peer that crashes will ask for them again.
   readings: Map<(Position, Place), Stack> = Map(),
 }
+  claim every place, site in @layout.sites {
+    if site.owner == @me { @records.has(place) }
+  }
 
 // The claims below are about any `plan`, which stands for all the moves that will ever be agreed.
 // They say that if a partition is given only that plan's moves and true readings, then it holds and
@@ -72,6 +76,35 @@ pub spec fn Partition.follows(self, plan: [Move]) -> Bool {
   (every place, record in @records { record.follows(@layout, plan, place, @admitted) })
     and (every key, stack in @readings { stack == stack_after(@layout, plan, key.0, key.1) })
     and (every position, verdict in @verdicts { verdict == verdict_at(@layout, plan, position) })
+    and @skips_none(plan)
+}
+
+spec fn is_for(plan: [Move], position: Int, place: Int) -> Bool {
+  plan.get(position) is some(move) and move.involves(place)
+}
+
+// A stack's moves are decided up to its first turn, and it has none between one turn and the next.
+spec fn Partition.skips_none(self, plan: [Move]) -> Bool {
+  every place, record in @records {
+    (every position in 0..record.position(0, @admitted) {
+      if is_for(plan, position, place) { @verdicts.has(position) }
+    })
+      and every at in 0..record.turns.size {
+        every position in record.turns[at].position + 1..record.position(at + 1, @admitted) {
+          not is_for(plan, position, place)
+        }
+      }
+  }
+}
+
+// An idle partition has decided each move that it was given for one of its stacks.
+pub proof fn idle_has_decided(partition: Partition, plan: [Move], position: Int, place: Int) {
+  require partition.follows(plan) and partition.is_idle()
+  require 0 <= position < partition.admitted and position < plan.size
+  require plan[position].involves(place)
+  require partition.layout.sites.get(place) is some(site) and site.owner == partition.me
+
+  claim partition.verdicts.get(position) == verdict_at(partition.layout, plan, position)
 }
 
 spec fn Partition.is_turn(self, place: Place, turn: Turn) -> Bool {
@@ -79,7 +112,7 @@ spec fn Partition.is_turn(self, place: Place, turn: Turn) -> Bool {
 }
 
 pub fn Partition.new(layout: Layout, me: NodeId) -> Partition {
-  claim result.layout == layout and result.admitted == 0
+  claim result.layout == layout and result.me == me and result.admitted == 0
   claim every plan: List<Move> { result.follows(plan) }
 
   var records = Map<Place, Record>()
@@ -87,7 +120,7 @@ pub fn Partition.new(layout: Layout, me: NodeId) -> Partition {
     if site.owner == me { records[place] = Record { stack: site.start } }
   }
 
-  Partition { layout, records }
+  Partition { layout, me, records }
 }
 
 fn partner_of(move: Move, place: Place) -> Place {

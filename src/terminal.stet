@@ -23,6 +23,8 @@ pub data Order { request: Size, attempt: Size = 1, container: Container, to: Pla
 // An order, with where its container was seen and all that was in that stack at the time.
 pub data Move { order: Order, from: Place, predicted: Stack }
 
+pub spec fn Move.involves(self, place: Int) -> Bool { place == @from or place == @order.to }
+
 pub type Verdict =
   | accepted
   | stale          // The source isn't as predicted, so the order has to be resubmitted.
