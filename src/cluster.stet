@@ -14,11 +14,26 @@ pub type MessageId = Size
 pub type Cluster {
   pub readonly layout: Layout,
   pub readonly nodes: List<Node>,
+  pub readonly requests: Map<Size, Order> = Map(),  // All that have been handed in, by number.
   pub readonly in_flight: Map<MessageId, Envelope> = Map(),
   pub readonly sent_count: Size = 0,
 }
   claim @nodes.size == @layout.node_count
   claim every me, node in @nodes { node.is_ready(@layout, me) }
+
+  // Each request is with the node of its destination, and no node has any other.
+  claim every me, node in @nodes {
+    every order in node.desk.requests {
+      @requests.get(order.request) == order and @layout.sites.get(order.to)?.owner == me
+    }
+  }
+
+  claim every number, order in @requests {
+    order.request == number
+      and @layout.sites.get(order.to) is some(site)
+      and @nodes.get(site.owner) is some(node)
+      and node.desk.requests.has(order)
+  }
 
   // Whatever is proposed from here on, every log and message agrees with it.
   claim every all: Proposals {
@@ -53,7 +68,7 @@ pub data Outcome {
 }
 
 pub fn Cluster.new(layout: Layout) -> Cluster {
-  claim result.layout == layout
+  claim result.layout == layout and result.requests.is_empty()
 
   var nodes = List<Node>(), output = Output {}
   for me in 0..layout.node_count {
@@ -71,6 +86,8 @@ pub fn Cluster.new(layout: Layout) -> Cluster {
 
 // Returns the decisions that the event led to.
 pub fn Cluster.apply(edit self, event: Event) -> List<Decision> {
+  require if event is :request(order) { order.attempt == 1 and not @requests.has(order.request) }
+
   claim @layout == old @layout
 
   // No event, not even a crash, takes back a move that a node has agreed.
@@ -87,7 +104,10 @@ pub fn Cluster.apply(edit self, event: Event) -> List<Decision> {
 
   var output = Output {}
   match event {
-    :request(order) => @nodes[@layout.sites[order.to].owner].request(order, edit output)
+    :request(order) => {
+      @requests[order.request] = order
+      @nodes[@layout.sites[order.to].owner].request(order, edit output)
+    }
     :deliver(id) => {
       envelope = take_message(edit @in_flight, id)
       @nodes[envelope.to].receive(envelope.from, envelope.message, edit output)

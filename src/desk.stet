@@ -1,6 +1,7 @@
 // Sees a node's requests through: it finds each container, proposes the move, and starts again if
 // the move turns out to be stale. A request goes to the node that holds its destination, which is
 // sure to work out the verdict for itself.
+import ./attempts { attempts_rise, is_requested, may_precede }
 import ./partition { Decision }
 import ./terminal { Move, Order }
 
@@ -8,36 +9,86 @@ type Stage = locating | proposed
 
 data Job { order: Order, stage: Stage }
 
-pub type Desk { jobs: Map<Size, Job> = Map() }  // The open requests, by number.
+pub type Desk {
+  pub readonly requests: List<Order> = [],  // All that it has been handed.
+  jobs: Map<Size, Job> = Map(),             // The open requests, by number.
+  // The moves that it has passed on to be proposed, apart from those that a crash lost.
+  pub readonly adopted: ProofOnly<List<Move>> = proof_only([]),
+}
+  claim every order in @requests { order.attempt == 1 }
+  claim is_in_order(@adopted, @requests)
+  claim every request, job in @jobs {
+    job.order.request == request and is_requested(job.order, @requests) and job.is_latest(@adopted)
+  }
+
+// Each move is for one of the requests, and no attempt is repeated.
+pub spec fn is_in_order(moves: [Move], requests: [Order]) -> Bool {
+  attempts_rise(moves) and every move in moves { is_requested(move.order, requests) }
+}
+
+// No later attempt has been adopted, and nor has this one while its container is being located.
+spec fn Job.is_latest(self, adopted: [Move]) -> Bool {
+  every move in adopted {
+    may_precede(move.order, @order) or (move.order == @order and @stage == :proposed)
+  }
+}
 
 // Rebuilds a desk from the node's logs. Requests that had ended are open again until the replay
 // reaches their verdicts.
-pub fn Desk.recover(requests: [Order], proposals: [List<Move>]) -> Desk {
-  var desk = Desk {}
-  for order in requests { desk.open(order) }
-  for moves in proposals {
-    for move in moves {
-      desk.jobs[move.order.request] = Job { order: move.order, stage: :proposed }
+pub fn Desk.recover(take requests: List<Order>, proposals: [List<Move>]) -> Desk {
+  proved require every order in requests { order.attempt == 1 }
+  proved require is_in_order(proposals.flat_map(moves => moves), requests)
+  claim result.requests == old requests and result.adopted == proposals.flat_map(moves => moves)
+
+  var jobs = Map<Size, Job>()
+  for order in requests {
+    invariant every request, job in jobs {
+      job.order.request == request and is_requested(job.order, requests)
     }
+
+    jobs[order.request] = Job { order, stage: :locating }
   }
 
-  desk
+  adopted = proposals.flat_map(moves => moves)
+  for at, move in adopted {
+    invariant every request, job in jobs {
+      job.order.request == request
+        and is_requested(job.order, requests)
+        and job.is_latest(adopted[..at])
+    }
+
+    jobs[move.order.request] = Job { order: move.order, stage: :proposed }
+  }
+
+  Desk { requests, jobs, adopted: proof_only(adopted) }
 }
 
-pub fn Desk.open(edit self, order: Order) { @jobs[order.request] = Job { order, stage: :locating } }
+pub fn Desk.open(edit self, order: Order) {
+  proved require order.attempt == 1 and every other in @requests { other.request != order.request }
+  claim @requests == old @requests + [order] and @adopted == old @adopted
+
+  @requests.push(order)
+  @jobs[order.request] = Job { order, stage: :locating }
+}
 
 // Takes an answer to a search, and returns whether to propose it. Only the first answer for each
 // attempt counts.
 pub fn Desk.adopt(edit self, move: Move) -> Bool {
+  claim @requests == old @requests
+  claim @adopted == if result { old @adopted + [move] } else { old @adopted }
+
   edit job = @jobs.get(move.order.request) else return false
   if job != Job { order: move.order, stage: :locating } { return false }
   job.stage = :proposed
+  @adopted = proof_only(@adopted + [move])
   true
 }
 
 // Takes a verdict, and returns the next attempt if the move has to be resubmitted. A replay repeats
 // the verdicts on earlier attempts, which are ignored.
 pub fn Desk.conclude(edit self, decision: Decision) -> Order? {
+  claim @requests == old @requests and @adopted == old @adopted
+
   // Only a stale move is resubmitted.
   claim if result is not none { decision.verdict == :stale }
 
@@ -49,7 +100,7 @@ pub fn Desk.conclude(edit self, decision: Decision) -> Order? {
   }
 
   next = Order { ..order, attempt: order.attempt + 1 }
-  @open(next)
+  @jobs[order.request] = Job { order: next, stage: :locating }
   next
 }
 

@@ -1,6 +1,6 @@
 // The rules that each node follows. A step takes one event, changes the node, and lists the
 // messages to send. Its writes to the disk come before any of those leave.
-import ./desk { Desk }
+import ./desk { Desk, is_in_order }
 import ./partition { Decision, Partition, Progress, Reading, Topic }
 import ./sequencer { Log, Part, Proposals, Sequencer, Slot }
 import ./terminal { Container, Layout, Move, NodeId, Order, Place }
@@ -22,13 +22,19 @@ pub data Output { sent: List<Envelope> = [], decisions: List<Decision> = [] }
 // All that survives a crash. It has only inputs, and no stacks, readings or verdicts.
 pub data Disk { requests: List<Order> = [], log: Log = Log {} }
 
+spec fn Disk.is_sound(self) -> Bool {
+  (every order in @requests { order.attempt == 1 })
+    and is_in_order(@log.proposals.flat_map(moves => moves), @requests)
+}
+
 pub type Node {
   pub readonly sequencer: Sequencer,
   pub readonly partition: Partition,
-  desk: Desk,
-  requests: List<Order>,
+  pub readonly desk: Desk,
   arrivals: Arrivals,
 }
+  // It proposes the moves that its desk adopts, and no others.
+  claim @sequencer.submitted() == @desk.adopted
 
 // The claims make two promises. If a node is only told of parts that were really proposed, then
 // those are all that it logs and sends. And if it's only told of readings that the serial run of a
@@ -82,6 +88,8 @@ fn Arrivals.at_start(layout: Layout, me: NodeId) -> Arrivals {
 // Starts a node, with an empty disk or the one that a crash left. It replays the logged batches on
 // the first stacks, and asks at once for all the readings that those need.
 pub fn Node.start(layout: Layout, me: NodeId, take disk: Disk, edit output: Output) -> Node {
+  proved require disk.is_sound()
+  claim result.desk.requests == old disk.requests
   claim result.is_ready(layout, me) and result.sequencer.log == old disk.log
   claim every all: Proposals {
     if (old disk.log).follows(all, layout.node_count) { result.sequencer.follows(all) }
@@ -99,7 +107,6 @@ pub fn Node.start(layout: Layout, me: NodeId, take disk: Disk, edit output: Outp
 
   var node = Node {
     desk: Desk.recover(disk.requests, disk.log.proposals),
-    requests: disk.requests,
     sequencer: Sequencer(me, layout.node_count, disk.log),
     partition: Partition(layout, me),
     arrivals: Arrivals.at_start(layout, me),
@@ -110,9 +117,17 @@ pub fn Node.start(layout: Layout, me: NodeId, take disk: Disk, edit output: Outp
   node
 }
 
-pub fn Node.disk(self) -> Disk { Disk { requests: @requests, log: @sequencer.log } }
+pub fn Node.disk(self) -> Disk {
+  claim result.is_sound()
+  claim result.requests == @desk.requests and result.log == @sequencer.log
+
+  Disk { requests: @desk.requests, log: @sequencer.log }
+}
 
 pub fn Node.request(edit self, order: Order, edit output: Output) {
+  proved require order.attempt == 1
+  proved require every other in @desk.requests { other.request != order.request }
+  claim @desk.requests == old @desk.requests + [order]
   claim identical(@sequencer, old @sequencer) and identical(@partition, old @partition)
   claim every all: Proposals {
     if (old output).agrees_with(all) { output.agrees_with(all) }
@@ -122,7 +137,6 @@ pub fn Node.request(edit self, order: Order, edit output: Output) {
     if (old output).follows(@partition.layout, plan) { output.follows(@partition.layout, plan) }
   }
 
-  @requests.push(order)
   @desk.open(order)
   @broadcast(:search(order), edit output)
 }
@@ -133,6 +147,7 @@ pub fn Node.receive(edit self, from: NodeId, message: Message, edit output: Outp
   }
 
   // Nothing that it has logged ever changes.
+  claim @desk.requests == old @desk.requests
   claim (old @sequencer.log.agreed).is_prefix_of(@sequencer.log.agreed)
   claim every all: Proposals {
     if @sequencer.fits(all) { (old @sequencer).fits(all) }
@@ -193,6 +208,7 @@ fn Node.find(self, order: Order) -> Move? {
 
 // Gives the partition the agreed moves that it hasn't had.
 fn Node.catch_up(edit self, edit output: Output) {
+  claim @desk.requests == old @desk.requests
   claim identical(@sequencer, old @sequencer) and @partition.layout == old @partition.layout
   claim @partition.admitted == max(old @partition.admitted, @sequencer.log.agreed.size)
   claim every all: Proposals {
@@ -222,6 +238,7 @@ fn Node.catch_up(edit self, edit output: Output) {
 }
 
 fn Node.follow_up(edit self, progress: Progress, edit output: Output) {
+  claim @desk.requests == old @desk.requests
   claim identical(@sequencer, old @sequencer) and identical(@partition, old @partition)
   claim every all: Proposals {
     if (old output).agrees_with(all) { output.agrees_with(all) }

@@ -71,6 +71,11 @@ pub spec fn Sequencer.follows(self, all: Proposals) -> Bool {
     and every slot, moves in @parts { moves == proposed(all, slot.author, slot.epoch) }
 }
 
+// The moves that it has proposed, and then those that are waiting for its next part.
+pub spec fn Sequencer.submitted(self) -> [Move] {
+  @log.proposals.flat_map(moves => moves) + @waiting
+}
+
 pub fn Sequencer.new(me: NodeId, node_count: Size, take log: Log) -> Sequencer {
   Sequencer { me, node_count, opened: log.proposals.size, log }
 }
@@ -84,6 +89,7 @@ pub fn Sequencer.submit(edit self, take move: Move) { @waiting.push(move) }
 // only opens when some node has a move, so an idle terminal is silent.
 pub fn Sequencer.propose(edit self) -> Part? {
   claim @me == old @me and @node_count == old @node_count and @log.agreed == old @log.agreed
+  claim @submitted() == (old self).submitted()
   claim every all: Proposals {
     if (old self).follows(all) { @follows(all) }
   }
@@ -123,7 +129,7 @@ pub fn Sequencer.recall(edit self, epoch: Size) -> Part? {
 
 // Logs the next batch and returns true, if all its parts are here.
 pub fn Sequencer.agree(edit self) -> Bool {
-  claim @me == old @me and @node_count == old @node_count
+  claim @me == old @me and @node_count == old @node_count and @submitted() == (old self).submitted()
   claim @log.proposals == old @log.proposals and (old @log.agreed).is_prefix_of(@log.agreed)
   claim every all: Proposals {
     if (old self).follows(all) { @follows(all) }
