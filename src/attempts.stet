@@ -11,9 +11,20 @@ pub spec fn may_precede(earlier: Order, later: Order) -> Bool {
   earlier.request != later.request or earlier.attempt < later.attempt
 }
 
+pub spec fn may_all_precede(earlier: [Move], later: [Move]) -> Bool {
+  every one in earlier {
+    every other in later { may_precede(one.order, other.order) }
+  }
+}
+
 // Each request's attempts are in order, and none of them is there twice.
 pub spec fn attempts_rise(moves: [Move]) -> Bool {
   every later in 0..moves.size {
     every earlier in 0..later { may_precede(moves[earlier].order, moves[later].order) }
   }
+}
+
+pub proof fn rise_when_joined(earlier: [Move], later: [Move]) {
+  claim attempts_rise(earlier + later)
+    == (attempts_rise(earlier) and attempts_rise(later) and may_all_precede(earlier, later))
 }

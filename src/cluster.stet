@@ -1,8 +1,11 @@
 // All the nodes, and the messages between them. A caller chooses what happens next, in any order,
 // but can't forge a message or reach into a node.
+import ./attempts { attempts_rise, is_requested }
 import ./node { Disk, Envelope, Node, Output }
 import ./partition { Decision, idle_has_decided }
-import ./sequencer { Proposals, order_only_grows }
+import ./sequencer {
+  Proposals, can_be_merged, order_merges_proposals, order_only_grows, proposed_by,
+}
 import ./serial {
   containers_are_kept, copies, limits_are_kept, stack_after, stacks_after, verdict_at,
 }
@@ -267,4 +270,44 @@ pub proof fn both_ends_decide(cluster: Cluster, position: Position, place: Place
   }
 
   idle_has_decided(owner.partition, plan, position, place)
+}
+
+// Every agreed move was adopted by the desk of one node, and no attempt is agreed twice.
+proof fn agreed_was_adopted(cluster: Cluster, me: NodeId) {
+  require me < cluster.nodes.size
+
+  spec agreed = cluster.nodes[me].sequencer.log.agreed
+  claim attempts_rise(agreed)
+  claim every move in agreed {
+    any author in 0..cluster.nodes.size { cluster.nodes[author].desk.adopted.has(move) }
+  }
+
+  spec all = cluster.nodes.map(node => node.sequencer.log.proposals)
+  prove every author in 0..all.size {
+    proposed_by(all, author).is_prefix_of(cluster.nodes[author].desk.adopted)
+  }
+
+  prove every author in 0..all.size {
+    every move in proposed_by(all, author) {
+      cluster.requests.get(move.order.request) is some(order)
+        and cluster.layout.sites.get(order.to)?.owner == author
+    }
+  }
+
+  prove can_be_merged(all)
+  order_merges_proposals(all, cluster.nodes[me].sequencer.epoch())
+}
+
+// At any moment, each agreed move has the number, the container and the destination of a request
+// that was handed in.
+pub proof fn only_requests_are_agreed(cluster: Cluster, me: NodeId) {
+  require me < cluster.nodes.size
+
+  claim every move in cluster.nodes[me].sequencer.log.agreed {
+    cluster.requests.get(move.order.request) is some(request)
+      and request.container == move.order.container
+      and request.to == move.order.to
+  }
+
+  agreed_was_adopted(cluster, me)
 }

@@ -1,6 +1,9 @@
 // How the nodes agree on batches. In each epoch every node proposes one part, which may be empty,
 // and the epoch's batch is those parts in node order. A part is logged before it's sent and never
 // changes, so no two nodes can put together different batches.
+part proofs/merging
+
+import ./attempts { attempts_rise, may_all_precede, rise_when_joined }
 import ./terminal { Move, NodeId }
 
 // Names one node's part of one epoch's batch.
