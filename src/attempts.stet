@@ -1,6 +1,7 @@
 // What it means for each request to be tried until it has one outcome. The nodes never run any of
 // this.
-import ./terminal { Move, Order }
+import ./serial { verdict_at }
+import ./terminal { Layout, Move, Order }
 
 // It has the number, the container and the destination of one of the requests.
 pub spec fn is_requested(order: Order, requests: [Order]) -> Bool {
@@ -27,4 +28,32 @@ pub spec fn attempts_rise(moves: [Move]) -> Bool {
 pub proof fn rise_when_joined(earlier: [Move], later: [Move]) {
   claim attempts_rise(earlier + later)
     == (attempts_rise(earlier) and attempts_rise(later) and may_all_precede(earlier, later))
+}
+
+pub spec fn went_stale(layout: Layout, plan: [Move], request: Int, attempt: Int) -> Bool {
+  any position in 0..plan.size {
+    plan[position].order.request == request
+      and plan[position].order.attempt == attempt
+      and verdict_at(layout, plan, position) == :stale
+  }
+}
+
+// Each attempt before this one is in the plan, and is stale there.
+pub spec fn is_due(layout: Layout, plan: [Move], order: Order) -> Bool {
+  every attempt in 1..order.attempt { went_stale(layout, plan, order.request, attempt) }
+}
+
+pub spec fn are_due(layout: Layout, plan: [Move], moves: [Move]) -> Bool {
+  every move in moves { is_due(layout, plan, move.order) }
+}
+
+// The move at this position is for the request, and is accepted or else rejected for good.
+pub spec fn is_outcome_of(layout: Layout, plan: [Move], position: Int, request: Int) -> Bool {
+  plan.get(position) is some(move)
+    and move.order.request == request
+    and verdict_at(layout, plan, position) != :stale
+}
+
+pub spec fn has_ended(layout: Layout, plan: [Move], request: Int) -> Bool {
+  any position in 0..plan.size { is_outcome_of(layout, plan, position, request) }
 }

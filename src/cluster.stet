@@ -1,6 +1,6 @@
 // All the nodes, and the messages between them. A caller chooses what happens next, in any order,
 // but can't forge a message or reach into a node.
-import ./attempts { attempts_rise, is_requested }
+import ./attempts { are_due, attempts_rise, has_ended, is_outcome_of, went_stale }
 import ./node { Disk, Envelope, Node, Output }
 import ./partition { Decision, idle_has_decided }
 import ./sequencer {
@@ -46,10 +46,11 @@ pub type Cluster {
     }
   }
 
-  // Whatever is agreed from here on, every stack, verdict and message is as its serial run has it.
+  // Whatever is agreed from here on, every stack, verdict, resubmission and message is as its
+  // serial run has it.
   claim every plan: List<Move> {
     if every node in @nodes { node.sequencer.log.agreed.is_prefix_of(plan) } {
-      (every node in @nodes { node.partition.follows(plan) })
+      (every node in @nodes { node.follows(plan) })
         and (every _, envelope in @in_flight { envelope.message.follows(@layout, plan) })
     }
   }
@@ -76,7 +77,7 @@ pub fn Cluster.new(layout: Layout) -> Cluster {
   var nodes = List<Node>(), output = Output {}
   for me in 0..layout.node_count {
     invariant every plan: List<Move> {
-      output.follows(layout, plan) and every node in nodes { node.partition.follows(plan) }
+      output.follows(layout, plan) and every node in nodes { node.follows(plan) }
     }
 
     nodes.push(Node.start(layout, me, Disk {}, edit output))
@@ -92,6 +93,16 @@ pub fn Cluster.apply(edit self, event: Event) -> List<Decision> {
   require if event is :request(order) { order.attempt == 1 and not @requests.has(order.request) }
 
   claim @layout == old @layout
+
+  // `requests` has those that were handed in, and no others.
+  claim every number: Size {
+    @requests.get(number)
+      == if event is :request(order) and order.request == number {
+        order
+      } else {
+        (old @requests).get(number)
+      }
+  }
 
   // No event, not even a crash, takes back a move that a node has agreed.
   claim every me, node in @nodes {
@@ -176,13 +187,7 @@ pub fn Cluster.outcome(self) -> Outcome {
     if site.start.size <= site.limit { result.stacks[place].size <= site.limit }
   }
 
-  prove every me in 0..@nodes.size {
-    @nodes[me].sequencer.log.agreed == @nodes[0].sequencer.log.agreed
-  } by {
-    same_order(self, me, 0)
-    same_order(self, 0, me)
-  }
-
+  proof settled_alike(self)
   log = @nodes[0].sequencer.log
   var verdicts = List<Verdict>(), stacks = List<Stack>()
   for position, move in log.agreed {
@@ -231,6 +236,22 @@ pub proof fn same_order(cluster: Cluster, behind: NodeId, ahead: NodeId) {
   )
 }
 
+// Once the nodes have settled, they all have the same moves.
+proof fn settled_alike(cluster: Cluster) {
+  require cluster.nodes.size > 0 and cluster.is_settled()
+
+  claim every node in cluster.nodes {
+    node.sequencer.log.agreed == cluster.nodes[0].sequencer.log.agreed
+  }
+
+  prove every me in 0..cluster.nodes.size {
+    cluster.nodes[me].sequencer.log.agreed == cluster.nodes[0].sequencer.log.agreed
+  } by {
+    same_order(cluster, me, 0)
+    same_order(cluster, 0, me)
+  }
+}
+
 // At any moment, two nodes that have decided a move have the same verdict on it.
 pub proof fn same_verdict(cluster: Cluster, one: NodeId, other: NodeId, position: Position) {
   require one < cluster.nodes.size and other < cluster.nodes.size
@@ -264,11 +285,7 @@ pub proof fn both_ends_decide(cluster: Cluster, position: Position, place: Place
   spec owner = cluster.nodes[cluster.layout.sites[place].owner]
   claim owner.partition.verdicts.get(position) == verdict_at(cluster.layout, plan, position)
 
-  prove every me in 0..cluster.nodes.size { cluster.nodes[me].sequencer.log.agreed == plan } by {
-    same_order(cluster, me, 0)
-    same_order(cluster, 0, me)
-  }
-
+  settled_alike(cluster)
   idle_has_decided(owner.partition, plan, position, place)
 }
 
@@ -310,4 +327,61 @@ pub proof fn only_requests_are_agreed(cluster: Cluster, me: NodeId) {
   }
 
   agreed_was_adopted(cluster, me)
+}
+
+// At any moment, a request that's agreed again was stale each time before. So none is carried out
+// twice, or tried again after it was rejected. `leader` has the longest log, which starts with each
+// of the others.
+pub proof fn only_stale_moves_return(
+  cluster: Cluster,
+  leader: NodeId,
+  earlier: Position,
+  later: Position,
+) {
+  spec plan = cluster.nodes[leader].sequencer.log.agreed
+
+  require leader < cluster.nodes.size
+  require every node in cluster.nodes {
+    node.sequencer.epoch() <= cluster.nodes[leader].sequencer.epoch()
+  }
+
+  require earlier < later < plan.size and plan[earlier].order.request == plan[later].order.request
+
+  claim verdict_at(cluster.layout, plan, earlier) == :stale
+
+  prove every me in 0..cluster.nodes.size {
+    cluster.nodes[me].sequencer.log.agreed.is_prefix_of(plan)
+  } by {
+    same_order(cluster, me, leader)
+  }
+
+  agreed_was_adopted(cluster, leader)
+  prove are_due(cluster.layout, plan, plan)
+  prove plan[earlier].order.attempt >= 1
+  prove went_stale(cluster.layout, plan, plan[earlier].order.request, plan[earlier].order.attempt)
+}
+
+// Once the nodes have settled, every request that was handed in has exactly one outcome.
+pub proof fn one_outcome_each(cluster: Cluster, request: Size) {
+  require cluster.nodes.size > 0 and cluster.is_settled() and cluster.requests.has(request)
+
+  spec plan = cluster.nodes[0].sequencer.log.agreed
+  claim has_ended(cluster.layout, plan, request)
+  claim every later in 0..plan.size {
+    every earlier in 0..later {
+      not (is_outcome_of(cluster.layout, plan, earlier, request)
+        and is_outcome_of(cluster.layout, plan, later, request))
+    }
+  }
+
+  settled_alike(cluster)
+  prove every later in 0..plan.size {
+    every earlier in 0..later {
+      if plan[earlier].order.request == plan[later].order.request {
+        verdict_at(cluster.layout, plan, earlier) == :stale
+      }
+    }
+  } by {
+    only_stale_moves_return(cluster, 0, earlier, later)
+  }
 }

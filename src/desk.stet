@@ -1,9 +1,11 @@
 // Sees a node's requests through: it finds each container, proposes the move, and starts again if
 // the move turns out to be stale. A request goes to the node that holds its destination, which is
 // sure to work out the verdict for itself.
-import ./attempts { attempts_rise, is_requested, may_precede }
+import ./attempts {
+  are_due, attempts_rise, has_ended, is_due, is_requested, went_stale, may_precede,
+}
 import ./partition { Decision }
-import ./terminal { Move, Order }
+import ./terminal { Layout, Move, Order }
 
 type Stage = locating | proposed
 
@@ -33,15 +35,31 @@ spec fn Job.is_latest(self, adopted: [Move]) -> Bool {
   }
 }
 
+// It has only tried a request again, or closed it, as the serial run of the plan calls for.
+pub spec fn Desk.follows(self, layout: Layout, plan: [Move]) -> Bool {
+  are_due(layout, plan, @adopted)
+    and (every _, job in @jobs { is_due(layout, plan, job.order) })
+    and every order in @requests {
+      @jobs.has(order.request) or has_ended(layout, plan, order.request)
+    }
+}
+
 // Rebuilds a desk from the node's logs. Requests that had ended are open again until the replay
 // reaches their verdicts.
 pub fn Desk.recover(take requests: List<Order>, proposals: [List<Move>]) -> Desk {
   proved require every order in requests { order.attempt == 1 }
   proved require is_in_order(proposals.flat_map(moves => moves), requests)
   claim result.requests == old requests and result.adopted == proposals.flat_map(moves => moves)
+  claim every layout: Layout {
+    every plan: List<Move> {
+      if are_due(layout, plan, result.adopted) { result.follows(layout, plan) }
+    }
+  }
 
   var jobs = Map<Size, Job>()
-  for order in requests {
+  for at, order in requests {
+    invariant every done in requests[..at] { jobs.has(done.request) }
+    invariant every _, job in jobs { job.order.attempt == 1 }
     invariant every request, job in jobs {
       job.order.request == request and is_requested(job.order, requests)
     }
@@ -51,6 +69,11 @@ pub fn Desk.recover(take requests: List<Order>, proposals: [List<Move>]) -> Desk
 
   adopted = proposals.flat_map(moves => moves)
   for at, move in adopted {
+    invariant every order in requests { jobs.has(order.request) }
+    invariant every _, job in jobs {
+      job.order.attempt == 1 or any other in adopted { other.order == job.order }
+    }
+
     invariant every request, job in jobs {
       job.order.request == request
         and is_requested(job.order, requests)
@@ -66,6 +89,11 @@ pub fn Desk.recover(take requests: List<Order>, proposals: [List<Move>]) -> Desk
 pub fn Desk.open(edit self, order: Order) {
   proved require order.attempt == 1 and every other in @requests { other.request != order.request }
   claim @requests == old @requests + [order] and @adopted == old @adopted
+  claim every layout: Layout {
+    every plan: List<Move> {
+      if (old self).follows(layout, plan) { @follows(layout, plan) }
+    }
+  }
 
   @requests.push(order)
   @jobs[order.request] = Job { order, stage: :locating }
@@ -76,6 +104,11 @@ pub fn Desk.open(edit self, order: Order) {
 pub fn Desk.adopt(edit self, move: Move) -> Bool {
   claim @requests == old @requests
   claim @adopted == if result { old @adopted + [move] } else { old @adopted }
+  claim every layout: Layout {
+    every plan: List<Move> {
+      if (old self).follows(layout, plan) { @follows(layout, plan) }
+    }
+  }
 
   edit job = @jobs.get(move.order.request) else return false
   if job != Job { order: move.order, stage: :locating } { return false }
@@ -88,6 +121,13 @@ pub fn Desk.adopt(edit self, move: Move) -> Bool {
 // the verdicts on earlier attempts, which are ignored.
 pub fn Desk.conclude(edit self, decision: Decision) -> Order? {
   claim @requests == old @requests and @adopted == old @adopted
+  claim every layout: Layout {
+    every plan: List<Move> {
+      if (old self).follows(layout, plan) and decision.is_true(layout, plan) {
+        @follows(layout, plan)
+      }
+    }
+  }
 
   // Only a stale move is resubmitted.
   claim if result is not none { decision.verdict == :stale }

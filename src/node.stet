@@ -1,5 +1,6 @@
 // The rules that each node follows. A step takes one event, changes the node, and lists the
 // messages to send. Its writes to the disk come before any of those leave.
+import ./attempts { are_due }
 import ./desk { Desk, is_in_order }
 import ./partition { Decision, Partition, Progress, Reading, Topic }
 import ./sequencer { Log, Part, Proposals, Sequencer, Slot }
@@ -56,6 +57,14 @@ pub spec fn Output.follows(self, layout: Layout, plan: [Move]) -> Bool {
     and (every decision in @decisions { decision.is_true(layout, plan) })
 }
 
+pub spec fn Node.follows(self, plan: [Move]) -> Bool {
+  @partition.follows(plan) and @desk.follows(@partition.layout, plan)
+}
+
+spec fn Disk.follows(self, layout: Layout, plan: [Move]) -> Bool {
+  @log.agreed.is_prefix_of(plan) and are_due(layout, plan, @log.proposals.flat_map(moves => moves))
+}
+
 // It's this node of this terminal, and its partition has been given every agreed move.
 pub spec fn Node.is_ready(self, layout: Layout, me: Int) -> Bool {
   @partition.layout == layout
@@ -100,8 +109,8 @@ pub fn Node.start(layout: Layout, me: NodeId, take disk: Disk, edit output: Outp
   }
 
   claim every plan: List<Move> {
-    if (old output).follows(layout, plan) and (old disk.log.agreed).is_prefix_of(plan) {
-      output.follows(layout, plan) and result.partition.follows(plan)
+    if (old output).follows(layout, plan) and (old disk).follows(layout, plan) {
+      output.follows(layout, plan) and result.follows(plan)
     }
   }
 
@@ -120,6 +129,11 @@ pub fn Node.start(layout: Layout, me: NodeId, take disk: Disk, edit output: Outp
 pub fn Node.disk(self) -> Disk {
   claim result.is_sound()
   claim result.requests == @desk.requests and result.log == @sequencer.log
+  claim every plan: List<Move> {
+    if @follows(plan) and @sequencer.log.agreed.is_prefix_of(plan) {
+      result.follows(@partition.layout, plan)
+    }
+  }
 
   Disk { requests: @desk.requests, log: @sequencer.log }
 }
@@ -135,6 +149,10 @@ pub fn Node.request(edit self, order: Order, edit output: Output) {
 
   claim every plan: List<Move> {
     if (old output).follows(@partition.layout, plan) { output.follows(@partition.layout, plan) }
+  }
+
+  claim every plan: List<Move> {
+    if (old self).follows(plan) { @follows(plan) }
   }
 
   @desk.open(order)
@@ -165,9 +183,9 @@ pub fn Node.receive(edit self, from: NodeId, message: Message, edit output: Outp
   claim every plan: List<Move> {
     if (old output).follows(@partition.layout, plan)
         and @sequencer.log.agreed.is_prefix_of(plan)
-        and (old @partition).follows(plan)
+        and (old self).follows(plan)
         and message.follows(@partition.layout, plan) {
-      output.follows(@partition.layout, plan) and @partition.follows(plan)
+      output.follows(@partition.layout, plan) and @follows(plan)
     }
   }
 
@@ -218,8 +236,8 @@ fn Node.catch_up(edit self, edit output: Output) {
   claim every plan: List<Move> {
     if (old output).follows(@partition.layout, plan)
         and @sequencer.log.agreed.is_prefix_of(plan)
-        and (old @partition).follows(plan) {
-      output.follows(@partition.layout, plan) and @partition.follows(plan)
+        and (old self).follows(plan) {
+      output.follows(@partition.layout, plan) and @follows(plan)
     }
   }
 
@@ -247,6 +265,12 @@ fn Node.follow_up(edit self, progress: Progress, edit output: Output) {
   claim every plan: List<Move> {
     if (old output).follows(@partition.layout, plan) and progress.is_true(@partition.layout, plan) {
       output.follows(@partition.layout, plan)
+    }
+  }
+
+  claim every plan: List<Move> {
+    if (old @desk).follows(@partition.layout, plan) and progress.is_true(@partition.layout, plan) {
+      @desk.follows(@partition.layout, plan)
     }
   }
 
