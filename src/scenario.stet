@@ -1,9 +1,36 @@
 // Reads a scenario: the terminal, and the moves and crashes to put it through.
 import ./simulation { Crash, Millis, Request, Script }
-import ./terminal { Layout, Order, Site, Stack }
+import ./terminal { Container, Layout, Order, Site, Stack }
 
 // Each list of names is indexed by the number that the script uses.
 pub data Scenario { script: Script, nodes: List<Text>, places: List<Text>, containers: List<Text> }
+
+// Each container starts in exactly one place, and each stack starts on a node and within its limit.
+pub spec fn is_valid_start(sites: [Site], node_count: Int, container_count: Int) -> Bool {
+  (every site in sites { site.owner < node_count and site.start.size <= site.limit })
+    and every container: Container {
+      sites.sum(site => site.start.count_of(container)) == Int(container < container_count)
+    }
+}
+
+// Each is a first attempt with a number of its own, for a container and a place that exist.
+pub spec fn are_valid(requests: [Request], container_count: Int, place_count: Int) -> Bool {
+  every number, request in requests {
+    request.order.request == number
+      and request.order.attempt == 1
+      and request.order.container < container_count
+      and request.order.to < place_count
+  }
+}
+
+pub spec fn Scenario.is_valid(self) -> Bool {
+  layout = @script.layout
+  layout.node_count == @nodes.size > 0
+    and layout.sites.size == @places.size
+    and is_valid_start(layout.sites, @nodes.size, @containers.size)
+    and are_valid(@script.requests, @containers.size, @places.size)
+    and every crash in @script.crashes { crash.node < @nodes.size }
+}
 
 pub data Mistake { line: Int?, message: Text }
 
@@ -11,8 +38,11 @@ type Problem { message: Text }
 
 // Numbers the names of one kind, in the order that they're declared.
 type Names { kind: Text, numbers: Map<Text, Size> = Map() }
+  claim every _, number in @numbers { number < @numbers.size }
 
 fn Names.declare(edit self, name: Str) -> Size {
+  claim if succeeds { result == old @numbers.size and @numbers.size == result + 1 }
+
   if name.chars.any(char => char.is_unsafe_to_print()) {
     fail Problem { message: "the name of a {@kind} has a control character" }
   }
@@ -39,9 +69,28 @@ type Reader {
   crashes: List<Crash> = [],
 }
 
+// A line that's refused may leave this false, but then the reader isn't used again.
+spec fn Reader.is_valid(self) -> Bool {
+  @sites.size == @places.numbers.size
+    and is_valid_start(@sites, @nodes.numbers.size, @containers.numbers.size)
+    and are_valid(@requests, @containers.numbers.size, @sites.size)
+    and every crash in @crashes { crash.node < @nodes.numbers.size }
+}
+
 pub fn parse(text: Str) -> Scenario {
+  claim if succeeds { result.is_valid() }
+
+  // No container can get into two places under two numbers.
+  claim if succeeds {
+    every later in 0..result.containers.size {
+      every earlier in 0..later { result.containers[earlier] != result.containers[later] }
+    }
+  }
+
   var reader = Reader {}
   for index, line in text.trim_prefix("\u{feff}").lines() {
+    invariant reader.is_valid()
+
     (statement, _) = line.cut('#')
     reader.read(statement.words().list()) catch problem {
       fail Mistake { line: index + 1, message: problem.message }
@@ -66,6 +115,8 @@ pub fn parse(text: Str) -> Scenario {
 }
 
 fn Reader.read(edit self, words: [Str]) {
+  claim if succeeds and (old self).is_valid() { @is_valid() }
+
   match words {
     [] => {}
     ["node", name] => _ = @nodes.declare(name)
@@ -98,6 +149,8 @@ table expected_form(first_word: Str) -> Str {
 
 // A stack belongs to the last node that was declared.
 fn Reader.add_stack(edit self, name: Str, height: Str, contents: [Str]) {
+  claim if succeeds and (old self).is_valid() { @is_valid() }
+
   owner = Size.of(@nodes.numbers.size - 1)
     else fail Problem { message: "a stack has to come after its node" }
   limit = parse_height(height) else fail Problem { message: "{height} isn't a stack's height" }
@@ -107,7 +160,16 @@ fn Reader.add_stack(edit self, name: Str, height: Str, contents: [Str]) {
 
   _ = @places.declare(name)
   var start = Stack()
-  for container in contents { start.push(@containers.declare(container)) }
+  spec first = @containers.numbers.size
+  for container in contents {
+    invariant @containers.numbers.size == first + start.size
+    invariant every number: Container {
+      start.count_of(number) == Int(first <= number < first + start.size)
+    }
+
+    start.push(@containers.declare(container))
+  }
+
   @sites.push(Site { owner, limit, start })
 }
 

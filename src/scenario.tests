@@ -1,3 +1,6 @@
+import random
+import ./samples
+
 const terminal_text = "node ship\nstack BAY max 2 holds A B\nnode yard\nstack Y max 3\n"
 
 test "a scenario is read, with its comments, blank lines and CR LFs" {
@@ -15,6 +18,12 @@ test "a scenario is read, with its comments, blank lines and CR LFs" {
     places: ["BAY", "Y"],
     containers: ["A", "B"],
   }
+}
+
+test "every valid scenario is read as it was written" (seed: Int) {
+  var rng = random.new(seed)
+  given = samples.random_scenario(edit rng)
+  expect parse(samples.text_of(given)) == given
 }
 
 // What's wrong with a fifth line.

@@ -1,0 +1,55 @@
+// Random scenarios, and the text that a user would write for them.
+import random
+import ./model
+import ./scenario { Scenario }
+import ./simulation { Crash, Request, Script }
+
+// Its times are close together and in no order, so they tie, and outages overlap.
+pub fn random_scenario(edit rng: random.Rng) -> Scenario {
+  var layout = model.random_layout(edit rng), container_count = 0
+
+  // A scenario lists its stacks node by node, and numbers its containers as they appear.
+  layout.sites.sort_by(site => site.owner)
+  for edit site in layout.sites {
+    site.start = List.filled_by(site.start.size, at => Size(container_count + at))
+    container_count += site.start.size
+  }
+
+  requests = List.filled_by(rng.below(12), number => {
+    Request { at: 10 * rng.below(20), order: model.random_order(edit rng, layout, number) }
+  })
+
+  crashes = List.filled_by(rng.below(4), _ => {
+    Crash { at: 10 * rng.below(25), node: rng.below(layout.node_count), outage: 10 * rng.below(8) }
+  })
+
+  Scenario {
+    nodes: List.filled_by(layout.node_count, node => "n{node}"),
+    places: List.filled_by(layout.sites.size, place => "s{place}"),
+    containers: List.filled_by(container_count, container => "c{container}"),
+    script: Script { layout, requests, crashes },
+  }
+}
+
+pub fn text_of(given: Scenario) -> Text {
+  var text = ""
+  for node, name in given.nodes {
+    text.add("node {name}\n")
+    for place, site in given.script.layout.sites {
+      if site.owner != node { continue }
+      contents = site.start.map(container => given.containers[container]).join(" ")
+      text.add("stack {given.places[place]} max {site.limit}")
+      text.add(if contents == "" { "\n" } else { " holds {contents}\n" })
+    }
+  }
+
+  for Request { at, order } in given.script.requests {
+    text.add("at {at} move {given.containers[order.container]} to {given.places[order.to]}\n")
+  }
+
+  for Crash { at, node, outage } in given.script.crashes {
+    text.add("at {at} crash {given.nodes[node]} for {outage}\n")
+  }
+
+  text
+}
