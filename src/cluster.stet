@@ -164,8 +164,9 @@ pub fn Cluster.is_settled(self) -> Bool {
 pub fn Cluster.outcome(self) -> Outcome {
   require @nodes.size > 0 and @is_settled()
 
-  // Every node has agreed these moves, and the results are those of running them one at a time.
+  // Every node has agreed these batches, and the results are those of running them one at a time.
   claim every node in @nodes { node.sequencer.log.agreed == result.moves }
+  claim every node in @nodes { node.sequencer.log.batch_ends == result.batch_ends }
   claim result.verdicts.size == result.moves.size
   claim every position, verdict in result.verdicts {
     verdict == verdict_at(@layout, result.moves, position)
@@ -217,13 +218,18 @@ pub fn Cluster.outcome(self) -> Outcome {
   Outcome { moves: log.agreed, batch_ends: log.batch_ends, verdicts, stacks }
 }
 
-// At any moment, a node has the same moves in the same order as any that's further ahead.
+// At any moment, a node has the same moves, in the same order and the same batches, as any that's
+// further ahead.
 pub proof fn same_order(cluster: Cluster, behind: NodeId, ahead: NodeId) {
   require behind < cluster.nodes.size and ahead < cluster.nodes.size
   require cluster.nodes[behind].sequencer.epoch() <= cluster.nodes[ahead].sequencer.epoch()
 
   claim cluster.nodes[behind].sequencer.log.agreed.is_prefix_of(
     cluster.nodes[ahead].sequencer.log.agreed
+  )
+
+  claim cluster.nodes[behind].sequencer.log.batch_ends.is_prefix_of(
+    cluster.nodes[ahead].sequencer.log.batch_ends
   )
 
   // Both orders are made of the parts that are in the nodes' logs now.
@@ -236,16 +242,18 @@ pub proof fn same_order(cluster: Cluster, behind: NodeId, ahead: NodeId) {
   )
 }
 
-// Once the nodes have settled, they all have the same moves.
+// Once the nodes have settled, they all have the same batches.
 proof fn settled_alike(cluster: Cluster) {
   require cluster.nodes.size > 0 and cluster.is_settled()
 
   claim every node in cluster.nodes {
     node.sequencer.log.agreed == cluster.nodes[0].sequencer.log.agreed
+      and node.sequencer.log.batch_ends == cluster.nodes[0].sequencer.log.batch_ends
   }
 
   prove every me in 0..cluster.nodes.size {
     cluster.nodes[me].sequencer.log.agreed == cluster.nodes[0].sequencer.log.agreed
+      and cluster.nodes[me].sequencer.log.batch_ends == cluster.nodes[0].sequencer.log.batch_ends
   } by {
     same_order(cluster, me, 0)
     same_order(cluster, 0, me)

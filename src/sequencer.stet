@@ -66,6 +66,7 @@ pub spec fn Sequencer.fits(self, all: Proposals) -> Bool {
 
 pub spec fn Log.follows(self, all: Proposals, node_count: Int) -> Bool {
   @agreed == order_of(all, node_count, @batch_ends.size)
+    and every epoch, end in @batch_ends { end == order_of(all, node_count, epoch + 1).size }
 }
 
 // What it has heard and agreed is as `all` has it.
