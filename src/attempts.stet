@@ -47,13 +47,9 @@ pub spec fn are_due(layout: Layout, plan: [Move], moves: [Move]) -> Bool {
   every move in moves { is_due(layout, plan, move.order) }
 }
 
-// The move at this position is for the request, and is accepted or else rejected for good.
-pub spec fn is_outcome_of(layout: Layout, plan: [Move], position: Int, request: Int) -> Bool {
-  plan.get(position) is some(move)
-    and move.order.request == request
-    and verdict_at(layout, plan, position) != :stale
-}
-
+// A move for the request is accepted, or else rejected for good.
 pub spec fn has_ended(layout: Layout, plan: [Move], request: Int) -> Bool {
-  any position in 0..plan.size { is_outcome_of(layout, plan, position, request) }
+  any position in 0..plan.size {
+    plan[position].order.request == request and verdict_at(layout, plan, position) != :stale
+  }
 }

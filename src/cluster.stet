@@ -1,6 +1,6 @@
 // All the nodes, and the messages between them. A caller chooses what happens next, in any order,
 // but can't forge a message or reach into a node.
-import ./attempts { are_due, attempts_rise, has_ended, is_outcome_of, went_stale }
+import ./attempts { are_due, attempts_rise, has_ended, went_stale }
 import ./node { Disk, Envelope, Node, Output }
 import ./partition { Decision, idle_has_decided }
 import ./sequencer {
@@ -69,6 +69,46 @@ pub data Outcome {
   batch_ends: List<Size>,
   verdicts: List<Verdict>,
   stacks: List<Stack>,
+}
+
+// Its verdicts and stacks are those of running its moves one at a time.
+pub spec fn Outcome.is_serial(self, layout: Layout) -> Bool {
+  @verdicts.size == @moves.size
+    and (every position, verdict in @verdicts { verdict == verdict_at(layout, @moves, position) })
+    and @stacks.size == layout.sites.size
+    and every place, stack in @stacks { stack == stack_after(layout, @moves, @moves.size, place) }
+}
+
+// Each container is in as many places as at the start, and no stack has grown past its limit.
+pub spec fn Outcome.is_harmless(self, layout: Layout) -> Bool {
+  (every container: Container {
+    @stacks.sum(stack => stack.count_of(container))
+      == layout.sites.sum(site => site.start.count_of(container))
+  })
+    and every place, site in layout.sites {
+      @stacks.get(place) is some(stack)
+        and if site.start.size <= site.limit { stack.size <= site.limit }
+    }
+}
+
+// Some move for this request was accepted, or else rejected for good.
+pub spec fn Outcome.concludes(self, request: Int) -> Bool {
+  any position in 0..@moves.size {
+    @moves[position].order.request == request
+      and @verdicts.get(position) is some(verdict)
+      and verdict != :stale
+  }
+}
+
+// Every move for a request is stale, unless it's the last.
+pub spec fn Outcome.repeats_only_stale(self) -> Bool {
+  every later in 0..@moves.size {
+    every earlier in 0..later {
+      if @moves[earlier].order.request == @moves[later].order.request {
+        @verdicts.get(earlier) == :stale
+      }
+    }
+  }
 }
 
 pub fn Cluster.new(layout: Layout) -> Cluster {
@@ -167,31 +207,26 @@ pub fn Cluster.outcome(self) -> Outcome {
   // Every node has agreed these batches, and the results are those of running them one at a time.
   claim every node in @nodes { node.sequencer.log.agreed == result.moves }
   claim every node in @nodes { node.sequencer.log.batch_ends == result.batch_ends }
-  claim result.verdicts.size == result.moves.size
-  claim every position, verdict in result.verdicts {
-    verdict == verdict_at(@layout, result.moves, position)
+  claim result.is_serial(@layout)
+
+  // No container is lost or in two places, and no stack has grown past its limit.
+  claim result.is_harmless(@layout)
+
+  // Every move was requested, and every request has exactly one outcome.
+  claim every move in result.moves {
+    @requests.get(move.order.request) is some(request) and move.is_for(request)
   }
 
-  claim result.stacks.size == @layout.sites.size
-  claim every place, stack in result.stacks {
-    stack == stack_after(@layout, result.moves, result.moves.size, place)
-  }
-
-  // No container is lost, or in two places.
-  claim every container: Container {
-    result.stacks.sum(stack => stack.count_of(container))
-      == @layout.sites.sum(site => site.start.count_of(container))
-  }
-
-  // No stack has grown past its limit.
-  claim every place, site in @layout.sites {
-    if site.start.size <= site.limit { result.stacks[place].size <= site.limit }
-  }
+  claim every number, _ in @requests { result.concludes(number) }
+  claim result.repeats_only_stale()
 
   proof settled_alike(self)
   log = @nodes[0].sequencer.log
   var verdicts = List<Verdict>(), stacks = List<Stack>()
   for position, move in log.agreed {
+    invariant verdicts.size == position
+    invariant every at, verdict in verdicts { verdict == verdict_at(@layout, log.agreed, at) }
+
     owner = @nodes[@layout.sites[move.order.to].owner]
     verdicts.push(owner.partition.verdicts.get(position) else panic("an idle node has decided"))
   }
@@ -213,6 +248,21 @@ pub fn Cluster.outcome(self) -> Outcome {
     }
   } by {
     limits_are_kept(@layout, log.agreed, log.agreed.size, place)
+  }
+
+  proof only_requests_are_agreed(self, 0)
+  prove every number, _ in @requests { has_ended(@layout, log.agreed, number) } by {
+    every_request_ends(self, number)
+  }
+
+  prove every later in 0..log.agreed.size {
+    every earlier in 0..later {
+      if log.agreed[earlier].order.request == log.agreed[later].order.request {
+        verdicts[earlier] == :stale
+      }
+    }
+  } by {
+    only_stale_moves_return(self, 0, earlier, later)
   }
 
   Outcome { moves: log.agreed, batch_ends: log.batch_ends, verdicts, stacks }
@@ -329,9 +379,7 @@ pub proof fn only_requests_are_agreed(cluster: Cluster, me: NodeId) {
   require me < cluster.nodes.size
 
   claim every move in cluster.nodes[me].sequencer.log.agreed {
-    cluster.requests.get(move.order.request) is some(request)
-      and request.container == move.order.container
-      and request.to == move.order.to
+    cluster.requests.get(move.order.request) is some(request) and move.is_for(request)
   }
 
   agreed_was_adopted(cluster, me)
@@ -369,27 +417,11 @@ pub proof fn only_stale_moves_return(
   prove went_stale(cluster.layout, plan, plan[earlier].order.request, plan[earlier].order.attempt)
 }
 
-// Once the nodes have settled, every request that was handed in has exactly one outcome.
-pub proof fn one_outcome_each(cluster: Cluster, request: Size) {
+// Once the nodes have settled, every request that was handed in has an outcome.
+proof fn every_request_ends(cluster: Cluster, request: Size) {
   require cluster.nodes.size > 0 and cluster.is_settled() and cluster.requests.has(request)
 
-  spec plan = cluster.nodes[0].sequencer.log.agreed
-  claim has_ended(cluster.layout, plan, request)
-  claim every later in 0..plan.size {
-    every earlier in 0..later {
-      not (is_outcome_of(cluster.layout, plan, earlier, request)
-        and is_outcome_of(cluster.layout, plan, later, request))
-    }
-  }
+  claim has_ended(cluster.layout, cluster.nodes[0].sequencer.log.agreed, request)
 
   settled_alike(cluster)
-  prove every later in 0..plan.size {
-    every earlier in 0..later {
-      if plan[earlier].order.request == plan[later].order.request {
-        verdict_at(cluster.layout, plan, earlier) == :stale
-      }
-    }
-  } by {
-    only_stale_moves_return(cluster, 0, earlier, later)
-  }
 }

@@ -4,7 +4,8 @@ import io
 import system
 import ./report
 import ./scenario
-import ./simulation { Conditions, Delay, Percent }
+import ./simulation { Conditions, Delay, Percent, answers }
+import ./terminal { Container }
 
 // Simulates a container terminal whose nodes agree on batches of moves, and run them with no commit
 // vote. Reads the scenario from FILE, or else from standard input.
@@ -39,6 +40,25 @@ fn complain(exit_code: u8, message: Str) -> u8 {
 }
 
 fn main() -> u8 {
+  // What's reported is a serial run of the scenario that was read, with one outcome for each
+  // request.
+  claim before report.render(shown, run) {
+    (any scenario.parse(_) returned read { read == shown })
+      and run.outcome.is_serial(shown.script.layout)
+      and answers(run.outcome, shown.script.requests)
+  }
+
+  // In that, each of its containers is in exactly one place, and no stack is over its limit.
+  claim before report.render(shown, run) {
+    (every container: Container {
+      run.outcome.stacks.sum(stack => stack.count_of(container))
+        == Int(container < shown.containers.size)
+    })
+      and every place, site in shown.script.layout.sites {
+        run.outcome.stacks.get(place) is some(stack) and stack.size <= site.limit
+      }
+  }
+
   options = cli.read<Options>("yard") catch e { return cli.report(e) }
   input = io.reader_or_stdin(options.file?.path()).read_all() catch e { return complain(2, "{e}") }
   text = input.utf8() else return complain(1, "the scenario isn't UTF-8")

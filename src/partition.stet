@@ -79,7 +79,7 @@ pub spec fn Partition.follows(self, plan: [Move]) -> Bool {
     and @skips_none(plan)
 }
 
-spec fn is_for(plan: [Move], position: Int, place: Int) -> Bool {
+spec fn has_move_for(plan: [Move], position: Int, place: Int) -> Bool {
   plan.get(position) is some(move) and move.involves(place)
 }
 
@@ -87,11 +87,11 @@ spec fn is_for(plan: [Move], position: Int, place: Int) -> Bool {
 spec fn Partition.skips_none(self, plan: [Move]) -> Bool {
   every place, record in @records {
     (every position in 0..record.position(0, @admitted) {
-      if is_for(plan, position, place) { @verdicts.has(position) }
+      if has_move_for(plan, position, place) { @verdicts.has(position) }
     })
       and every at in 0..record.turns.size {
         every position in record.turns[at].position + 1..record.position(at + 1, @admitted) {
-          not is_for(plan, position, place)
+          not has_move_for(plan, position, place)
         }
       }
   }

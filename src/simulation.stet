@@ -12,6 +12,8 @@ pub type Percent = Int where 0 <= it <= 99  // At 100, nothing would ever arrive
 
 pub data Request { at: Millis, order: Order }
 pub data Crash { at: Millis, node: NodeId, outage: Millis }
+
+// A request's number is its position in the list.
 pub data Script { layout: Layout, requests: List<Request>, crashes: List<Crash> = [] }
 
 pub data Conditions {
@@ -74,8 +76,20 @@ const longest_retry_wait = 3_600_000
 
 fn is_sooner(a: Due, b: Due) -> Bool { (a.at, a.number) < (b.at, b.number) }
 
+// Each move is for one of the requests, and each request ends with exactly one outcome.
+pub spec fn answers(outcome: Outcome, requests: [Request]) -> Bool {
+  (every move in outcome.moves {
+    any request in requests { move.is_for(request.order) }
+  })
+    and (every request in requests { outcome.concludes(request.order.request) })
+    and outcome.repeats_only_stale()
+}
+
 // Runs until nothing is left to happen.
 pub fn run(script: Script, conditions: Conditions) -> Run {
+  claim result.outcome.is_serial(script.layout) and result.outcome.is_harmless(script.layout)
+  claim answers(result.outcome, script.requests)
+
   var simulation = Simulation {
     cluster: Cluster(script.layout),
     conditions,
@@ -90,6 +104,10 @@ pub fn run(script: Script, conditions: Conditions) -> Run {
     simulation.route_messages()
   }
 
+  if not were_handed_in(script.requests, simulation.cluster) {
+    panic("the nodes are handed the script's requests, and no others")
+  }
+
   outcome = simulation.cluster.outcome()
   done_at = List.filled_by(outcome.moves.size, position => {
     move = outcome.moves[position]
@@ -100,6 +118,11 @@ pub fn run(script: Script, conditions: Conditions) -> Run {
   })
 
   Run { outcome, done_at, counts: simulation.counts, trace: simulation.trace }
+}
+
+fn were_handed_in(requests: [Request], cluster: Cluster) -> Bool {
+  requests.all(request => cluster.requests.get(request.order.request) == request.order)
+    and cluster.requests.all((number, order) => requests.get(number)?.order == order)
 }
 
 fn Simulation.plan(edit self, script: Script) {

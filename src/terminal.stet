@@ -25,6 +25,12 @@ pub data Move { order: Order, from: Place, predicted: Stack }
 
 pub spec fn Move.involves(self, place: Int) -> Bool { place == @from or place == @order.to }
 
+pub spec fn Move.is_for(self, request: Order) -> Bool {
+  @order.request == request.request
+    and @order.container == request.container
+    and @order.to == request.to
+}
+
 pub type Verdict =
   | accepted
   | stale          // The source isn't as predicted, so the order has to be resubmitted.
