@@ -90,13 +90,7 @@ pub fn run(script: Script, conditions: Conditions) -> Run {
   claim result.outcome.is_serial(script.layout) and result.outcome.is_harmless(script.layout)
   claim answers(result.outcome, script.requests)
 
-  var simulation = Simulation {
-    cluster: Cluster(script.layout),
-    conditions,
-    rng: random.new(conditions.seed),
-    hosts: List.filled(script.layout.node_count, Host {}),
-  }
-
+  var simulation = Simulation(script.layout, conditions)
   simulation.plan(script)
   while simulation.agenda.pop(is_sooner) is some(due) {
     simulation.now = due.at
@@ -123,6 +117,15 @@ pub fn run(script: Script, conditions: Conditions) -> Run {
 fn were_handed_in(requests: [Request], cluster: Cluster) -> Bool {
   requests.all(request => cluster.requests.get(request.order.request) == request.order)
     and cluster.requests.all((number, order) => requests.get(number)?.order == order)
+}
+
+fn Simulation.new(layout: Layout, conditions: Conditions) -> Simulation {
+  Simulation {
+    cluster: Cluster(layout),
+    conditions,
+    rng: random.new(conditions.seed),
+    hosts: List.filled(layout.node_count, Host {}),
+  }
 }
 
 fn Simulation.plan(edit self, script: Script) {

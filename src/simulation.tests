@@ -1,4 +1,6 @@
 import ./model
+import ./node { Envelope }
+import ./samples
 import ./terminal { Site }
 
 // Node 0 holds container 0, and each of the other two has an empty stack.
@@ -67,4 +69,81 @@ test "a seed repeats its run, and another seed doesn't" {
   rough = Conditions { loss: 20, repeats: 20, random_crashes: 3, is_traced: true }
   expect run(script, rough) == run(script, rough)
   expect run(script, rough).trace != run(script, Conditions { ..rough, seed: 2 }).trace
+}
+
+// Takes a run's actions one by one, and follows each message from the cluster's side. It counts as
+// lost any that the nodes sent to each other and never got.
+fn watched_counts(script: Script, conditions: Conditions) -> Counts {
+  var simulation = Simulation(script.layout, conditions), counts = Counts {}
+  var sent_at = List<Int>(), delivered = 0
+  simulation.plan(script)
+  while simulation.agenda.pop(is_sooner) is some(due) {
+    expect due.at >= simulation.now
+    simulation.now = due.at
+    if due.action is :arrive(id) {
+      Envelope { from, to, .. } = simulation.cluster.in_flight[id]
+      delay = due.at - sent_at[id]
+      expect if from == to { delay == 0 } else { 1 <= delay <= conditions.max_delay }
+      if from != to and simulation.is_up(to) { delivered += 1 }
+    }
+
+    if due.action is :crash(node) and simulation.is_up(node) { counts.crashes += 1 }
+    simulation.perform(due.action)
+    first_copy = simulation.cluster.sent_count
+    for id in sent_at.size..first_copy {
+      envelope = simulation.cluster.in_flight[id]
+      if envelope.from != envelope.to { counts.sent += 1 }
+    }
+
+    simulation.route_messages()
+    counts.repeated += simulation.cluster.sent_count - first_copy
+    sent_at.grow_to(simulation.cluster.sent_count, due.at)
+  }
+
+  expect simulation.cluster.in_flight.is_empty()
+  counts.sent += counts.repeated
+  counts.lost = counts.sent - delivered
+  counts
+}
+
+test "no message is late, and the counts are of what happened to the messages" (seed: Int) {
+  var rng = random.new(seed)
+  script = samples.random_scenario(edit rng).script
+  conditions = Conditions {
+    seed,
+    max_delay: 1 + rng.below(20),
+    loss: 30 * rng.below(3),
+    repeats: 30 * rng.below(3),
+    random_crashes: u16(rng.below(3)),
+  }
+
+  expect run(script, conditions).counts == watched_counts(script, conditions)
+}
+
+// When node 1 asks again, if node 0 has its container and is down for this long.
+fn times_of_retries(outage: Millis, max_delay: Delay) -> List<Int> {
+  var simulation = Simulation(three_nodes, Conditions { max_delay }), times = List<Int>()
+  simulation.plan(Script {
+    layout: three_nodes,
+    requests: [request_for(0, 1, 0)],
+    crashes: [Crash { at: 0, node: 0, outage }],
+  })
+
+  while simulation.agenda.pop(is_sooner) is some(due) and due.at < outage {
+    sent = simulation.cluster.sent_count
+    simulation.now = due.at
+    simulation.perform(due.action)
+    if due.action is :ring(_) and simulation.cluster.sent_count > sent { times.push(due.at) }
+    simulation.route_messages()
+  }
+
+  times
+}
+
+test "a stuck node asks again after a round trip, and then less and less often, up to an hour" {
+  max_delay = each(1, 10, 500)
+  times = times_of_retries(100_000_000, max_delay)
+  waits = List.filled_by(times.size - 1, at => times[at + 1] - times[at])
+  expect times[0] == 2 * max_delay + 1 and waits[0] == times[0]
+  expect waits.is_sorted() and waits.last() == 3_600_000
 }
