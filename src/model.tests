@@ -1,7 +1,7 @@
 // A plain terminal on one machine, to compare runs with. It calls none of the nodes' code.
 import random
 import ./cluster { Outcome }
-import ./terminal { Layout, Order, Site, Stack, Verdict }
+import ./terminal { Layout, Order, Place, Site, Stack, Verdict }
 
 // A few short stacks on up to four nodes, so that moves often meet. Some nodes may have none.
 pub fn random_layout(edit rng: random.Rng) -> Layout {
@@ -26,9 +26,13 @@ pub fn random_order(edit rng: random.Rng, layout: Layout, request: Size) -> Orde
 // Checks rules 2, 4, 5 and 6 of NOTES.md.
 pub fn check_outcome(layout: Layout, requests: [Order], outcome: Outcome) {
   var stacks: List<Stack> = layout.sites.map(site => site.start), verdicts = List<Verdict>()
+  var held = Set<(Place, Stack)>()
   for move in outcome.moves {
     Order { container, to, .. } = move.order
-    expect move.predicted.has(container)
+
+    // A prediction is something that the stack has really held, so a stale one has changed since.
+    for place, stack in stacks { held.add((place, stack)) }
+    expect move.predicted.has(container) and held.has((move.from, move.predicted))
     verdict: Verdict = if stacks[move.from] != move.predicted {
       :stale
     } else if stacks[to].has(container) {
