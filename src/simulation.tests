@@ -92,6 +92,7 @@ fn watched_counts(script: Script, conditions: Conditions) -> Counts {
     first_copy = simulation.cluster.sent_count
     for id in sent_at.size..first_copy {
       envelope = simulation.cluster.in_flight[id]
+      expect simulation.is_up(envelope.from)
       if envelope.from != envelope.to { counts.sent += 1 }
     }
 
@@ -106,7 +107,7 @@ fn watched_counts(script: Script, conditions: Conditions) -> Counts {
   counts
 }
 
-test "no message is late, and the counts are of what happened to the messages" (seed: Int) {
+test "no message is late or from a node that's down, and each is counted" (seed: Int) {
   var rng = random.new(seed)
   script = samples.random_scenario(edit rng).script
   conditions = Conditions {
