@@ -25,11 +25,6 @@ pub spec fn attempts_rise(moves: [Move]) -> Bool {
   }
 }
 
-pub proof fn rise_when_joined(earlier: [Move], later: [Move]) {
-  claim attempts_rise(earlier + later)
-    == (attempts_rise(earlier) and attempts_rise(later) and may_all_precede(earlier, later))
-}
-
 pub spec fn went_stale(layout: Layout, plan: [Move], request: Int, attempt: Int) -> Bool {
   any position in 0..plan.size {
     plan[position].order.request == request

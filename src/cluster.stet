@@ -251,9 +251,7 @@ pub fn Cluster.outcome(self) -> Outcome {
   }
 
   proof only_requests_are_agreed(self, 0)
-  prove every number, _ in @requests { has_ended(@layout, log.agreed, number) } by {
-    every_request_ends(self, number)
-  }
+  prove every number, _ in @requests { has_ended(@layout, log.agreed, number) }
 
   prove every later in 0..log.agreed.size {
     every earlier in 0..later {
@@ -412,16 +410,5 @@ pub proof fn only_stale_moves_return(
   }
 
   agreed_was_adopted(cluster, leader)
-  prove are_due(cluster.layout, plan, plan)
-  prove plan[earlier].order.attempt >= 1
   prove went_stale(cluster.layout, plan, plan[earlier].order.request, plan[earlier].order.attempt)
-}
-
-// Once the nodes have settled, every request that was handed in has an outcome.
-proof fn every_request_ends(cluster: Cluster, request: Size) {
-  require cluster.nodes.size > 0 and cluster.is_settled() and cluster.requests.has(request)
-
-  claim has_ended(cluster.layout, cluster.nodes[0].sequencer.log.agreed, request)
-
-  settled_alike(cluster)
 }

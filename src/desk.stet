@@ -68,17 +68,8 @@ pub fn Desk.recover(take requests: List<Order>, proposals: [List<Move>]) -> Desk
   }
 
   adopted = proposals.flat_map(moves => moves)
-  for at, move in adopted {
+  for move in adopted {
     invariant every order in requests { jobs.has(order.request) }
-    invariant every _, job in jobs {
-      job.order.attempt == 1 or any other in adopted { other.order == job.order }
-    }
-
-    invariant every request, job in jobs {
-      job.order.request == request
-        and is_requested(job.order, requests)
-        and job.is_latest(adopted[..at])
-    }
 
     jobs[move.order.request] = Job { order: move.order, stage: :proposed }
   }

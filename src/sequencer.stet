@@ -3,7 +3,7 @@
 // changes, so no two nodes can put together different batches.
 part proofs/merging
 
-import ./attempts { attempts_rise, may_all_precede, rise_when_joined }
+import ./attempts { attempts_rise, may_all_precede }
 import ./terminal { Move, NodeId }
 
 // Names one node's part of one epoch's batch.

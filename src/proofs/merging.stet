@@ -57,22 +57,8 @@ proof fn merged_was_proposed(all: Proposals, epoch: Int, authors: Int) {
     prove every move in proposed(all, authors - 1, epoch) {
       proposed_before(all, authors - 1, epoch + 1).has(move)
     }
-
-    prove every author in 0..all.size {
-      every move in proposed_so_far(all, author, epoch, authors - 1) {
-        proposed_so_far(all, author, epoch, authors).has(move)
-      }
-    }
-
-    prove every move in proposed(all, authors - 1, epoch) {
-      proposed_so_far(all, authors - 1, epoch, authors).has(move)
-    }
-
-    prove merged(all, epoch, authors)
-      == merged(all, epoch, authors - 1) + proposed(all, authors - 1, epoch)
   } else if epoch > 0 {
     merged_was_proposed(all, epoch - 1, all.size)
-    prove merged(all, epoch, 0) == merged(all, epoch - 1, all.size)
   }
 }
 
@@ -85,10 +71,6 @@ proof fn next_part_may_follow(all: Proposals, epoch: Int, author: Int, other: In
 
   first_parts_come_first(all, other, epochs)
   first_parts_come_first(all, author, epoch + 1)
-  prove attempts_rise(proposed_before(all, author, epoch + 1))
-  rise_when_joined(proposed_before(all, author, epoch), proposed(all, author, epoch))
-  prove every move in proposed(all, author, epoch) { proposed_by(all, author).has(move) }
-  prove every move in proposed_before(all, other, epochs) { proposed_by(all, other).has(move) }
 }
 
 proof fn merged_rises(all: Proposals, epoch: Int, authors: Int) {
@@ -102,24 +84,16 @@ proof fn merged_rises(all: Proposals, epoch: Int, authors: Int) {
     merged_rises(all, epoch, author)
     merged_was_proposed(all, epoch, author)
     next_part_may_follow(all, epoch, author, author, epoch)
+
+    // Each move so far is from an earlier part of this author's, or else is for another request.
     prove every other in 0..all.size {
       may_all_precede(proposed_so_far(all, other, epoch, author), proposed(all, author, epoch))
     } by {
-      next_part_may_follow(
-        all,
-        epoch,
-        author,
-        other,
-        if other < author { epoch + 1 } else { epoch },
-      )
+      spec epochs = if other < author { epoch + 1 } else { epoch }
+      next_part_may_follow(all, epoch, author, other, epochs)
     }
-
-    prove may_all_precede(merged(all, epoch, author), proposed(all, author, epoch))
-    rise_when_joined(merged(all, epoch, author), proposed(all, author, epoch))
-    prove merged(all, epoch, authors) == merged(all, epoch, author) + proposed(all, author, epoch)
   } else if epoch > 0 {
     merged_rises(all, epoch - 1, all.size)
-    prove merged(all, epoch, 0) == merged(all, epoch - 1, all.size)
   }
 }
 
@@ -133,7 +107,6 @@ pub proof fn order_merges_proposals(all: Proposals, epochs: Size) {
 
   merged_rises(all, epochs, 0)
   merged_was_proposed(all, epochs, 0)
-  prove merged(all, epochs, 0) == order_of(all, all.size, epochs)
   prove every author in 0..all.size {
     proposed_before(all, author, epochs).is_prefix_of(proposed_by(all, author))
   } by {
