@@ -38,17 +38,35 @@ src/cluster.stet holds the nodes and the messages in flight, and src/simulation.
 
 ## What's proved
 These are proved of the nodes' own code, for any number of nodes and any order of deliveries, losses, repeats and crashes. The claims are in src/cluster.stet, and src/serial.stet defines running moves one at a time.
-- At every moment, the nodes have the same moves in the same order, though some may be behind. No crash takes back an agreed move.
-- At every moment, any two nodes that have decided a move have the same verdict on it.
-- Once the nodes have settled, the outcomes and the stacks are those of running the agreed moves one at a time.
-- A move is only accepted if its container is on top, and it changes only the tops of stacks.
-- Once the nodes have settled, each container is in as many places as at the start, and no stack that began within its limit is over it.
 
-The proofs take it that a node's log survives a crash, that a crash falls between two of a node's steps, and that no message is corrupted or forged. They say nothing of a run that panics or never settles.
+At every moment:
+- The nodes have the same moves, in the same order and the same batches, though some may be behind. No crash takes back an agreed move.
+- Any two nodes that have decided a move have the same verdict on it. Every decision, even in a replay, is the one that running the agreed moves one at a time gives.
+- A move is only accepted if its container is on top, and it changes only the tops of stacks.
+- Every agreed move has the container and the destination of a request that was handed in.
+- A request is only agreed again if each of its earlier moves is stale. So none is carried out twice, or tried again after it was rejected.
+
+Once the nodes have settled:
+- The source's node and the destination's node have both decided every move.
+- Every request that was handed in has exactly one outcome.
+- The outcomes and the stacks are those of running the agreed moves one at a time.
+- Each container is in as many places as at the start, and no stack that began within its limit is over it.
+
+These are proved of the command, for any input:
+- A scenario that's accepted starts each container in exactly one place, and each stack within its limit. Its moves and crashes name only things that exist (src/scenario.stet).
+- In the run that's passed to the report, each of the scenario's containers ends in exactly one place, no stack is over its limit, and the outcomes and stacks are those of running the agreed moves one at a time (src/main.stet).
+
+The proofs take it that a node's log survives a crash, that a crash falls between two of a node's steps, and that no message is corrupted or forged. They say nothing of a run that panics or never settles, and they stop before the run is put into words.
+
+## What's checked on every run
+If one of these failed, the command would panic and print no report.
+- The simulation hands the nodes each of the scenario's requests once, and no others. src/main.stet's claim of one outcome for each of the scenario's requests relies on this check.
+- The nodes have settled when nothing is left to happen.
 
 ## What's only tested
-- That every run settles, and that both of a move's stacks get to decide it.
-- That each request ends with exactly one outcome, and is tried again after each stale attempt and no other.
+- That every run settles, and doesn't panic.
+- That a move's prediction is something that its stack has really held, and that a request's tries are numbered 1, 2, 3 and so on.
 - That unrelated moves overlap.
-- Reading a scenario, which includes refusing a container that starts in two places.
-- The simulated clock and network, and the printed report. test/large.sh checks the report of 50,000 requests against a serial run of its own.
+- That a valid scenario is accepted and read as it was written, and the messages for one that isn't.
+- The simulated clock and network. src/simulation.tests follows each message of generated runs, to check its delay and the counts, and src/main.tests checks each option against what `--help` says.
+- The printed report. src/report.tests checks the trace, the tables and the summary of generated runs against the scenario and each other. test/large.sh checks the outcomes and stacks of 50,000 requests against a serial run of its own.
