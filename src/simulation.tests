@@ -148,3 +148,15 @@ test "a stuck node asks again after a round trip, and then less and less often, 
   expect times[0] == 2 * max_delay + 1 and waits[0] == times[0]
   expect waits.is_sorted() and waits.last() == 3_600_000
 }
+
+test "a long outage that's over doesn't slow the recovery from a short one" {
+  day = 86_400_000
+  script = Script {
+    layout: three_nodes,
+    requests: [request_for(0, 1, 0), request_for(1, 2, day + 1000), request_for(2, 1, day + 2010)],
+    crashes: [Crash { at: 0, node: 2, outage: day }, Crash { at: day + 2000, node: 2, outage: 50 }],
+  }
+
+  done = run(script, Conditions {})
+  expect done.done_at.last() is some(time) and time <= day + 2200
+}
