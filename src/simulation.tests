@@ -160,3 +160,65 @@ test "a long outage that's over doesn't slow the recovery from a short one" {
   done = run(script, Conditions {})
   expect done.done_at.last() is some(time) and time <= day + 2200
 }
+
+// When a node last got somewhere or had nothing to do, and when it last did that or asked again.
+data Patience { stuck_since: Int = 0, quiet_since: Int = 0 }
+
+// Up to ten outages and bursts of requests, each of which may come just as the last outage ends.
+fn stop_and_go(edit rng: random.Rng) -> Script {
+  var script = Script { layout: model.random_layout(edit rng), requests: [] }, now = 0
+  for _ in 0..rng.below(11) {
+    outage = rng.below(10.pow(1 + rng.below(8)))
+    script.crashes.push(Crash { at: now, node: rng.below(script.layout.node_count), outage })
+    for _ in 0..rng.below(4) {
+      order = model.random_order(edit rng, script.layout, script.requests.size)
+      script.requests.push(Request { at: now + rng.below(100), order })
+    }
+
+    now += outage + rng.below(200)
+  }
+
+  script
+}
+
+test "a node never waits to ask again for longer than it has been stuck, or a round trip" (
+  seed: Int,
+) {
+  var rng = random.new(seed)
+  script = stop_and_go(edit rng)
+  conditions = Conditions {
+    seed,
+    max_delay: 1 + rng.below(20),
+    loss: 20 * rng.below(3),
+    is_traced: true,
+  }
+
+  var simulation = Simulation(script.layout, conditions)
+  var watched = List.filled(script.layout.node_count, Patience {})
+  simulation.plan(script)
+  while simulation.agenda.pop(is_sooner) is some(due) {
+    afresh = Patience { stuck_since: due.at, quiet_since: due.at }
+    for node, edit patience in watched {
+      if not simulation.is_up(node) or simulation.cluster.nodes[node].is_idle() {
+        patience = afresh
+      }
+
+      stuck_for = patience.quiet_since - patience.stuck_since
+      expect due.at - patience.quiet_since
+        <= max(2 * conditions.max_delay + 1, min(stuck_for, 3_600_000))
+    }
+
+    sent = simulation.cluster.sent_count
+    simulation.now = due.at
+    simulation.perform(due.action)
+    if due.action is :ring(node) and simulation.cluster.sent_count > sent {
+      watched[node].quiet_since = due.at
+    }
+
+    for entry in replace(edit simulation.trace, []) {
+      if entry.what is not :requested(_) { watched[entry.node] = afresh }
+    }
+
+    simulation.route_messages()
+  }
+}
