@@ -22,7 +22,7 @@ These hold whatever is delayed, lost or repeated, and whichever nodes crash.
 - A request whose node is down waits, and is handed in when the node restarts. Messages that reach a node while it's down are lost.
 - A message from a node to itself takes no time, and isn't counted or touched by `--loss` or `--repeat`. A repeat counts as sent, and may itself be lost or repeated. The count of lost messages includes those that reached a node while it was down.
 - Outages of one node that overlap count as one crash, so the report may count fewer than `--crashes` asked for. Random crashes begin no later than ten of the longest delays after the last request, and last up to ten.
-- A node asks again for what it lacks after one longest round trip. It waits longer, up to an hour, the longer it has been stuck.
+- A node asks again for what it lacks once every longest round trip. It waits longer, up to an hour, the longer it has been stuck. It stops being stuck when it logs a batch, decides a move or restarts.
 - A move's two stacks act at different moments, so a container can briefly be seen in both or neither. No other move can run on the stack that's behind.
 - A move's "done at" is when both its stacks had first decided it. Replays don't change that.
 - A scenario's times are at most 10^12 ms, which keeps the simulated clock in range.

@@ -54,7 +54,7 @@ data Due { at: Int, number: Size, action: Action }
 data Host {
   outages: Size = 0,  // It's down while any is under way.
   held: List<Order> = [],
-  is_timer_set: Bool = false,
+  ring_at: Int? = none,  // When its timer is set for. A ring at any other time is ignored.
   progress_at: Int = 0,
 }
 
@@ -171,7 +171,7 @@ fn Simulation.perform(edit self, action: Action) {
       @hosts[node].outages -= 1
       if not @is_up(node) { return }
       @record(node, :restarted(@epoch(node)))
-      @hosts[node].progress_at = @now
+      @note_progress(node)
       @step(node, :restart(node))
       for order in replace(edit @hosts[node].held, []) { @hand_in(order) }
     }
@@ -202,27 +202,33 @@ fn Simulation.step(edit self, node: NodeId, event: Event) {
     }
   }
 
-  if @epoch(node) > epoch or not decisions.is_empty() or not @hosts[node].is_timer_set {
-    @hosts[node].progress_at = @now
+  if @epoch(node) > epoch or not decisions.is_empty() or @hosts[node].ring_at is none {
+    @note_progress(node)
   }
-
-  if not @hosts[node].is_timer_set { @set_timer(node) }
 }
 
-// A node waits for more than a round trip, and longer once it has been stuck for a while.
+// The node isn't stuck, so any long wait that it had begun is cut short.
+fn Simulation.note_progress(edit self, node: NodeId) {
+  @hosts[node].progress_at = @now
+  @set_timer(node)
+}
+
+// A node waits for more than a round trip, and longer once it has been stuck for a while. A timer
+// that will ring sooner is left as it is.
 fn Simulation.set_timer(edit self, node: NodeId) {
   stuck_for = @now - @hosts[node].progress_at
   wait = max(2 * @conditions.max_delay + 1, min(stuck_for / 8, longest_retry_wait))
-  @hosts[node].is_timer_set = true
+  if @hosts[node].ring_at is some(time) and time <= @now + wait { return }
+  @hosts[node].ring_at = @now + wait
   @schedule(@now + wait, :ring(node))
 }
 
 fn Simulation.ring(edit self, node: NodeId) {
+  if @hosts[node].ring_at != @now { return }
+  @hosts[node].ring_at = none
   if @is_up(node) and not @cluster.nodes[node].is_idle() {
-    @step(node, :retry(node))
     @set_timer(node)
-  } else {
-    @hosts[node].is_timer_set = false
+    @step(node, :retry(node))
   }
 }
 
