@@ -1,6 +1,6 @@
 #!/bin/sh
-# A message or a timer should cost the same however large the run is. This run takes a second or
-# two if that's so, and about a minute if it isn't.
+# A message or a timer should cost the same however large the run is. Each of these runs is large in
+# one way. It takes a second or two if that's so, and over ten times as long if it isn't.
 set -eu
 failed=0
 
@@ -26,6 +26,17 @@ yard() {
   }'
 }
 
+# One container goes back and forth this many times, and then one of its nodes crashes.
+shuttle() {
+  awk -v requests="$1" 'BEGIN {
+    print "node a\nstack A max 1 holds X\nnode b\nstack B max 1"
+    for (m = 0; m < requests; m++) print "at " m "000000 move X to " (m % 2 ? "A" : "B")
+    print "at " requests "000000 crash b for 5"
+  }'
+}
+
 yard 2 200000 80000 1000 | check "many stacks" 80000 || failed=1
+yard 8 100000 60000 0 | check "large batches" 60000 --loss 20 || failed=1
+shuttle 200000 | check "a long replay" 200000 --loss 40 || failed=1
 
 exit $failed
