@@ -7,21 +7,22 @@ import ./attempts {
 import ./partition { Decision }
 import ./terminal { Layout, Move, Order }
 
-type Stage = locating | proposed
-
-data Job { order: Order, stage: Stage }
-
 pub type Desk {
   pub readonly requests: List<Order> = [],  // All that it has been handed.
-  jobs: Map<Size, Job> = Map(),             // The open requests, by number.
+  jobs: Map<Size, Order> = Map(),           // Each open request's latest attempt, by number.
+  locating: Set<Size> = Set(),              // Those that are still waiting to be proposed.
   // The moves that it has passed on to be proposed, apart from those that a crash lost.
   pub readonly adopted: ProofOnly<List<Move>> = proof_only([]),
 }
   claim every order in @requests { order.attempt == 1 }
   claim is_in_order(@adopted, @requests)
   claim every request, job in @jobs {
-    job.order.request == request and is_requested(job.order, @requests) and job.is_latest(@adopted)
+    job.request == request
+      and is_requested(job, @requests)
+      and is_latest(job, @locating.has(request), @adopted)
   }
+
+  claim every request in @locating { @jobs.has(request) }
 
 // Each move is for one of the requests, and no attempt is repeated.
 pub spec fn is_in_order(moves: [Move], requests: [Order]) -> Bool {
@@ -29,16 +30,16 @@ pub spec fn is_in_order(moves: [Move], requests: [Order]) -> Bool {
 }
 
 // No later attempt has been adopted, and nor has this one while its container is being located.
-spec fn Job.is_latest(self, adopted: [Move]) -> Bool {
+spec fn is_latest(order: Order, is_locating: Bool, adopted: [Move]) -> Bool {
   every move in adopted {
-    may_precede(move.order, @order) or (move.order == @order and @stage == :proposed)
+    may_precede(move.order, order) or (move.order == order and not is_locating)
   }
 }
 
 // It has only tried a request again, or closed it, as the serial run of the plan calls for.
 pub spec fn Desk.follows(self, layout: Layout, plan: [Move]) -> Bool {
   are_due(layout, plan, @adopted)
-    and (every _, job in @jobs { is_due(layout, plan, job.order) })
+    and (every _, job in @jobs { is_due(layout, plan, job) })
     and every order in @requests {
       @jobs.has(order.request) or has_ended(layout, plan, order.request)
     }
@@ -56,25 +57,26 @@ pub fn Desk.recover(take requests: List<Order>, proposals: [List<Move>]) -> Desk
     }
   }
 
-  var jobs = Map<Size, Job>()
+  var jobs = Map<Size, Order>(), locating = Set<Size>()
   for at, order in requests {
     invariant every done in requests[..at] { jobs.has(done.request) }
-    invariant every _, job in jobs { job.order.attempt == 1 }
-    invariant every request, job in jobs {
-      job.order.request == request and is_requested(job.order, requests)
-    }
+    invariant every _, job in jobs { job.attempt == 1 and locating.has(job.request) }
+    invariant every request in locating { jobs.has(request) }
+    invariant every request, job in jobs { job.request == request and is_requested(job, requests) }
 
-    jobs[order.request] = Job { order, stage: :locating }
+    jobs[order.request] = order
+    locating.add(order.request)
   }
 
   adopted = proposals.flat_map(moves => moves)
   for move in adopted {
     invariant every order in requests { jobs.has(order.request) }
 
-    jobs[move.order.request] = Job { order: move.order, stage: :proposed }
+    jobs[move.order.request] = move.order
+    locating.swap_remove(move.order.request)
   }
 
-  Desk { requests, jobs, adopted: proof_only(adopted) }
+  Desk { requests, jobs, locating, adopted: proof_only(adopted) }
 }
 
 pub fn Desk.open(edit self, order: Order) {
@@ -87,7 +89,8 @@ pub fn Desk.open(edit self, order: Order) {
   }
 
   @requests.push(order)
-  @jobs[order.request] = Job { order, stage: :locating }
+  @jobs[order.request] = order
+  @locating.add(order.request)
 }
 
 // Takes an answer to a search, and returns whether to propose it. Only the first answer for each
@@ -101,9 +104,9 @@ pub fn Desk.adopt(edit self, move: Move) -> Bool {
     }
   }
 
-  edit job = @jobs.get(move.order.request) else return false
-  if job != Job { order: move.order, stage: :locating } { return false }
-  job.stage = :proposed
+  order = move.order
+  if @jobs.get(order.request) != order or not @locating.has(order.request) { return false }
+  @locating.swap_remove(order.request)
   @adopted = proof_only(@adopted + [move])
   true
 }
@@ -124,20 +127,21 @@ pub fn Desk.conclude(edit self, decision: Decision) -> Order? {
   claim if result is not none { decision.verdict == :stale }
 
   order = decision.move.order
-  if @jobs.get(order.request) != Job { order, stage: :proposed } { return none }
+  if @jobs.get(order.request) != order or @locating.has(order.request) { return none }
   if decision.verdict != :stale {
     _ = @jobs.swap_remove(order.request)
     return none
   }
 
   next = Order { ..order, attempt: order.attempt + 1 }
-  @jobs[order.request] = Job { order: next, stage: :locating }
+  @jobs[order.request] = next
+  @locating.add(order.request)
   next
 }
 
-// The orders whose containers haven't been found yet.
+// The orders whose containers haven't been found yet, by number.
 pub fn Desk.searches(self) -> List<Order> {
-  @jobs.filter_map((_, job) => if job.stage == :locating { job.order } else { none })
+  @locating.keys().sorted().map(request => @jobs[request])
 }
 
 pub fn Desk.is_idle(self) -> Bool { @jobs.is_empty() }

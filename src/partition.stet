@@ -29,11 +29,16 @@ pub type Partition {
   pub readonly admitted: Size = 0,  // How many of the agreed moves it has been given.
   pub readonly verdicts: Map<Position, Verdict> = Map(),
   records: Map<Place, Record>,
+  busy: Set<Place> = Set(),  // The stacks that have a turn. In a large terminal, few do.
   // Its own readings are never dropped, since a peer that crashes will ask for them again.
   readings: Map<(Position, Place), Stack> = Map(),
 }
   claim every place, site in @layout.sites {
     if site.owner == @me { @records.has(place) }
+  }
+
+  claim every place: Place {
+    @busy.has(place) == (@records.get(place) is some(record) and not record.turns.is_empty())
   }
 
 // The claims below are about any `plan`, which stands for all the moves that will ever be agreed.
@@ -141,12 +146,21 @@ pub fn Partition.admit(edit self, move: Move, edit progress: Progress) {
   }
 
   turn = Turn { position: @admitted, move }
-  if edit @records.get(move.from) is some(source) { source.turns.push_back(turn) }
+  if edit @records.get(move.from) is some(source) {
+    source.turns.push_back(turn)
+    @busy.add(move.from)
+  }
+
   if move.order.to != move.from and edit @records.get(move.order.to) is some(target) {
     target.turns.push_back(turn)
+    @busy.add(move.order.to)
   }
 
   @admitted += 1
+  prove every plan: List<Move> {
+    if (old self).follows(plan) and plan.get(old @admitted) == move { @follows(plan) }
+  }
+
   @advance(move.from, edit progress)
   @advance(move.order.to, edit progress)
 }
@@ -228,6 +242,7 @@ fn Partition.finish(edit self, place: Place, turn: Turn, verdict: Verdict) {
   edit record = @records[place]
   if verdict == :accepted { carry_out(turn.move, place, edit record.stack) }
   record.turns.pop_front()
+  if record.turns.is_empty() { @busy.swap_remove(place) }
   @verdicts[turn.position] = verdict
 }
 
@@ -244,7 +259,8 @@ pub fn Partition.reading(self, topic: Topic) -> Reading? {
 // own, since it's the message that wakes the other stack.
 pub fn Partition.missing(self, depth: Size) -> List<Topic> {
   var topics = List<Topic>()
-  for place, record in @records {
+  for place in @busy.keys().sorted() {
+    record = @records[place]
     for at in 0..min(depth, record.turns.size) {
       turn = record.turns[at]
       other = partner_of(turn.move, place)
@@ -266,4 +282,4 @@ pub fn Partition.stack(self, place: Place) -> read Stack? {
   @records.get(place)?.stack
 }
 
-pub fn Partition.is_idle(self) -> Bool { @records.all((_, record) => record.turns.is_empty()) }
+pub fn Partition.is_idle(self) -> Bool { @busy.is_empty() }

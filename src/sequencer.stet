@@ -140,15 +140,20 @@ pub fn Sequencer.agree(edit self) -> Bool {
   }
 
   epoch = @epoch()
-  var batch = List<Move>()
   if @parts.size < @node_count { return false }
+
+  // This runs after every message, so it copies nothing until it has every part.
+  for author in 0..@node_count {
+    if not @parts.has(Slot { epoch, author }) { return false }
+  }
+
+  var batch = List<Move>()
   for author in 0..@node_count {
     invariant every all: Proposals {
       if @follows(all) { batch == batch_of(all, epoch, author) }
     }
 
-    moves = @parts.get(Slot { epoch, author }) else return false
-    batch.extend(moves)
+    batch.extend(@parts[Slot { epoch, author }])
   }
 
   @parts.retain((slot, _) => slot.epoch > epoch)
