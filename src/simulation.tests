@@ -222,3 +222,24 @@ test "a node never waits to ask again for longer than it has been stuck, or a ro
     simulation.route_messages()
   }
 }
+
+// Every message that's delivered in a run, as text.
+fn delivered_messages(script: Script, conditions: Conditions) -> List<Text> {
+  var simulation = Simulation(script.layout, conditions), messages = List<Text>()
+  simulation.plan(script)
+  while simulation.agenda.pop(is_sooner) is some(due) {
+    if due.action is :arrive(id) { messages.push("{simulation.cluster.in_flight[id].message}") }
+    simulation.now = due.at
+    simulation.perform(due.action)
+    simulation.route_messages()
+  }
+
+  messages
+}
+
+test "a move onto a tall stack takes only short messages" {
+  var layout = copy three_nodes
+  layout.sites[1] = Site { owner: 1, limit: 2000, start: List.filled_by(1000, at => Size(at + 1)) }
+  messages = delivered_messages(Script { layout, requests: [request_for(0, 1, 0)] }, Conditions {})
+  expect messages.map(message => message.size).max() is some(longest) and longest < 500
+}
