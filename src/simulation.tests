@@ -1,5 +1,5 @@
 import ./model
-import ./node { Envelope }
+import ./node { Envelope, Message }
 import ./samples
 import ./terminal { Site }
 
@@ -223,12 +223,12 @@ test "a node never waits to ask again for longer than it has been stuck, or a ro
   }
 }
 
-// Every message that's delivered in a run, as text.
-fn delivered_messages(script: Script, conditions: Conditions) -> List<Text> {
-  var simulation = Simulation(script.layout, conditions), messages = List<Text>()
+// Every message that's delivered in a run.
+fn delivered_messages(script: Script, conditions: Conditions) -> List<Message> {
+  var simulation = Simulation(script.layout, conditions), messages = List<Message>()
   simulation.plan(script)
   while simulation.agenda.pop(is_sooner) is some(due) {
-    if due.action is :arrive(id) { messages.push("{simulation.cluster.in_flight[id].message}") }
+    if due.action is :arrive(id) { messages.push(simulation.cluster.in_flight[id].message) }
     simulation.now = due.at
     simulation.perform(due.action)
     simulation.route_messages()
@@ -241,5 +241,28 @@ test "a move onto a tall stack takes only short messages" {
   var layout = copy three_nodes
   layout.sites[1] = Site { owner: 1, limit: 2000, start: List.filled_by(1000, at => Size(at + 1)) }
   messages = delivered_messages(Script { layout, requests: [request_for(0, 1, 0)] }, Conditions {})
-  expect messages.map(message => message.size).max() is some(longest) and longest < 500
+  expect messages.map(message => "{message}".size).max() is some(longest) and longest < 500
+}
+
+test "a stack that's only added to keeps its contents to itself, even in a replay" (seed: Int) {
+  var rng = random.new(seed), layout = model.random_layout(edit rng)
+  container_count = layout.sites.sum(site => site.start.size)
+  marker = 777_777
+  layout.sites.push(Site {
+    owner: rng.below(layout.node_count),
+    limit: 1 + rng.below(5),
+    start: [marker],
+  })
+
+  // Each of the other containers is asked for once, so none is lifted from the new stack.
+  requests = List.filled_by(container_count, container => {
+    order = Order { request: container, container, to: rng.below(layout.sites.size) }
+    Request { at: rng.below(200), order }
+  })
+
+  conditions = Conditions { seed, loss: 20, repeats: 20, random_crashes: u16(rng.below(4)) }
+  for message in delivered_messages(Script { layout, requests }, conditions) {
+    // A late search may find its container there, but that answer isn't kept.
+    expect message is :found(_) or not "{message}".contains("{marker}")
+  }
 }
