@@ -1,6 +1,6 @@
 # Yard moves without a vote
 
-A simulated container terminal, whose ship, yard and gate stacks are held on different nodes. The nodes agree on batches of moves in advance, swap the stack contents that each move needs, and reach the same verdict separately, with no commit vote. The command puts them through delays, lost and repeated messages and crashes, and prints the outcomes and the final stacks.
+A simulated container terminal, whose ship, yard and gate stacks are held on different nodes. The nodes agree on batches of moves in advance, swap the values that each move needs, and reach the same verdict separately, with no commit vote. The command puts them through delays, lost and repeated messages and crashes, and prints the outcomes and the final stacks.
 
     stet build
     tmp/main examples/morning.yard
@@ -31,8 +31,8 @@ A scenario comes from a file or from standard input. Names are single words, dec
 ## How it works
 1. **Predict** (src/desk.stet). A request goes to the node that holds its destination. That asks where the container is, and takes the answer's stack as the move's prediction.
 2. **Agree** (src/sequencer.stet). Each node logs its part of the next batch, and sends it to the others. The batch is all the parts, in node order.
-3. **Execute** (src/partition.stet). Each stack serves its moves in the agreed order, and sends its contents to the move's other stack. Both apply the same rule (src/terminal.stet). If the source isn't as predicted, the request goes back to step 1.
-4. **Replay** (src/node.stet). A crash leaves only the logs of requests and batches. The node runs its batches again from the first stacks, and asks its peers for the contents that they had sent.
+3. **Execute** (src/partition.stet). Each stack serves its moves in the agreed order. The source sends its contents to the destination, which sends its height to the source. Both apply the same rule (src/terminal.stet). If the source isn't as predicted, the request goes back to step 1.
+4. **Replay** (src/node.stet). A crash leaves only the logs of requests and batches. The node runs its batches again from the first stacks, and asks its peers for the values that they had sent.
 
 src/cluster.stet holds the nodes and the messages in flight, and src/simulation.stet chooses what happens to them next.
 

@@ -4,13 +4,18 @@
 // the reading is sent to the move's other stack. Once it has that one's reading too, it has all
 // that `judge` needs. Stacks don't otherwise wait for each other, so unrelated moves overlap.
 import ./serial { stack_after, verdict_at }
-import ./terminal { Layout, Move, NodeId, Place, Position, Stack, Verdict, carry_out, judge }
+import ./terminal {
+  Container, Layout, Move, NodeId, Place, Position, Stack, Verdict, carry_out, judge,
+}
 
 // Names a reading: what `place` holds just before the move at `position`, whose other stack is
 // `partner`.
 pub data Topic { position: Position, place: Place, partner: Place }
 
-pub data Reading { topic: Topic, stack: Stack }
+// A move needs its source's contents, but only its destination's height.
+pub type View = contents(Stack) | height(Size)
+
+pub data Reading { topic: Topic, view: View }
 
 // The verdict that one of a move's stacks has reached, and acted on.
 pub data Decision { position: Position, move: Move, place: Place, verdict: Verdict }
@@ -31,7 +36,7 @@ pub type Partition {
   records: Map<Place, Record>,
   busy: Set<Place> = Set(),  // The stacks that have a turn. In a large terminal, few do.
   // Its own readings are never dropped, since a peer that crashes will ask for them again.
-  readings: Map<(Position, Place), Stack> = Map(),
+  readings: Map<(Position, Place), View> = Map(),
 }
   claim every place, site in @layout.sites {
     if site.owner == @me { @records.has(place) }
@@ -45,7 +50,14 @@ pub type Partition {
 // They say that if a partition is given only that plan's moves and true readings, then it holds and
 // sends only what the serial run of the plan has.
 pub spec fn Reading.is_true(self, layout: Layout, plan: [Move]) -> Bool {
-  @stack == stack_after(layout, plan, @topic.position, @topic.place)
+  @view.shows(stack_after(layout, plan, @topic.position, @topic.place))
+}
+
+spec fn View.shows(self, stack: [Container]) -> Bool {
+  match self {
+    :contents(contents) => contents == stack
+    :height(height) => height == stack.size
+  }
 }
 
 pub spec fn Decision.is_true(self, layout: Layout, plan: [Move]) -> Bool {
@@ -79,7 +91,7 @@ spec fn Record.follows(self, layout: Layout, plan: [Move], place: Int, admitted:
 
 pub spec fn Partition.follows(self, plan: [Move]) -> Bool {
   (every place, record in @records { record.follows(@layout, plan, place, @admitted) })
-    and (every key, stack in @readings { stack == stack_after(@layout, plan, key.0, key.1) })
+    and (every key, view in @readings { view.shows(stack_after(@layout, plan, key.0, key.1)) })
     and (every position, verdict in @verdicts { verdict == verdict_at(@layout, plan, position) })
     and @skips_none(plan)
 }
@@ -176,7 +188,7 @@ pub fn Partition.receive(edit self, reading: Reading, edit progress: Progress) {
     }
   }
 
-  @readings[(reading.topic.position, reading.topic.place)] = reading.stack
+  @readings[(reading.topic.position, reading.topic.place)] = reading.view
   @advance(reading.topic.partner, edit progress)
 }
 
@@ -209,9 +221,10 @@ fn Partition.read_stack(edit self, place: Place, turn: Turn, edit progress: Prog
 
   if @readings.has((turn.position, place)) { return }
   stack = @records[place].stack
-  @readings[(turn.position, place)] = stack
+  view: View = if place == turn.move.from { :contents(stack) } else { :height(stack.size) }
+  @readings[(turn.position, place)] = view
   topic = Topic { position: turn.position, place, partner: partner_of(turn.move, place) }
-  progress.readings.push(Reading { topic, stack })
+  progress.readings.push(Reading { topic, view })
 }
 
 // This is none until both stacks have been read.
@@ -227,7 +240,13 @@ fn Partition.verdict_for(self, turn: Turn) -> Verdict? {
 
   source = try @readings.get((turn.position, turn.move.from))
   target = try @readings.get((turn.position, turn.move.order.to))
-  judge(turn.move, source, target, @layout.sites[turn.move.order.to].limit)
+  :contents(contents) = source else panic("a source's reading has its contents")
+  height = match target {
+    :height(size) => size
+    :contents(stack) => stack.size  // The destination is the source.
+  }
+
+  judge(turn.move, contents, height, @layout.sites[turn.move.order.to].limit)
 }
 
 fn Partition.finish(edit self, place: Place, turn: Turn, verdict: Verdict) {
@@ -252,7 +271,7 @@ pub fn Partition.reading(self, topic: Topic) -> Reading? {
     if @follows(plan) and result is some(reading) { reading.is_true(@layout, plan) }
   }
 
-  Reading { topic, stack: try @readings.get((topic.position, topic.place)) }
+  Reading { topic, view: try @readings.get((topic.position, topic.place)) }
 }
 
 // The readings that the first `depth` turns of each stack are waiting for. That includes any of its

@@ -15,15 +15,15 @@ fn move_of(container: Container, from: Place, to: Place, predicted: [Container])
   Move { order: Order { request: 0, container, to }, from, predicted }
 }
 
-fn reading_of(position: Position, place: Place, partner: Place, stack: [Container]) -> Reading {
-  Reading { topic: Topic { position, place, partner }, stack }
+fn reading_of(position: Position, place: Place, partner: Place, view: View) -> Reading {
+  Reading { topic: Topic { position, place, partner }, view }
 }
 
 test "two nodes swap readings, and each does its half" {
   var ship = Partition(two_nodes, 0), yard = Partition(two_nodes, 1)
   var from_ship = Progress {}, from_yard = Progress {}
   ship.admit(move_of(1, 0, 2, [0, 1]), edit from_ship)
-  expect from_ship == Progress { readings: [reading_of(0, 0, 2, [0, 1])] }
+  expect from_ship == Progress { readings: [reading_of(0, 0, 2, :contents([0, 1]))] }
   expect ship.missing(1) == [Topic { position: 0, place: 2, partner: 0 }]
 
   // The yard gets the ship's reading before it has the move.
@@ -35,7 +35,8 @@ test "two nodes swap readings, and each does its half" {
   expect from_ship.decisions.map(decision => decision.verdict) == [:accepted]
   expect ship.stack(0) == [0] and yard.stack(2) == [1] and ship.stack(2) is none
   expect ship.is_idle() and yard.is_idle()
-  expect ship.reading(Topic { position: 0, place: 0, partner: 2 }) == reading_of(0, 0, 2, [0, 1])
+  expect ship.reading(Topic { position: 0, place: 0, partner: 2 })
+    == reading_of(0, 0, 2, :contents([0, 1]))
 }
 
 test "an unrelated move overtakes one that waits, but a move on the same stack doesn't" {
@@ -45,12 +46,12 @@ test "an unrelated move overtakes one that waits, but a move on the same stack d
   ship.admit(move_of(2, 1, 3, [2]), edit progress)
   expect ship.missing(1).size == 2 and ship.missing(3).size == 3
 
-  ship.receive(reading_of(1, 3, 0, []), edit progress)
-  ship.receive(reading_of(2, 3, 1, []), edit progress)
+  ship.receive(reading_of(1, 3, 0, :height(0)), edit progress)
+  ship.receive(reading_of(2, 3, 1, :height(0)), edit progress)
   expect ship.verdicts.keys() == [2]
   expect ship.reading(Topic { position: 1, place: 0, partner: 3 }) is none
 
-  ship.receive(reading_of(0, 2, 0, []), edit progress)
+  ship.receive(reading_of(0, 2, 0, :height(0)), edit progress)
   expect ship.verdicts == Map.of_pairs([(0, :accepted), (1, :stale), (2, :accepted)])
   expect ship.stack(0) == [0] and ship.stack(1) == []
 }
@@ -66,6 +67,6 @@ test "a stack asks again for a reading from its own node, in case that message w
   ship.admit(move_of(1, 0, 1, [0, 1]), edit progress)
   expect ship.missing(1) == [Topic { position: 0, place: 1, partner: 0 }]
 
-  ship.receive(reading_of(0, 1, 0, [2]), edit progress)
+  ship.receive(reading_of(0, 1, 0, :height(1)), edit progress)
   expect ship.is_idle() and ship.stack(0) == [0] and ship.stack(1) == [2, 1]
 }

@@ -38,17 +38,15 @@ pub type Verdict =
   | buried         // The container isn't on top.
   | full           // The destination has no room.
 
-// Decides a move from what its two stacks hold. `limit` is the destination's.
-pub fn judge(move: Move, source: [Container], target: [Container], limit: Size) -> Verdict {
+// Decides a move from what its source holds. `height` and `limit` are the destination's.
+pub fn judge(move: Move, source: [Container], height: Size, limit: Size) -> Verdict {
   // No container is lifted from under another, or put where there's no room.
-  claim if result == :accepted {
-    source.last() == move.order.container and target.size < limit
-  }
+  claim if result == :accepted { source.last() == move.order.container and height < limit }
 
   if source != move.predicted { return :stale }
   if move.from == move.order.to { return :already_there }
   if source.last() != move.order.container { return :buried }
-  if target.size >= limit { return :full }
+  if height >= limit { return :full }
   :accepted
 }
 

@@ -6,20 +6,20 @@ fn move_of(container: Container, to: Place, predicted: [Container]) -> Move {
 test "the top container goes to a stack that has room" {
   move = move_of(8, 1, [7, 8])
   var source: Stack = [7, 8], target: Stack = [9]
-  expect judge(move, source, target, 2) == :accepted
+  expect judge(move, source, target.size, 2) == :accepted
   carry_out(move, 0, edit source)
   carry_out(move, 1, edit target)
   expect source == [7] and target == [9, 8]
 }
 
 test "each reason to reject a move" {
-  expect judge(move_of(7, 1, [7, 8]), [7, 8], [], 2) == :buried
-  expect judge(move_of(8, 1, [7, 8]), [7, 8], [5, 6], 2) == :full
-  expect judge(move_of(8, 1, [7, 8]), [7, 8], [], 0) == :full
-  expect judge(move_of(7, 0, [7, 8]), [7, 8], [7, 8], 2) == :already_there
+  expect judge(move_of(7, 1, [7, 8]), [7, 8], 0, 2) == :buried
+  expect judge(move_of(8, 1, [7, 8]), [7, 8], 2, 2) == :full
+  expect judge(move_of(8, 1, [7, 8]), [7, 8], 0, 0) == :full
+  expect judge(move_of(7, 0, [7, 8]), [7, 8], 2, 2) == :already_there
 }
 
 test "any change to the source makes a move stale, and comes before the other reasons" {
   source: Stack = each([], [7], [8], [6, 8], [8, 7], [7, 8, 9])
-  expect judge(move_of(8, each(0, 1), [7, 8]), source, [], each(0, 2)) == :stale
+  expect judge(move_of(8, each(0, 1), [7, 8]), source, 0, each(0, 2)) == :stale
 }
