@@ -69,3 +69,13 @@ test "a scenario has the right shape" {
     message: "a stack has to come after its node",
   }
 }
+
+test "a name that would be cut short, or misread in the report, is refused" {
+  line = each(
+    "stack Z max 3 holds BOX#1 TEA RICE",
+    "stack Z max 1 holds -",
+    "stack Z max 2 holds TEA\u{a0}RICE",
+  )
+
+  expect complaint(line) != "nothing"
+}
