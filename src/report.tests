@@ -226,3 +226,36 @@ test "the trace, the tables and the summary tell the same story as the scenario"
   // Without a trace, the rest is the same.
   expect sections_of(render(given, simulation.run(given.script, conditions))) == sections
 }
+
+const scraps: List<Text> = [
+  "a",
+  "b",
+  "1",
+  "é",
+  "箱",
+  "-",
+  "#",
+  " ",
+  " ",
+  "\t",
+  "\u{a0}",
+  "\u{3000}",
+]
+
+test "a stack that's accepted is reported with the containers that a person sees in it" (
+  seed: Int,
+) {
+  var rng = random.new(seed)
+  written = List.filled_by(rng.below(8), _ => scraps[rng.below(scraps.size)]).join("")
+  words = unicode.words(written)
+  seen = words[..words.find_where(word => word.starts_with("#")) else words.size]
+  given = scenario.parse("node n\nstack s max 9 holds {written}") catch _ {
+    expect ["-", "#", "\u{a0}", "\u{3000}"].any(odd => written.contains(odd))
+    return
+  }
+
+  run = simulation.run(given.script, Conditions {})
+  row = unicode.words(sections_of(render(given, run))[1][2])[2..]
+  shown = if row == ["-"] { row[..0] } else { row }
+  expect shown == seen and run.outcome.stacks[0].size == seen.size
+}
