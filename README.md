@@ -19,7 +19,7 @@ The first run begins like this ([test/morning.out](test/morning.out) has all of 
 `--help` lists the options. The same scenario and options always give the same run. The exit code is 0 after a run, even if moves were rejected, 1 for a mistake in the scenario, and 2 for a bad option or a file that can't be read.
 
 ## Scenarios
-A scenario comes from a file or from standard input. Names are single words, declared before they're used, and times are in milliseconds.
+A scenario comes from a file or from standard input. Names are single words, declared before they're used, and times are in milliseconds. A word that begins with `#` starts a comment. A name can't have a `#` in it, and a container can't be called `-`, which is how the report shows an empty stack.
 
     node ship
       stack BAY1 max 4 holds TEA RICE   # bottom to top, on the node above

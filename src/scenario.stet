@@ -1,4 +1,5 @@
 // Reads a scenario: the terminal, and the moves and crashes to put it through.
+import unicode
 import ./simulation { Crash, Millis, Request, Script }
 import ./terminal { Container, Layout, Order, Site, Stack }
 
@@ -91,8 +92,7 @@ pub fn parse(text: Str) -> Scenario {
   for index, line in text.trim_prefix("\u{feff}").lines() {
     invariant reader.is_valid()
 
-    (statement, _) = line.cut('#')
-    reader.read(statement.words().list()) catch problem {
+    reader.read(words_of(line)) catch problem {
       fail Mistake { line: index + 1, message: problem.message }
     }
   }
@@ -112,6 +112,18 @@ pub fn parse(text: Str) -> Scenario {
     places: reader.places.numbers.keys(),
     containers: reader.containers.numbers.keys(),
   }
+}
+
+// A # inside a word could be part of a name or begin a comment, and a wrong guess would lose or
+// invent containers.
+fn words_of(line: Str) -> List<Str> {
+  (statement, comment) = line.cut('#')
+  words = unicode.words(statement)
+  if comment is not none and words.last() is some(last) and statement.ends_with(last) {
+    fail Problem { message: "a name can't have a #, and a comment needs a space before it" }
+  }
+
+  words
 }
 
 fn Reader.read(edit self, words: [Str]) {
@@ -156,6 +168,10 @@ fn Reader.add_stack(edit self, name: Str, height: Str, contents: [Str]) {
   limit = parse_height(height) else fail Problem { message: "{height} isn't a stack's height" }
   if contents.size > limit {
     fail Problem { message: "{name} holds more than its max of {limit}" }
+  }
+
+  if contents.has("-") {
+    fail Problem { message: "a container can't be called -, which is how an empty stack is shown" }
   }
 
   _ = @places.declare(name)

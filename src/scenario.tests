@@ -71,11 +71,12 @@ test "a scenario has the right shape" {
 }
 
 test "a name that would be cut short, or misread in the report, is refused" {
-  line = each(
-    "stack Z max 3 holds BOX#1 TEA RICE",
-    "stack Z max 1 holds -",
-    "stack Z max 2 holds TEA\u{a0}RICE",
-  )
+  expect complaint(each("stack Z max 3 holds BOX#1 TEA RICE", "node gate#2", "at 0 move B to Y#2"))
+    == "a name can't have a #, and a comment needs a space before it"
+  expect complaint("stack Z max 1 holds -")
+    == "a container can't be called -, which is how an empty stack is shown"
+}
 
-  expect complaint(line) != "nothing"
+test "any kind of space parts two names" {
+  expect parse("node n\nstack Z max 2 holds TEA\u{a0}RICE\u{a0}#1 #2").containers == ["TEA", "RICE"]
 }
