@@ -12,6 +12,7 @@
 4. No container is lifted from under another.
 5. No container ends up in two places, or is lost, and no stack grows past its limit.
 6. Every requested move ends with one outcome. It's resubmitted only if its predicted stack had changed, so it's never carried out twice.
+7. A move is only rejected for a reason that's true when its turn comes.
 
 These hold whatever is delayed, lost or repeated, and whichever nodes crash.
 

@@ -43,6 +43,7 @@ At every moment:
 - The nodes have the same moves, in the same order and the same batches, though some may be behind. No crash takes back an agreed move.
 - Any two nodes that have decided a move have the same verdict on it. Every decision, even in a replay, is the one that running the agreed moves one at a time gives.
 - A move is only accepted if its container is on top, and it changes only the tops of stacks.
+- A move is only rejected for a true reason: its container is under another or already there, or its destination is full.
 - Every agreed move has the container and the destination of a request that was handed in.
 - A request is only agreed again if each of its earlier moves is stale. So none is carried out twice, or tried again after it was rejected.
 

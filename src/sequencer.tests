@@ -1,7 +1,7 @@
 import ./terminal { Order }
 
 fn move_of(request: Size) -> Move {
-  Move { order: Order { request, container: 0, to: 0 }, from: 0, predicted: [] }
+  Move { order: Order { request, container: 0, to: 0 }, from: 0, predicted: [0] }
 }
 
 fn Sequencer.due_part(edit self) -> Part { @propose() else panic("a part is due") }

@@ -61,6 +61,20 @@ pub proof fn only_tops_change(layout: Layout, stacks: [[Container]], move: Move,
   claim now == was or now == was + [move.order.container] or was == now + [move.order.container]
 }
 
+// A move is only rejected for a reason that's true of its container at the time.
+pub proof fn rejections_are_true(layout: Layout, stacks: [[Container]], move: Move) {
+  spec verdict = verdict_on(layout, stacks, move)
+  spec container = move.order.container
+  claim if verdict == :already_there { stacks[move.order.to].has(container) }
+  claim if verdict == :buried {
+    any level in 0..stacks[move.from].size - 1 { stacks[move.from][level] == container }
+  }
+
+  claim if verdict == :full {
+    stacks[move.order.to].size >= layout.sites[move.order.to].limit
+  }
+}
+
 // No container is ever lost or in two places: there are as many of it as at the start.
 pub proof fn containers_are_kept(layout: Layout, plan: [Move], count: Int, container: Container) {
   claim copies(stacks_after(layout, plan, count), container)

@@ -21,7 +21,7 @@ pub data Layout { node_count: Size, sites: List<Site> }
 pub data Order { request: Size, attempt: Size = 1, container: Container, to: Place }
 
 // An order, with where its container was seen and all that was in that stack at the time.
-pub data Move { order: Order, from: Place, predicted: Stack }
+pub data Move { order: Order, from: Place, predicted: Stack } where predicted.has(order.container)
 
 pub spec fn Move.involves(self, place: Int) -> Bool { place == @from or place == @order.to }
 
