@@ -16,7 +16,7 @@ The first run begins like this ([test/morning.out](test/morning.out) has all of 
     4      3    1  RICE BAY1 -> Y2   TEA RICE WOOL    49 ms  stale, resubmitted
     5      4    2  RICE BAY1 -> Y2   TEA RICE         75 ms  accepted
 
-`--help` lists the options. The same scenario and options always give the same run. The exit code is 0 after a run, even if moves were rejected, 1 for a mistake in the scenario, and 2 for a bad option or a file that can't be read.
+`--help` lists the options. The same scenario and options always give the same run. The exit code is 0 after a run, even if moves were rejected, 1 for a mistake in the scenario, 2 for a bad option or a file that can't be read, and 3 if the report couldn't be written.
 
 ## Scenarios
 A scenario comes from a file or from standard input. Names are single words, declared before they're used, and times are in milliseconds. A word that begins with `#` starts a comment. A name can't have a `#` in it, and a container can't be called `-`, which is how the report shows an empty stack.
@@ -69,5 +69,6 @@ If one of these failed, the command would panic and print no report.
 - That a move's prediction is something that its stack has really held, and that a request's tries are numbered 1, 2, 3 and so on.
 - That unrelated moves overlap.
 - That a valid scenario is accepted and read as it was written, and the messages for one that isn't.
-- The simulated clock and network. src/simulation.tests follows each message of generated runs, to check its delay and the counts, and src/main.tests checks each option against what `--help` says.
+- The simulated clock and network. src/simulation.tests follows each message of generated runs, to check its delay, the counts and the waits between retries, and src/main.tests checks each option against what `--help` says.
+- That a message costs no more in a large run (test/scale.sh), and that a destination sends only its height.
 - The printed report. src/report.tests checks the trace, the tables and the summary of generated runs against the scenario and each other. test/large.sh checks the outcomes and stacks of 50,000 requests against a serial run of its own.
