@@ -227,33 +227,24 @@ test "the trace, the tables and the summary tell the same story as the scenario"
   expect sections_of(render(given, simulation.run(given.script, conditions))) == sections
 }
 
-const scraps: List<Text> = [
-  "a",
-  "b",
-  "1",
-  "é",
-  "箱",
-  "-",
-  "#",
-  " ",
-  " ",
-  "\t",
-  "\u{a0}",
-  "\u{3000}",
-]
+const scraps = "ab1é箱-#  \t\u{a0}\u{3000}"
 
 test "a stack that's accepted is reported with the containers that a person sees in it" (
   seed: Int,
 ) {
   var rng = random.new(seed)
-  written = List.filled_by(rng.below(8), _ => scraps[rng.below(scraps.size)]).join("")
+  chars = scraps.char_list()
+  written = List.filled_by(rng.below(8), _ => "{chars[rng.below(chars.size)]}").join("")
   words = unicode.words(written)
   seen = words[..words.find_where(word => word.starts_with("#")) else words.size]
+  is_wrong =
+    seen.any(name => name == "-" or name.has('#') or seen.count(other => other == name) > 1)
   given = scenario.parse("node n\nstack s max 9 holds {written}") catch _ {
-    expect ["-", "#", "\u{a0}", "\u{3000}"].any(odd => written.contains(odd))
+    expect is_wrong
     return
   }
 
+  expect not is_wrong
   run = simulation.run(given.script, Conditions {})
   row = unicode.words(sections_of(render(given, run))[1][2])[2..]
   shown = if row == ["-"] { row[..0] } else { row }
