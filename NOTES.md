@@ -2,7 +2,7 @@
 
 ## Open questions about the spec
 - **Should requests be agreed in the order that they were made?** We take it that they needn't be. Any that are open together may be agreed in either order, and an outage keeps them open for as long as it lasts. Say that W is on X, and their node is down for ten minutes. A request for W, and one for X five minutes later, can end with X rejected as buried. To keep their order, a request would have to wait for the earlier ones on its stacks.
-- **Should resubmissions be limited?** We take it that they aren't. A request goes on being stale for as long as its source keeps changing, and many requests for one container make each other stale: 4,000 that pile up in an outage take about 500,000 moves. A limit would need a new outcome, "gave up".
+- **Should resubmissions be limited?** We take it that they aren't. A request goes on being stale for as long as its source keeps changing, and many requests for one container make each other stale: 4,000 that pile up in an outage take about 350,000 moves. A limit would need a new outcome, "gave up".
 - **Which stack's contents does a move predict?** We take it to be the stack that the container is lifted from. The destination only needs to have room, so a change there doesn't cause a resubmission.
 - **Is a buried container dug out?** We take it that it isn't. The move is rejected for good, as is a move to a full stack.
 - **Can a node be lost for good?** We take it that every node that crashes comes back with its log. While it's down, the others can only finish a batch that it had already proposed its part of. So every later move waits, even one that doesn't touch it.
