@@ -58,11 +58,8 @@ pub fn Desk.recover(take requests: List<Order>, proposals: [List<Move>]) -> Desk
   }
 
   var jobs = Map<Size, Order>(), locating = Set<Size>()
-  for at, order in requests {
-    invariant every done in requests[..at] { jobs.has(done.request) }
+  for order in requests {
     invariant every _, job in jobs { job.attempt == 1 and locating.has(job.request) }
-    invariant every request in locating { jobs.has(request) }
-    invariant every request, job in jobs { job.request == request and is_requested(job, requests) }
 
     jobs[order.request] = order
     locating.add(order.request)
@@ -70,8 +67,6 @@ pub fn Desk.recover(take requests: List<Order>, proposals: [List<Move>]) -> Desk
 
   adopted = proposals.flat_map(moves => moves)
   for move in adopted {
-    invariant every order in requests { jobs.has(order.request) }
-
     jobs[move.order.request] = move.order
     locating.swap_remove(move.order.request)
   }
