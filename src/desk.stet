@@ -9,20 +9,20 @@ import ./terminal { Layout, Move, Order }
 
 pub type Desk {
   pub readonly requests: List<Order> = [],  // All that it has been handed.
-  jobs: Map<Size, Order> = Map(),           // Each open request's latest attempt, by number.
+  current: Map<Size, Order> = Map(),        // Each open request's latest attempt, by number.
   locating: Set<Size> = Set(),              // Those that are still waiting to be proposed.
   // The moves that it has passed on to be proposed, apart from those that a crash lost.
   pub readonly adopted: ProofOnly<List<Move>> = proof_only([]),
 }
   claim every order in @requests { order.attempt == 1 }
   claim is_in_order(@adopted, @requests)
-  claim every request, job in @jobs {
-    job.request == request
-      and is_requested(job, @requests)
-      and is_latest(job, @locating.has(request), @adopted)
+  claim every request, order in @current {
+    order.request == request
+      and is_requested(order, @requests)
+      and is_latest(order, @locating.has(request), @adopted)
   }
 
-  claim every request in @locating { @jobs.has(request) }
+  claim every request in @locating { @current.has(request) }
 
 // Each move is for one of the requests, and no attempt is repeated.
 pub spec fn is_in_order(moves: [Move], requests: [Order]) -> Bool {
@@ -39,9 +39,9 @@ spec fn is_latest(order: Order, is_locating: Bool, adopted: [Move]) -> Bool {
 // It has only tried a request again, or closed it, as the serial run of the plan calls for.
 pub spec fn Desk.follows(self, layout: Layout, plan: [Move]) -> Bool {
   are_due(layout, plan, @adopted)
-    and (every _, job in @jobs { is_due(layout, plan, job) })
+    and (every _, order in @current { is_due(layout, plan, order) })
     and every order in @requests {
-      @jobs.has(order.request) or has_ended(layout, plan, order.request)
+      @current.has(order.request) or has_ended(layout, plan, order.request)
     }
 }
 
@@ -57,21 +57,21 @@ pub fn Desk.recover(take requests: List<Order>, proposals: [List<Move>]) -> Desk
     }
   }
 
-  var jobs = Map<Size, Order>(), locating = Set<Size>()
+  var current = Map<Size, Order>(), locating = Set<Size>()
   for order in requests {
-    invariant every _, job in jobs { job.attempt == 1 and locating.has(job.request) }
+    invariant every _, first in current { first.attempt == 1 and locating.has(first.request) }
 
-    jobs[order.request] = order
+    current[order.request] = order
     locating.add(order.request)
   }
 
   adopted = proposals.flat_map(moves => moves)
   for move in adopted {
-    jobs[move.order.request] = move.order
+    current[move.order.request] = move.order
     locating.swap_remove(move.order.request)
   }
 
-  Desk { requests, jobs, locating, adopted: proof_only(adopted) }
+  Desk { requests, current, locating, adopted: proof_only(adopted) }
 }
 
 pub fn Desk.open(edit self, order: Order) {
@@ -84,7 +84,7 @@ pub fn Desk.open(edit self, order: Order) {
   }
 
   @requests.push(order)
-  @jobs[order.request] = order
+  @current[order.request] = order
   @locating.add(order.request)
 }
 
@@ -100,7 +100,7 @@ pub fn Desk.adopt(edit self, move: Move) -> Bool {
   }
 
   order = move.order
-  if @jobs.get(order.request) != order or not @locating.has(order.request) { return false }
+  if @current.get(order.request) != order or not @locating.has(order.request) { return false }
   @locating.swap_remove(order.request)
   @adopted = proof_only(@adopted + [move])
   true
@@ -122,21 +122,21 @@ pub fn Desk.conclude(edit self, decision: Decision) -> Order? {
   claim if result is not none { decision.verdict == :stale }
 
   order = decision.move.order
-  if @jobs.get(order.request) != order or @locating.has(order.request) { return none }
+  if @current.get(order.request) != order or @locating.has(order.request) { return none }
   if decision.verdict != :stale {
-    _ = @jobs.swap_remove(order.request)
+    _ = @current.swap_remove(order.request)
     return none
   }
 
   next = Order { ..order, attempt: order.attempt + 1 }
-  @jobs[order.request] = next
+  @current[order.request] = next
   @locating.add(order.request)
   next
 }
 
 // The orders whose containers haven't been found yet, by number.
 pub fn Desk.searches(self) -> List<Order> {
-  @locating.keys().sorted().map(request => @jobs[request])
+  @locating.keys().sorted().map(request => @current[request])
 }
 
-pub fn Desk.is_idle(self) -> Bool { @jobs.is_empty() }
+pub fn Desk.is_idle(self) -> Bool { @current.is_empty() }
