@@ -2,11 +2,11 @@
 // messages to send. Its writes to the disk come before any of those leave.
 import ./attempts { are_due }
 import ./desk { Desk, is_in_order }
-import ./partition { Decision, Partition, Progress, Reading, Topic }
+import ./partition { Decision, End, Partition, Progress, Reading, Receipt, Topic }
 import ./sequencer { Log, Part, Proposals, Sequencer, Slot }
 import ./terminal { Container, Layout, Move, NodeId, Order, Place }
 
-// No message carries a verdict: there's no vote and no commit.
+// There's no vote and no commit. Only a receipt carries a verdict, and no stack ever waits for one.
 pub type Message =
   | search(Order)  // Where is this order's container?
   | found(Move)
@@ -14,6 +14,8 @@ pub type Message =
   | part(Part)
   | want_reading(Topic)
   | reading(Reading)
+  | want_receipt(End)
+  | receipt(Receipt)
 
 // A node also sends messages to itself, so its own stacks and parts are no special case.
 pub data Envelope { from: NodeId, to: NodeId, message: Message }
@@ -33,6 +35,7 @@ pub type Node {
   pub readonly partition: Partition,
   pub readonly desk: Desk,
   arrivals: Arrivals,
+  owed: Map<End, List<NodeId>> = Map(),  // Who has asked for each receipt that isn't ready.
 }
   // It proposes the moves that its desk adopts, and no others.
   claim @sequencer.submitted() == @desk.adopted
@@ -204,6 +207,12 @@ pub fn Node.receive(edit self, from: NodeId, message: Message, edit output: Outp
       @partition.receive(reading, edit progress)
       @follow_up(progress, edit output)
     }
+    :want_receipt(end) => if @partition.receipt(end) is some(receipt) {
+      @send(from, :receipt(receipt), edit output)
+    } else {
+      @owed.get_or_insert(end, []).push_unique(from)
+    }
+    :receipt(_) => {}
   }
 
   if @sequencer.agree() { @catch_up(edit output) }
@@ -285,6 +294,11 @@ fn Node.follow_up(edit self, progress: Progress, edit output: Output) {
     }
 
     if @desk.conclude(decision) is some(next) { @broadcast(:search(next), edit output) }
+    end = End { position: decision.position, place: decision.place }
+    for asker in @owed.swap_remove(end) else [] {
+      @send(asker, :receipt(Receipt { end, verdict: decision.verdict }), edit output)
+    }
+
     output.decisions.push(decision)
   }
 }

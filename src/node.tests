@@ -52,3 +52,21 @@ test "a container's last arrival counts, in whatever order the stacks replay" {
   arrivals.note(1, 3, 6)
   expect arrivals.latest.get(1) == (9, 5) and arrivals.latest.get(0) == (-1, 0)
 }
+
+test "a receipt that's asked for early is sent once the move is decided, and again if it's asked for" {
+  var output = Output {}, nodes = started(edit output), receipts = List<Envelope>()
+  end = End { position: 0, place: 0 }
+  for _ in 0..2 { nodes[0].receive(1, :want_receipt(end), edit output) }
+  expect output.sent == []
+
+  nodes[1].request(unload, edit output)
+  while output.sent.pop() is some(envelope) {
+    if envelope.message is :receipt(_) { receipts.push(envelope) }
+    nodes[envelope.to].receive(envelope.from, envelope.message, edit output)
+  }
+
+  expect receipts
+    == [Envelope { from: 0, to: 1, message: :receipt(Receipt { end, verdict: :accepted }) }]
+  nodes[0].receive(1, :want_receipt(end), edit output)
+  expect output.sent == receipts
+}

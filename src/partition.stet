@@ -20,6 +20,12 @@ pub data Reading { topic: Topic, view: View }
 // The verdict that one of a move's stacks has reached, and acted on.
 pub data Decision { position: Position, move: Move, place: Place, verdict: Verdict }
 
+// One of a move's two stacks.
+pub data End { position: Position, place: Place }
+
+// Says that a stack has acted on a move. It plays no part in deciding that move.
+pub data Receipt { end: End, verdict: Verdict }
+
 // What a step leaves for the rest of the node to do.
 pub data Progress { readings: List<Reading> = [], decisions: List<Decision> = [] }
 
@@ -272,6 +278,14 @@ pub fn Partition.reading(self, topic: Topic) -> Reading? {
   }
 
   Reading { topic, view: try @readings.get((topic.position, topic.place)) }
+}
+
+// This is none until that stack has decided the move, even if the move's other stack is here too
+// and has.
+pub fn Partition.receipt(self, end: End) -> Receipt? {
+  record = try @records.get(end.place)
+  if record.turns.first() is some(turn) and turn.position <= end.position { return none }
+  Receipt { end, verdict: try @verdicts.get(end.position) }
 }
 
 // The readings that the first `depth` turns of each stack are waiting for. That includes any of its

@@ -70,3 +70,18 @@ test "a stack asks again for a reading from its own node, in case that message w
   ship.receive(reading_of(0, 1, 0, :height(1)), edit progress)
   expect ship.is_idle() and ship.stack(0) == [0] and ship.stack(1) == [2, 1]
 }
+
+test "each stack gives its own receipt, once it has decided" {
+  var ship = Partition(two_nodes, 0), progress = Progress {}
+  source = End { position: 0, place: 0 }
+  target = End { position: 0, place: 1 }
+  expect ship.receipt(target) is none
+
+  ship.admit(move_of(1, 0, 1, [0, 1]), edit progress)
+  expect ship.receipt(target) == Receipt { end: target, verdict: :accepted }
+  expect ship.receipt(source) is none
+
+  ship.receive(reading_of(0, 1, 0, :height(1)), edit progress)
+  ship.admit(move_of(0, 0, 2, [0]), edit progress)
+  expect ship.receipt(source) == Receipt { end: source, verdict: :accepted }
+}
