@@ -18,7 +18,13 @@ pub data Site { owner: NodeId, limit: Size, start: Stack }
 pub data Layout { node_count: Size, sites: List<Site> }
 
 // One attempt, counted from 1, at a request to take a container to a place.
-pub data Order { request: Size, attempt: Size = 1, container: Container, to: Place }
+pub data Order {
+  request: Size,
+  attempt: Size = 1,
+  container: Container,
+  to: Place,
+  after: List<Size> = [],  // For a job's step, the requests that have to succeed before it begins.
+}
 
 // An order, with where its container was seen and all that was in that stack at the time.
 pub data Move { order: Order, from: Place, predicted: Stack } where predicted.has(order.container)
@@ -37,6 +43,9 @@ pub type Verdict =
   | already_there  // The source is the destination.
   | buried         // The container isn't on top.
   | full           // The destination has no room.
+
+// Whether a job goes on after a step that ends this way.
+pub fn Verdict.is_success(self) -> Bool { self is :accepted | :already_there }
 
 // Decides a move from what its source holds. `height` and `limit` are the destination's.
 pub fn judge(move: Move, source: [Container], height: Size, limit: Size) -> Verdict {
