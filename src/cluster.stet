@@ -100,6 +100,21 @@ pub spec fn Outcome.concludes(self, request: Int) -> Bool {
   }
 }
 
+// Among the first `count` moves, one for this request was accepted or already there.
+pub spec fn Outcome.has_succeeded(self, request: Int, count: Int) -> Bool {
+  any position in 0..count {
+    @moves.get(position) is some(move)
+      and move.order.request == request
+      and @verdicts.get(position) is some(:accepted | :already_there)
+  }
+}
+
+// The request was accepted or rejected for good, or else it's after one that didn't succeed.
+pub spec fn Outcome.accounts_for(self, order: Order) -> Bool {
+  @concludes(order.request)
+    or any request in order.after { not @has_succeeded(request, @moves.size) }
+}
+
 // Every move for a request is stale, unless it's the last.
 pub spec fn Outcome.repeats_only_stale(self) -> Bool {
   every later in 0..@moves.size {
@@ -212,12 +227,13 @@ pub fn Cluster.outcome(self) -> Outcome {
   // No container is lost or in two places, and no stack has grown past its limit.
   claim result.is_harmless(@layout)
 
-  // Every move was requested, and every request has exactly one outcome.
+  // Every move was requested, and every request has exactly one outcome, which for a step may be
+  // that it's skipped.
   claim every move in result.moves {
     @requests.get(move.order.request) is some(request) and move.is_for(request)
   }
 
-  claim every number, _ in @requests { result.concludes(number) }
+  claim every _, order in @requests { result.accounts_for(order) }
   claim result.repeats_only_stale()
 
   proof settled_alike(self)

@@ -2,12 +2,26 @@ import random
 import ./model
 import ./terminal { Position }
 
-// Runs a cluster, and checks rules 1 and 3 of NOTES.md after every event.
-type Watch { cluster: Cluster, verdicts: Map<Position, Verdict> = Map(), agreed: List<Move> = [] }
+// Runs a cluster, and checks rules 1 and 3 of NOTES.md after every event, and that no step begins
+// early.
+type Watch {
+  cluster: Cluster,
+  verdicts: Map<Position, Verdict> = Map(),
+  agreed: List<Move> = [],
+  decided: Set<(Position, Place)> = Set(),
+  successes: Set<Size> = Set(),  // The requests whose success both stacks have decided.
+}
 
 fn Watch.apply(edit self, event: Event) {
   for decision in @cluster.apply(event) {
     expect @verdicts.get_or_insert(decision.position, decision.verdict) == decision.verdict
+    Decision { position, move, place, verdict } = decision
+    @decided.add((position, place))
+    if verdict is :accepted | :already_there
+        and @decided.has((position, move.from))
+        and @decided.has((position, move.order.to)) {
+      @successes.add(move.order.request)
+    }
   }
 
   for node in @cluster.nodes {
@@ -15,6 +29,8 @@ fn Watch.apply(edit self, event: Event) {
       if position == @agreed.size { @agreed.push(move) }
       expect move == @agreed[position]
     }
+
+    for order in node.desk.requests { expect order.after.all(request => @successes.has(request)) }
   }
 }
 
@@ -30,6 +46,7 @@ fn Watch.settle(edit self, edit rng: random.Rng) {
 }
 
 test "any schedule of requests, faults and crashes ends as the serial run does" {
+  has_steps = each(false, true)
   var seen = Set<Verdict>()
   for seed in 0..300 {
     var rng = random.new(seed), requests = List<Order>()
@@ -39,7 +56,14 @@ test "any schedule of requests, faults and crashes ends as the serial run does" 
       me = rng.below(layout.node_count)
       event: Event = match (rng.below(100), rng.choice(watch.cluster.in_flight.keys())) {
         (0..=3, _) => {
-          requests.push(model.random_order(edit rng, layout, requests.size))
+          requests.push(
+            if has_steps {
+              model.random_step(edit rng, layout, requests.size)
+            } else {
+              model.random_order(edit rng, layout, requests.size)
+            }
+          )
+
           :request(requests[requests.size - 1])
         }
         (4, _) => :restart(me)

@@ -23,7 +23,16 @@ pub fn random_order(edit rng: random.Rng, layout: Layout, request: Size) -> Orde
   Order { request, container, to: rng.below(layout.sites.size) }
 }
 
-// Checks rules 2, 4, 5 and 6 of NOTES.md.
+// An order that's after up to two of the last few requests, which may be the same one.
+pub fn random_step(edit rng: random.Rng, layout: Layout, request: Size) -> Order {
+  after = List.filled_by(
+    rng.below(min(request, 2) + 1),
+    _ => Size(request - 1 - rng.below(min(request, 4))),
+  )
+  Order { ..random_order(edit rng, layout, request), after }
+}
+
+// Checks rules 2, 4, 5, 6, 8 and 9 of NOTES.md.
 pub fn check_outcome(layout: Layout, requests: [Order], outcome: Outcome) {
   var stacks: List<Stack> = layout.sites.map(site => site.start), verdicts = List<Verdict>()
   var held = Set<(Place, Stack)>()
@@ -55,13 +64,18 @@ pub fn check_outcome(layout: Layout, requests: [Order], outcome: Outcome) {
     == layout.sites.flat_map(site => site.start).sorted()
 
   // Each request is tried until it isn't stale, and then never again.
-  var open = Map.of(requests, order => (order.request, order))
+  var open = Map.of(requests, order => (order.request, order)), successes = Set<Size>()
   for position, move in outcome.moves {
     expect open.swap_remove(move.order.request) == move.order
+    expect move.order.after.all(request => successes.has(request))
+    if verdicts[position] is :accepted | :already_there { successes.add(move.order.request) }
     if verdicts[position] == :stale {
       open[move.order.request] = Order { ..move.order, attempt: move.order.attempt + 1 }
     }
   }
 
-  expect open.is_empty()
+  // Only a step that's after a failure is left out.
+  for _, order in open {
+    expect order.after.any(request => not successes.has(request))
+  }
 }

@@ -5,6 +5,7 @@ import ./desk { Desk, is_in_order }
 import ./partition { Decision, End, Partition, Progress, Reading, Receipt, Topic }
 import ./sequencer { Log, Part, Proposals, Sequencer, Slot }
 import ./terminal { Container, Layout, Move, NodeId, Order, Place }
+import ./waitlist { Waitlist }
 
 // There's no vote and no commit. Only a receipt carries a verdict, and no stack ever waits for one.
 pub type Message =
@@ -22,8 +23,9 @@ pub data Envelope { from: NodeId, to: NodeId, message: Message }
 
 pub data Output { sent: List<Envelope> = [], decisions: List<Decision> = [] }
 
-// All that survives a crash. It has only inputs, and no stacks, readings or verdicts.
-pub data Disk { requests: List<Order> = [], log: Log = Log {} }
+// All that survives a crash. It has only inputs, and no stacks, readings or verdicts. A step goes
+// from `waiting` to `requests` as it begins.
+pub data Disk { waiting: List<Order> = [], requests: List<Order> = [], log: Log = Log {} }
 
 spec fn Disk.is_sound(self) -> Bool {
   (every order in @requests { order.attempt == 1 })
@@ -34,6 +36,7 @@ pub type Node {
   pub readonly sequencer: Sequencer,
   pub readonly partition: Partition,
   pub readonly desk: Desk,
+  pub readonly waitlist: Waitlist,
   arrivals: Arrivals,
   owed: Map<End, List<NodeId>> = Map(),  // Who has asked for each receipt that isn't ready.
 }
@@ -118,6 +121,7 @@ pub fn Node.start(layout: Layout, me: NodeId, take disk: Disk, edit output: Outp
   }
 
   var node = Node {
+    waitlist: Waitlist.recover(disk.waiting, disk.log.agreed),
     desk: Desk.recover(disk.requests, disk.log.proposals),
     sequencer: Sequencer(me, layout.node_count, disk.log),
     partition: Partition(layout, me),
@@ -138,13 +142,14 @@ pub fn Node.disk(self) -> Disk {
     }
   }
 
-  Disk { requests: @desk.requests, log: @sequencer.log }
+  Disk { waiting: @waitlist.orders(), requests: @desk.requests, log: @sequencer.log }
 }
 
 pub fn Node.request(edit self, order: Order, edit output: Output) {
   proved require order.attempt == 1
   proved require every other in @desk.requests { other.request != order.request }
-  claim @desk.requests == old @desk.requests + [order]
+  claim @desk.requests
+    == if order.after.is_empty() { old @desk.requests + [order] } else { old @desk.requests }
   claim identical(@sequencer, old @sequencer) and identical(@partition, old @partition)
   claim every all: Proposals {
     if (old output).agrees_with(all) { output.agrees_with(all) }
@@ -158,6 +163,16 @@ pub fn Node.request(edit self, order: Order, edit output: Output) {
     if (old self).follows(plan) { @follows(plan) }
   }
 
+  if order.after.is_empty() {
+    @begin(order, edit output)
+  } else {
+    var wanted = List<End>()
+    @waitlist.add(order, @sequencer.log.agreed, edit wanted)
+    @ask_for_receipts(wanted, edit output)
+  }
+}
+
+fn Node.begin(edit self, order: Order, edit output: Output) {
   @desk.open(order)
   @broadcast(:search(order), edit output)
 }
@@ -168,7 +183,7 @@ pub fn Node.receive(edit self, from: NodeId, message: Message, edit output: Outp
   }
 
   // Nothing that it has logged ever changes.
-  claim @desk.requests == old @desk.requests
+  claim (old @desk.requests).is_prefix_of(@desk.requests)
   claim (old @sequencer.log.agreed).is_prefix_of(@sequencer.log.agreed)
   claim every all: Proposals {
     if @sequencer.fits(all) { (old @sequencer).fits(all) }
@@ -212,7 +227,7 @@ pub fn Node.receive(edit self, from: NodeId, message: Message, edit output: Outp
     } else {
       @owed.get_or_insert(end, []).push_unique(from)
     }
-    :receipt(_) => {}
+    :receipt(receipt) => for order in @waitlist.receive(receipt) { @begin(order, edit output) }
   }
 
   if @sequencer.agree() { @catch_up(edit output) }
@@ -223,7 +238,7 @@ pub fn Node.receive(edit self, from: NodeId, message: Message, edit output: Outp
 pub fn Node.retry(self, edit output: Output) { @ask(1, edit output) }
 
 pub fn Node.is_idle(self) -> Bool {
-  @desk.is_idle() and @sequencer.is_idle() and @partition.is_idle()
+  @desk.is_idle() and @sequencer.is_idle() and @partition.is_idle() and @waitlist.is_idle()
 }
 
 // The prediction takes no lock, so it may be stale by the time that the move runs.
@@ -233,7 +248,7 @@ fn Node.find(self, order: Order) -> Move? {
   if stack.has(order.container) { Move { order, from, predicted: stack } } else { none }
 }
 
-// Gives the partition the agreed moves that it hasn't had.
+// Gives the partition and the waitlist the agreed moves that they haven't had.
 fn Node.catch_up(edit self, edit output: Output) {
   claim @desk.requests == old @desk.requests
   claim identical(@sequencer, old @sequencer) and @partition.layout == old @partition.layout
@@ -262,6 +277,10 @@ fn Node.catch_up(edit self, edit output: Output) {
   }
 
   @follow_up(progress, edit output)
+
+  var wanted = List<End>()
+  @waitlist.catch_up(@sequencer.log.agreed, edit wanted)
+  @ask_for_receipts(wanted, edit output)
 }
 
 fn Node.follow_up(edit self, progress: Progress, edit output: Output) {
@@ -317,6 +336,12 @@ fn Node.ask(self, depth: Size, edit output: Output) {
   for topic in @partition.missing(depth) {
     @send(@owner(topic.place), :want_reading(topic), edit output)
   }
+
+  @ask_for_receipts(@waitlist.missing(), edit output)
+}
+
+fn Node.ask_for_receipts(self, ends: [End], edit output: Output) {
+  for end in ends { @send(@owner(end.place), :want_receipt(end), edit output) }
 }
 
 fn Node.owner(self, place: Place) -> NodeId { @partition.layout.sites[place].owner }

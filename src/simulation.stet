@@ -26,7 +26,7 @@ pub data Conditions {
 }
 
 pub type Happening =
-  | requested(Order)
+  | requested(Order)  // A plain request is handed in, or a step begins.
   | agreed(batch: Size)
   | decided(Decision)
   | replayed(Decision)
@@ -81,7 +81,7 @@ pub spec fn answers(outcome: Outcome, requests: [Request]) -> Bool {
   (every move in outcome.moves {
     any request in requests { move.is_for(request.order) }
   })
-    and (every request in requests { outcome.concludes(request.order.request) })
+    and (every request in requests { outcome.accounts_for(request.order) })
     and outcome.repeats_only_stale()
 }
 
@@ -181,17 +181,14 @@ fn Simulation.perform(edit self, action: Action) {
 // Whoever makes a request keeps it until its node is up.
 fn Simulation.hand_in(edit self, order: Order) {
   node = @cluster.layout.sites[order.to].owner
-  if @is_up(node) {
-    @record(node, :requested(order))
-    @step(node, :request(order))
-  } else {
-    @hosts[node].held.push(order)
-  }
+  if @is_up(node) { @step(node, :request(order)) } else { @hosts[node].held.push(order) }
 }
 
 fn Simulation.step(edit self, node: NodeId, event: Event) {
   epoch = @epoch(node)
+  begun = @begun(node).size
   decisions = @cluster.apply(event)
+  for at in begun..@begun(node).size { @record(node, :requested(@begun(node)[at])) }
   if @epoch(node) > epoch { @record(node, :agreed(epoch)) }
   for decision in decisions {
     if @decided_at.has((decision.position, decision.place)) {
@@ -272,3 +269,5 @@ fn Simulation.is_local(self, id: MessageId) -> Bool {
 fn Simulation.is_up(self, node: NodeId) -> Bool { @hosts[node].outages == 0 }
 
 fn Simulation.epoch(self, node: NodeId) -> Size { @cluster.nodes[node].sequencer.epoch() }
+
+fn Simulation.begun(self, node: NodeId) -> [Order] { @cluster.nodes[node].desk.requests }

@@ -24,7 +24,15 @@ test "every run ends, and ends as the serial run does" (
 ) {
   var rng = random.new(seed)
   layout = model.random_layout(edit rng)
-  orders = List.filled_by(rng.below(12), request => model.random_order(edit rng, layout, request))
+  has_steps = each(false, true)
+  orders = List.filled_by(rng.below(12), request => {
+    if has_steps {
+      model.random_step(edit rng, layout, request)
+    } else {
+      model.random_order(edit rng, layout, request)
+    }
+  })
+
   script = Script { layout, requests: orders.map(order => Request { at: rng.below(300), order }) }
 
   conditions = Conditions {

@@ -20,6 +20,13 @@ pub type Waitlist {
   inquiries: Map<Position, Inquiry> = Map(),
 }
 
+// Rebuilds a waitlist from the node's logs. The receipts that it had are missing again.
+pub fn Waitlist.recover(orders: [Order], agreed: [Move]) -> Waitlist {
+  var waitlist = Waitlist {}, wanted = List<End>()
+  for order in orders { waitlist.add(order, agreed, edit wanted) }
+  waitlist
+}
+
 // Takes a step, which may come long after the moves that it waits for. The receipts to ask for are
 // added to `wanted`.
 pub fn Waitlist.add(edit self, order: Order, agreed: [Move], edit wanted: List<End>) {
