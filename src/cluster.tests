@@ -56,14 +56,7 @@ test "any schedule of requests, faults and crashes ends as the serial run does" 
       me = rng.below(layout.node_count)
       event: Event = match (rng.below(100), rng.choice(watch.cluster.in_flight.keys())) {
         (0..=3, _) => {
-          requests.push(
-            if has_steps {
-              model.random_step(edit rng, layout, requests.size)
-            } else {
-              model.random_order(edit rng, layout, requests.size)
-            }
-          )
-
+          requests.push(model.random_order(edit rng, layout, requests.size, has_steps))
           :request(requests[requests.size - 1])
         }
         (4, _) => :restart(me)

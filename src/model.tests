@@ -18,18 +18,17 @@ pub fn random_layout(edit rng: random.Rng) -> Layout {
   Layout { node_count, sites }
 }
 
-pub fn random_order(edit rng: random.Rng, layout: Layout, request: Size) -> Order {
+// A step is after one or two of the last few requests, and may name the same one twice.
+pub fn random_order(
+  edit rng: random.Rng,
+  layout: Layout,
+  request: Size,
+  may_be_step: Bool = false,
+) -> Order {
   container = rng.below(layout.sites.sum(site => site.start.size))
-  Order { request, container, to: rng.below(layout.sites.size) }
-}
-
-// An order that's after up to two of the last few requests, which may be the same one.
-pub fn random_step(edit rng: random.Rng, layout: Layout, request: Size) -> Order {
-  after = List.filled_by(
-    rng.below(min(request, 2) + 1),
-    _ => Size(request - 1 - rng.below(min(request, 4))),
-  )
-  Order { ..random_order(edit rng, layout, request), after }
+  count = if may_be_step { rng.below(min(request, 2) + 1) } else { 0 }
+  after = List.filled_by(count, _ => Size(request - 1 - rng.below(min(request, 4))))
+  Order { request, container, to: rng.below(layout.sites.size), after }
 }
 
 // Checks rules 2, 4, 5, 6, 8 and 9 of NOTES.md.

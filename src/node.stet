@@ -237,8 +237,13 @@ pub fn Node.receive(edit self, from: NodeId, message: Message, edit output: Outp
 // Asks again for whatever is holding it up. Its timer calls this for as long as it isn't idle.
 pub fn Node.retry(self, edit output: Output) { @ask(1, edit output) }
 
-pub fn Node.is_idle(self) -> Bool {
-  @desk.is_idle() and @sequencer.is_idle() and @partition.is_idle() and @waitlist.is_idle()
+pub fn Node.is_idle(self) -> Bool { not @is_working() and @waitlist.is_idle() }
+
+// Whether receipts for its steps are all that it lacks.
+pub fn Node.is_only_waiting(self) -> Bool { not @waitlist.is_idle() and not @is_working() }
+
+fn Node.is_working(self) -> Bool {
+  not (@desk.is_idle() and @sequencer.is_idle() and @partition.is_idle())
 }
 
 // The prediction takes no lock, so it may be stale by the time that the move runs.

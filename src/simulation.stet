@@ -187,6 +187,7 @@ fn Simulation.hand_in(edit self, order: Order) {
 fn Simulation.step(edit self, node: NodeId, event: Event) {
   epoch = @epoch(node)
   begun = @begun(node).size
+  was_only_waiting = @cluster.nodes[node].is_only_waiting()
   decisions = @cluster.apply(event)
   for at in begun..@begun(node).size { @record(node, :requested(@begun(node)[at])) }
   if @epoch(node) > epoch { @record(node, :agreed(epoch)) }
@@ -200,6 +201,12 @@ fn Simulation.step(edit self, node: NodeId, event: Event) {
   }
 
   if @epoch(node) > epoch or not decisions.is_empty() or @hosts[node].ring_at is none {
+    @note_progress(node)
+  }
+
+  // The time that a step has spent waiting mustn't slow its own retries, or those of other work.
+  has_released_step = event is :deliver(_) and @begun(node).size > begun
+  if has_released_step or (was_only_waiting and not @cluster.nodes[node].is_only_waiting()) {
     @note_progress(node)
   }
 }

@@ -26,11 +26,7 @@ test "every run ends, and ends as the serial run does" (
   layout = model.random_layout(edit rng)
   has_steps = each(false, true)
   orders = List.filled_by(rng.below(12), request => {
-    if has_steps {
-      model.random_step(edit rng, layout, request)
-    } else {
-      model.random_order(edit rng, layout, request)
-    }
+    model.random_order(edit rng, layout, request, has_steps)
   })
 
   script = Script { layout, requests: orders.map(order => Request { at: rng.below(300), order }) }
@@ -169,17 +165,47 @@ test "a long outage that's over doesn't slow the recovery from a short one" {
   expect done.done_at.last() is some(time) and time <= day + 2200
 }
 
+fn step_for(request: Size, to: Place, at: Millis, after: Size) -> Request {
+  Request { at, order: Order { request, container: 0, to, after: [after] } }
+}
+
+test "a step sends nothing while it waits, however long that is" {
+  runs = [Millis(1000), 1_000_000_000_000].map(at => {
+    requests: List<Request> = [request_for(0, 1, at), step_for(1, 2, 0, after: 0)]
+    run(Script { layout: three_nodes, requests }, Conditions {})
+  })
+
+  expect runs[1].outcome.stacks == [[], [], [0]] and runs[1].counts == runs[0].counts
+}
+
+test "a step that has long been stuck doesn't slow another request's retries" {
+  var layout = copy three_nodes
+  layout.sites[0] = Site { owner: 0, limit: 2, start: [1, 0] }
+  day = 86_400_000
+
+  // The step lacks a receipt from node 0 all day. The last request's first search is lost.
+  last = Request { at: day - 50, order: Order { request: 2, container: 1, to: 2 } }
+  script = Script {
+    layout,
+    requests: [request_for(0, 1, 0), step_for(1, 2, 2000, after: 0), last],
+    crashes: [Crash { at: 1000, node: 0, outage: day - 1000 }],
+  }
+
+  done = run(script, Conditions {})
+  expect done.done_at.size == 3 and done.done_at.all(time => time <= day + 200)
+}
+
 // When a node last got somewhere or had nothing to do, and when it last did that or asked again.
 data Patience { stuck_since: Int = 0, quiet_since: Int = 0 }
 
 // Up to ten outages and bursts of requests, each of which may come just as the last outage ends.
-fn stop_and_go(edit rng: random.Rng) -> Script {
+fn stop_and_go(edit rng: random.Rng, has_steps: Bool) -> Script {
   var script = Script { layout: model.random_layout(edit rng), requests: [] }, now = 0
   for _ in 0..rng.below(11) {
     outage = rng.below(10.pow(1 + rng.below(8)))
     script.crashes.push(Crash { at: now, node: rng.below(script.layout.node_count), outage })
     for _ in 0..rng.below(4) {
-      order = model.random_order(edit rng, script.layout, script.requests.size)
+      order = model.random_order(edit rng, script.layout, script.requests.size, has_steps)
       script.requests.push(Request { at: now + rng.below(100), order })
     }
 
@@ -193,7 +219,7 @@ test "a node never waits to ask again for longer than it has been stuck, or a ro
   seed: Int,
 ) {
   var rng = random.new(seed)
-  script = stop_and_go(edit rng)
+  script = stop_and_go(edit rng, each(false, true))
   conditions = Conditions {
     seed,
     max_delay: 1 + rng.below(20),
@@ -224,7 +250,8 @@ test "a node never waits to ask again for longer than it has been stuck, or a ro
     }
 
     for entry in replace(edit simulation.trace, []) {
-      if entry.what is not :requested(_) { watched[entry.node] = afresh }
+      is_plain_request = entry.what is :requested(order) and order.after.is_empty()
+      if not is_plain_request { watched[entry.node] = afresh }
     }
 
     simulation.route_messages()
