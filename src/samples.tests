@@ -1,11 +1,13 @@
 // Random scenarios, and the text that a user would write for them.
 import random
+import ./jobs { Job }
 import ./model
 import ./scenario { Scenario }
 import ./simulation { Crash, Request, Script }
+import ./terminal { Layout, Order }
 
 // Its times are close together and in no order, so they tie, and outages overlap.
-pub fn random_scenario(edit rng: random.Rng) -> Scenario {
+pub fn random_scenario(edit rng: random.Rng, has_jobs: Bool = false) -> Scenario {
   var layout = model.random_layout(edit rng), container_count = 0
 
   // A scenario lists its stacks node by node, and numbers its containers as they appear.
@@ -15,9 +17,17 @@ pub fn random_scenario(edit rng: random.Rng) -> Scenario {
     container_count += site.start.size
   }
 
-  requests = List.filled_by(rng.below(12), number => {
-    Request { at: 10 * rng.below(20), order: model.random_order(edit rng, layout, number) }
-  })
+  var requests = List<Request>(), jobs = List<Job>()
+  for _ in 0..rng.below(12) {
+    if has_jobs and rng.below(3) > 0 {
+      add_job(edit rng, layout, edit requests, edit jobs)
+    } else {
+      requests.push(Request {
+        at: 10 * rng.below(20),
+        order: model.random_order(edit rng, layout, requests.size),
+      })
+    }
+  }
 
   crashes = List.filled_by(rng.below(4), _ => {
     Crash { at: 10 * rng.below(25), node: rng.below(layout.node_count), outage: 10 * rng.below(8) }
@@ -28,7 +38,27 @@ pub fn random_scenario(edit rng: random.Rng) -> Scenario {
     places: List.filled_by(layout.sites.size, place => "s{place}"),
     containers: List.filled_by(container_count, container => "c{container}"),
     script: Script { layout, requests, crashes },
+    jobs,
   }
+}
+
+fn add_job(
+  edit rng: random.Rng,
+  layout: Layout,
+  edit requests: List<Request>,
+  edit jobs: List<Job>,
+) {
+  at = 10 * rng.below(20)
+  first = requests.size
+  earlier = List.filled_by(rng.below(min(jobs.size, 2) + 1), _ => Size(rng.below(jobs.size)))
+  var after = earlier.map(job => jobs[job].last)
+  for _ in 0..=rng.below(4) {
+    order = Order { ..model.random_order(edit rng, layout, requests.size), after }
+    after = [order.request]
+    requests.push(Request { at, order })
+  }
+
+  jobs.push(Job { name: "j{jobs.size}", after: earlier, first, last: requests.size - 1 })
 }
 
 pub fn text_of(given: Scenario) -> Text {
@@ -44,7 +74,16 @@ pub fn text_of(given: Scenario) -> Text {
   }
 
   for Request { at, order } in given.script.requests {
-    text.add("at {at} move {given.containers[order.container]} to {given.places[order.to]}\n")
+    match given.jobs.first_where(job => job.first <= order.request <= job.last) {
+      none => text.add("at {at} ")
+      some(job) => if order.request == job.first {
+        names = job.after.map(other => given.jobs[other].name).join(" ")
+        text.add("at {at} job {job.name}")
+        text.add(if names == "" { "\n" } else { " after {names}\n" })
+      }
+    }
+
+    text.add("move {given.containers[order.container]} to {given.places[order.to]}\n")
   }
 
   for Crash { at, node, outage } in given.script.crashes {

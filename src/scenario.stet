@@ -1,10 +1,17 @@
-// Reads a scenario: the terminal, and the moves and crashes to put it through.
+// Reads a scenario: the terminal, and the moves, jobs and crashes to put it through.
 import unicode
+import ./jobs { Job }
 import ./simulation { Crash, Millis, Request, Script }
 import ./terminal { Container, Layout, Order, Site, Stack }
 
 // Each list of names is indexed by the number that the script uses.
-pub data Scenario { script: Script, nodes: List<Text>, places: List<Text>, containers: List<Text> }
+pub data Scenario {
+  script: Script,
+  nodes: List<Text>,
+  places: List<Text>,
+  containers: List<Text>,
+  jobs: List<Job> = [],
+}
 
 // Each container starts in exactly one place, and each stack starts on a node and within its limit.
 pub spec fn is_valid_start(sites: [Site], node_count: Int, container_count: Int) -> Bool {
@@ -35,7 +42,8 @@ pub spec fn Scenario.is_valid(self) -> Bool {
 
 pub data Mistake { line: Int?, message: Text }
 
-type Problem { message: Text }
+// `line` is for a mistake that's above the line being read.
+type Problem { message: Text, line: Int? = none }
 
 // Numbers the names of one kind, in the order that they're declared.
 type Names { kind: Text, numbers: Map<Text, Size> = Map() }
@@ -61,13 +69,19 @@ fn Names.find(self, name: Str) -> Size {
   @numbers.get(name) else fail Problem { message: "no {@kind} called {name} has been declared" }
 }
 
+// The job whose steps are being read. They're the requests from `first` on.
+data Draft { line: Int, at: Millis, name: Text, after: List<Size>, first: Size }
+
 type Reader {
   nodes: Names = Names { kind: "node" },
   places: Names = Names { kind: "stack" },
   containers: Names = Names { kind: "container" },
+  job_names: Names = Names { kind: "job" },
   sites: List<Site> = [],
   requests: List<Request> = [],
   crashes: List<Crash> = [],
+  jobs: List<Job> = [],
+  draft: Draft? = none,
 }
 
 // A line that's refused may leave this false, but then the reader isn't used again.
@@ -92,9 +106,13 @@ pub fn parse(text: Str) -> Scenario {
   for index, line in text.trim_prefix("\u{feff}").lines() {
     invariant reader.is_valid()
 
-    reader.read(words_of(line)) catch problem {
-      fail Mistake { line: index + 1, message: problem.message }
+    reader.read(words_of(line), index + 1) catch problem {
+      fail Mistake { line: problem.line else (index + 1), message: problem.message }
     }
+  }
+
+  reader.end_job() catch problem {
+    fail Mistake { line: problem.line, message: problem.message }
   }
 
   node_count = reader.nodes.numbers.size
@@ -111,6 +129,7 @@ pub fn parse(text: Str) -> Scenario {
     nodes: reader.nodes.numbers.keys(),
     places: reader.places.numbers.keys(),
     containers: reader.containers.numbers.keys(),
+    jobs: reader.jobs,
   }
 }
 
@@ -126,23 +145,25 @@ fn words_of(line: Str) -> List<Str> {
   words
 }
 
-fn Reader.read(edit self, words: [Str]) {
+fn Reader.read(edit self, words: [Str], line: Int) {
   claim if succeeds and (old self).is_valid() { @is_valid() }
 
+  if words.first() is some(keyword) and keyword != "move" { @end_job() }
   match words {
     [] => {}
     ["node", name] => _ = @nodes.declare(name)
     ["stack", name, "max", limit] => @add_stack(name, limit, [])
     ["stack", name, "max", limit, "holds", ..] => @add_stack(name, limit, words[5..])
     ["at", time, "move", container, "to", place] => {
-      order = Order {
-        request: @requests.size,
-        container: @containers.find(container),
-        to: @places.find(place),
-      }
-
+      order = @next_order(container, place, [])
       @requests.push(Request { at: parse_millis(time), order })
     }
+    ["at", time, "job", name] => @begin_job(line, time, name, [])
+    ["at", time, "job", name, "after", _, ..] => @begin_job(line, time, name, words[5..])
+    ["at", _, "job", ..] => fail Problem {
+      message: "expected 'at TIME job NAME' or 'at TIME job NAME after JOB...'",
+    }
+    ["move", container, "to", place] => @add_step(container, place)
     ["at", time, "crash", node, "for", outage] => @crashes.push(Crash {
       at: parse_millis(time),
       node: @nodes.find(node),
@@ -155,8 +176,47 @@ fn Reader.read(edit self, words: [Str]) {
 table expected_form(first_word: Str) -> Str {
   "node"  => "'node NAME'"
   "stack" => "'stack NAME max HEIGHT' or 'stack NAME max HEIGHT holds CONTAINER...'"
-  "at"    => "'at TIME move CONTAINER to STACK' or 'at TIME crash NODE for TIME'"
-  else    => "a line that begins with node, stack or at"
+  "at"    => "'at TIME move CONTAINER to STACK', 'at TIME job NAME' or 'at TIME crash NODE for TIME'"
+  "move"  => "'move CONTAINER to STACK'"
+  else    => "a line that begins with node, stack, at or move"
+}
+
+fn Reader.next_order(self, container: Str, place: Str, take after: List<Size>) -> Order {
+  Order {
+    request: @requests.size,
+    container: @containers.find(container),
+    to: @places.find(place),
+    after,
+  }
+}
+
+fn Reader.begin_job(edit self, line: Int, time: Str, name: Str, earlier: [Str]) {
+  at = parse_millis(time)
+
+  // These are looked up first, so that a job can't be after itself.
+  after = earlier.map(other => @job_names.find(other))
+  _ = @job_names.declare(name)
+  @draft = Draft { line, at, name, after, first: @requests.size }
+}
+
+fn Reader.add_step(edit self, container: Str, place: Str) {
+  draft = @draft else fail Problem { message: "a move outside a job needs 'at TIME' before it" }
+  after: List<Size> = if @requests.size == draft.first {
+    draft.after.map(job => @jobs[job].last)
+  } else {
+    [@requests.size - 1]
+  }
+
+  @requests.push(Request { at: draft.at, order: @next_order(container, place, after) })
+}
+
+fn Reader.end_job(edit self) {
+  Draft { line, name, after, first, .. } = @draft.take() else return
+  if @requests.size == first {
+    fail Problem { line, message: "the job {name} has no steps" }
+  }
+
+  @jobs.push(Job { name, after, first, last: @requests.size - 1 })
 }
 
 // A stack belongs to the last node that was declared.

@@ -22,7 +22,7 @@ test "a scenario is read, with its comments, blank lines and CR LFs" {
 
 test "every valid scenario is read as it was written" (seed: Int) {
   var rng = random.new(seed)
-  given = samples.random_scenario(edit rng)
+  given = samples.random_scenario(edit rng, has_jobs: each(false, true))
   expect parse(samples.text_of(given)) == given
 }
 
@@ -62,7 +62,8 @@ test "numbers are in range" {
 
 test "a scenario has the right shape" {
   expect complaint("node") == "expected 'node NAME'"
-  expect complaint("move A to Y") == "expected a line that begins with node, stack or at"
+  expect complaint("lift A to Y") == "expected a line that begins with node, stack, at or move"
+  expect complaint("move A to Y") == "a move outside a job needs 'at TIME' before it"
   expect parse("") fails Mistake { line: none, message: "a scenario needs at least one node" }
   expect parse("stack Y max 1") fails Mistake {
     line: 1,
@@ -79,4 +80,60 @@ test "a name that would be cut short, or misread in the report, is refused" {
 
 test "any kind of space parts two names" {
   expect parse("node n\nstack Z max 2 holds TEA\u{a0}RICE\u{a0}#1 #2").containers == ["TEA", "RICE"]
+}
+
+test "a job's steps are the moves below it, and each is after the one before" {
+  given = parse(
+    terminal_text
+      + "at 5 job a\nmove B to Y\n\n# Next.\nmove A to Y\nat 1 move A to Y\n"
+      + "at 2 job ship after a a\nmove A to BAY"
+  )
+
+  expect given.jobs == [
+    Job { name: "a", after: [], first: 0, last: 1 },
+    Job { name: "ship", after: [0, 0], first: 3, last: 3 },
+  ]
+
+  expect given.script.requests.map(request => request.at) == [5, 5, 1, 2]
+  expect given.script.requests.map(request => request.order.after) == [[], [0], [], [1, 1]]
+}
+
+// What's wrong with the lines that follow a job, which is on lines 5 and 6.
+fn mistake_in(lines: Str) -> Text {
+  _ = parse("{terminal_text}at 0 job a\nmove B to Y\n{lines}") catch mistake {
+    return "{mistake.line else 0}: {mistake.message}"
+  }
+
+  "nothing"
+}
+
+test "a job with no steps is a mistake on its own line" {
+  rest = each("", "\n# Soon.\n\n", "\nat 0 move A to Y", "\nat 0 job c\nmove A to Y", "\nnode")
+  expect mistake_in("at 0 job b{rest}") == "7: the job b has no steps"
+}
+
+test "any other statement ends a job" {
+  statement = each("node gate", "stack Z max 1", "at 0 move A to Y", "at 0 crash ship for 1")
+  expect mistake_in("{statement}\nmove A to Y")
+    == "8: a move outside a job needs 'at TIME' before it"
+}
+
+test "a job has a new name, and is only after jobs above it" {
+  (line, message) = each(
+    ("at 0 job a", "there's already a job called a"),
+    ("at 0 job b\u{1b}", "the name of a job has a control character"),
+    ("at 0 job b#1", "a name can't have a #, and a comment needs a space before it"),
+    ("at 0 job b after b", "no job called b has been declared"),
+    ("at 0 job b after a c", "no job called c has been declared"),
+    ("at 0 job b after # a", "expected 'at TIME job NAME' or 'at TIME job NAME after JOB...'"),
+    ("at -1 job b", "-1 isn't a number of milliseconds from 0 to 1000000000000"),
+  )
+
+  expect mistake_in("{line}\nmove A to Y\nat 0 job c\nmove A to Y") == "7: {message}"
+}
+
+test "a step names a container and a stack" {
+  expect mistake_in("move A") == "7: expected 'move CONTAINER to STACK'"
+  expect mistake_in("move C to Y") == "7: no container called C has been declared"
+  expect mistake_in("move A to Z") == "7: no stack called Z has been declared"
 }

@@ -113,7 +113,7 @@ fn watched_counts(script: Script, conditions: Conditions) -> Counts {
 
 test "no message is late or from a node that's down, and each is counted" (seed: Int) {
   var rng = random.new(seed)
-  script = samples.random_scenario(edit rng).script
+  script = samples.random_scenario(edit rng, has_jobs: each(false, true)).script
   conditions = Conditions {
     seed,
     max_delay: 1 + rng.below(20),
