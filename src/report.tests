@@ -1,8 +1,9 @@
 // These tests read the printed report, and check its trace, its tables and its summary against the
 // scenario and against each other.
 import random
+import ./jobs { Job }
 import ./samples
-import ./simulation { Conditions }
+import ./simulation { Conditions, Request }
 import ./terminal { NodeId, Place, Position }
 
 data Outage { node: NodeId, from: Int, until: Int }
@@ -20,6 +21,7 @@ data Reader {
   stories: List<Story>,
   now: Int = 0,
   asked: List<Text> = [],
+  begun: List<Size> = [],
   outages: List<Outage> = [],
   decided_at: Map<(Position, Place), Int> = Map(),
 }
@@ -62,6 +64,69 @@ fn Reader.contents(self, stack: [Container]) -> Text {
   if names == "" { "-" } else { names }
 }
 
+fn Reader.job_of(self, request: Size) -> Job? {
+  @given.jobs.first_where(job => job.first <= request <= job.last)
+}
+
+fn Reader.step(self, request: Size) -> Text {
+  job = @job_of(request) else return "-"
+  "{job.name}.{1 + request - job.first}"
+}
+
+fn Reader.last_move(self, request: Size) -> Position? {
+  @run.outcome.moves.find_last_where(move => move.order.request == request)
+}
+
+fn Reader.has_succeeded(self, request: Size) -> Bool {
+  @last_move(request) is some(position)
+    and @verdict(position) is "accepted" | "rejected: already there"
+}
+
+fn Reader.successes(self, job: Job) -> Int {
+  List.filled_by(job.last + 1 - job.first, at => job.first + at).count(step => @has_succeeded(step))
+}
+
+fn Reader.ending(self, job: Job) -> Text {
+  for other in job.after.map(earlier => @given.jobs[earlier]) {
+    if other.first + @successes(other) <= other.last { return "skipped after {other.name}" }
+  }
+
+  step = min(job.first + @successes(job), job.last)
+  position = @last_move(step) else panic("the step was skipped for no reason")
+  if @has_succeeded(step) {
+    "done at {@done_at(position)} ms"
+  } else {
+    "stopped at #{position + 1}"
+  }
+}
+
+// A step begins at its destination's node, once its job's time has come and the trace has shown
+// both stacks deciding each success that it waits for.
+fn Reader.read_beginning(edit self, node: NodeId, words: [Str]) {
+  Request { at, order } = @given.script.requests.first_where(
+    request => @step(request.order.request) == words[0]
+  ) else panic("{words[0]} is a step")
+  job = @job_of(order.request) else panic("a step has a job")
+  expect words[1..].join(" ")
+    == "({@given.containers[order.container]} to {@given.places[order.to]})"
+  expect @owner(order.to) == node and @now >= at
+
+  var awaited = List<Size>()
+  for step in job.first..order.request { awaited.push(step) }
+  for other in job.after {
+    for step in @given.jobs[other].first..=@given.jobs[other].last { awaited.push(step) }
+  }
+
+  for step in awaited {
+    expect @has_succeeded(step)
+      and @last_move(step) is some(position)
+      and @done_at(position) <= @now
+  }
+
+  if awaited.is_empty() { expect @now == (@outage_at(node, at)?.until else at) }
+  @begun.push(order.request)
+}
+
 fn Reader.read_trace_line(edit self, line: Str) {
   words = line.words().list()
   node = position_of(words[2], @given.nodes)
@@ -75,6 +140,7 @@ fn Reader.read_trace_line(edit self, line: Str) {
       expect @owner(position_of(place, @given.places)) == node
       @asked.push("{@now} {container} {place}")
     }
+    ["begins", ..] => @read_beginning(node, words[4..])
     ["logs", "batch", batch] => {
       @stories[node].batches += 1
       expect number(batch) == @stories[node].batches
@@ -125,8 +191,13 @@ fn Reader.check_trace_is_whole(self) {
 
   for place in 0..@given.places.size { expect @next_move(place) is none }
 
-  // Each request is handed in once: on time, or else as soon as its node restarts.
-  due = @given.script.requests.map(request => {
+  // Each step that's agreed begins once, and no other does.
+  tried = @run.outcome.moves.filter(move => move.order.attempt == 1).map(move => move.order.request)
+  expect @begun.sorted() == tried.filter(request => @step(request) != "-").sorted()
+
+  // Each plain request is handed in once: on time, or else as soon as its node restarts.
+  plain = @given.script.requests.filter(request => @step(request.order.request) == "-")
+  due = plain.map(request => {
     order = request.order
     time: Int = @outage_at(@owner(order.to), request.at)?.until else request.at
     "{time} {@given.containers[order.container]} {@given.places[order.to]}"
@@ -155,18 +226,32 @@ fn Reader.done_at(self, position: Position) -> Int {
   max(@decided_at[(position, move.from)], @decided_at[(position, move.order.to)])
 }
 
+fn Reader.if_jobs(self, words: Str) -> Text {
+  if @given.jobs.is_empty() { "" } else { words }
+}
+
 fn Reader.expected_moves(self) -> List<Text> {
   var lines: List<Text> = [
     "Moves, in the agreed order",
-    "# batch try move predicted done at outcome",
+    "# batch try{@if_jobs(" step")} move predicted done at outcome",
   ]
   for position, move in @run.outcome.moves {
     tries =
       @run.outcome.moves[..=position].count(other => other.order.request == move.order.request)
+    step = @if_jobs(" {@step(move.order.request)}")
     lines.push(
-      "{position + 1} {@batch(position)} {tries} {@route(position)} {@contents(move.predicted)} "
-        + "{@done_at(position)} ms {@verdict(position)}"
+      "{position + 1} {@batch(position)} {tries}{step} {@route(position)} "
+        + "{@contents(move.predicted)} {@done_at(position)} ms {@verdict(position)}"
     )
+  }
+
+  lines
+}
+
+fn Reader.expected_jobs(self) -> List<Text> {
+  var lines: List<Text> = ["Jobs", "job steps outcome"]
+  for job in @given.jobs {
+    lines.push("{job.name} {@successes(job)} of {job.last + 1 - job.first} {@ending(job)}")
   }
 
   lines
@@ -184,7 +269,9 @@ fn Reader.expected_stacks(self) -> List<Text> {
 // simulation.tests checks the counts of messages themselves.
 fn Reader.expected_summary(self) -> List<Text> {
   moves = @run.outcome.moves.size
-  requests = @given.script.requests.size
+  skipped = @given.script.requests.count(request => @last_move(request.order.request) is none)
+  requests = @given.script.requests.size - skipped
+  expect skipped == 0 or not @given.jobs.is_empty()
   accepted = @run.outcome.verdicts.count(verdict => verdict == :accepted)
   times = List.filled_by(moves, position => @done_at(position))
   var overtook = 0
@@ -192,17 +279,25 @@ fn Reader.expected_summary(self) -> List<Text> {
     if times[..position].any(earlier => earlier > time) { overtook += 1 }
   }
 
-  [
-    "Requests: {accepted} accepted, {requests - accepted} rejected",
+  var lines: List<Text> = [
+    "Requests: {accepted} accepted, {requests - accepted} rejected"
+      + @if_jobs(", {skipped} skipped"),
     "Moves: {moves} agreed, {moves - requests} stale, {overtook} overtook an earlier one",
     "Messages: {@run.counts.sent} sent, {@run.counts.lost} lost, {@run.counts.repeated} repeated",
     "Crashes: {@outages.size}",
   ]
+
+  endings = ["done", "stopped", "skipped"].map(word => {
+    "{@given.jobs.count(job => @ending(job).starts_with(word))} {word}"
+  })
+
+  if not @given.jobs.is_empty() { lines.insert(1, "Jobs: {endings.join(", ")}") }
+  lines
 }
 
 test "the trace, the tables and the summary tell the same story as the scenario" (seed: Int) {
   var rng = random.new(seed)
-  given = samples.random_scenario(edit rng)
+  given = samples.random_scenario(edit rng, has_jobs: each(false, true))
   conditions = Conditions {
     seed,
     max_delay: 1 + rng.below(20),
@@ -221,7 +316,13 @@ test "the trace, the tables and the summary tell the same story as the scenario"
 
   reader.check_trace_is_whole()
   reader.check_outages(conditions.random_crashes > 0)
-  expect sections == [reader.expected_moves(), reader.expected_stacks(), reader.expected_summary()]
+  var expected: List<List<Text>> = [
+    reader.expected_moves(),
+    reader.expected_stacks(),
+    reader.expected_summary(),
+  ]
+  if not given.jobs.is_empty() { expected.insert(1, reader.expected_jobs()) }
+  expect sections == expected
 
   // Without a trace, the rest is the same.
   expect sections_of(render(given, simulation.run(given.script, conditions))) == sections
