@@ -2,6 +2,7 @@
 import server/scenarios { CommandResult, run_command, start_command, write_file }
 
 const morning: [u8] = embed "../examples/morning.yard"
+const call: [u8] = embed "../examples/call.yard"
 const morning_report: [u8] = embed "../test/morning.out"
 
 fn with_tool(scene: fn()) {
@@ -171,7 +172,7 @@ test "a scenario can't color the terminal through an error message" with scenari
 }
 
 test "a damaged scenario is refused, or else runs to its end" (position: u16, new_byte: u8?) {
-  var input = copy morning
+  var input = copy each(morning, call)
   index = Int(position) % input.size
   if new_byte is some(byte) { input[index] = byte } else { input.truncate(index) }
   given = scenario.parse(input.utf8_lossy()) catch _ { return }

@@ -1,10 +1,12 @@
 #!/bin/sh
-# Runs the built program, $PROGRAM, on the example.
+# Runs the built program, $PROGRAM, on the examples.
 set -eu
 here=$(dirname "$0")
 
-"$PROGRAM" "$here/../examples/morning.yard" > out
-diff "$here/morning.out" out
+for example in morning call; do
+  "$PROGRAM" "$here/../examples/$example.yard" > out
+  diff "$here/$example.out" out
+done
 
 code=0
 echo 'node' | "$PROGRAM" 2> err || code=$?
