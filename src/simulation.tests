@@ -169,6 +169,41 @@ fn step_for(request: Size, to: Place, at: Millis, after: Size) -> Request {
   Request { at, order: Order { request, container: 0, to, after: [after] } }
 }
 
+test "a discharge of 50 and its reloading run in order, and only a crash makes a step stale" (
+  seed: Int,
+) {
+  var rng = random.new(seed)
+  cargo = List.filled_by(50, container => Size(container))
+  var layout = Layout { node_count: 4, sites: [Site { owner: 0, limit: 50, start: cargo }] }
+  for _ in 0..4 {
+    layout.sites.push(Site { owner: rng.below(4), limit: 50, start: [] })
+  }
+
+  requests = List.filled_by(100, request => {
+    (container, to) = if request < 50 {
+      (49 - request, 1 + rng.below(4))
+    } else {
+      (request - 50, 0)
+    }
+
+    after: List<Size> = if request == 0 { [] } else { [request - 1] }
+    Request { at: 0, order: Order { request, container, to, after } }
+  })
+
+  crashes = List.filled_by(each(0, 5), _ => Crash {
+    at: rng.below(5000),
+    node: rng.below(4),
+    outage: rng.below(100),
+  })
+
+  conditions = Conditions { seed, loss: 20 * rng.below(3), repeats: 20 * rng.below(3) }
+  outcome = run(Script { layout, requests, crashes }, conditions).outcome
+  model.check_outcome(layout, requests.map(request => request.order), outcome)
+  expect outcome.verdicts.count(verdict => verdict == :accepted) == 100
+    and outcome.stacks[0] == cargo
+  if crashes.is_empty() { expect outcome.moves.size == 100 }
+}
+
 test "a step sends nothing while it waits, however long that is" {
   runs = [Millis(1000), 1_000_000_000_000].map(at => {
     requests: List<Request> = [request_for(0, 1, at), step_for(1, 2, 0, after: 0)]

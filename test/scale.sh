@@ -35,8 +35,40 @@ shuttle() {
   }'
 }
 
+# 20,000 steps take one container round four nodes, as one job or as a chain of jobs. One node
+# crashes along the way.
+tour() {
+  awk -v shape="$1" 'BEGIN {
+    for (n = 0; n < 4; n++) print "node n" n "\nstack s" n " max 1" (n ? "" : " holds X")
+    print "at 0 job j1"
+    for (m = 1; m <= 20000; m++) {
+      if (m > 1 && shape == "chain") print "at 0 job j" m " after j" m - 1
+      print "move X to s" m % 4
+    }
+    print "at 500000 crash n1 for 1000"
+  }'
+}
+
+# 20,000 jobs wait as long as a scenario allows for the first, and the last waits for them all.
+fan() {
+  awk 'BEGIN {
+    for (s = 0; s < 20000; s++) {
+      if (s % 5000 == 0) print "node n" s
+      print "stack s" s " max 1 holds c" s "\nstack t" s " max 1"
+    }
+    print "at 1000000000000 job first\nmove c0 to s0"
+    for (s = 0; s < 20000; s++) print "at 0 job j" s " after first\nmove c" s " to t" 19999 - s
+    printf "at 0 job last after"
+    for (s = 0; s < 20000; s++) printf " j%d", s
+    print "\nmove c0 to s0"
+  }'
+}
+
 yard 2 200000 80000 1000 | check "many stacks" 80000 || failed=1
 yard 8 100000 60000 0 | check "large batches" 60000 --loss 20 || failed=1
 shuttle 200000 | check "a long replay" 200000 --loss 40 || failed=1
+tour job | check "a long job" 20000 --loss 20 --repeat 10 || failed=1
+tour chain | check "a chain of jobs" 20000 --loss 20 --repeat 10 || failed=1
+fan | check "many jobs at once" 20002 --loss 20 || failed=1
 
 exit $failed
