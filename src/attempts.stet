@@ -1,5 +1,5 @@
-// What it means for each request to be tried until it has one outcome. The nodes never run any of
-// this.
+// What it means for each request to be tried until it has one outcome, and for a step to wait its
+// turn. The nodes never run any of this.
 import ./serial { verdict_at }
 import ./terminal { Layout, Move, Order }
 
@@ -47,4 +47,24 @@ pub spec fn has_ended(layout: Layout, plan: [Move], request: Int) -> Bool {
   any position in 0..plan.size {
     plan[position].order.request == request and verdict_at(layout, plan, position) != :stale
   }
+}
+
+pub spec fn is_move_for(plan: [Move], position: Int, request: Int) -> Bool {
+  plan.get(position) is some(move) and move.order.request == request
+}
+
+pub spec fn succeeds_at(layout: Layout, plan: [Move], position: Int) -> Bool {
+  verdict_at(layout, plan, position) is :accepted | :already_there
+}
+
+// The request succeeds within the first `count` moves.
+pub spec fn has_succeeded(layout: Layout, plan: [Move], request: Int, count: Int) -> Bool {
+  any position in 0..count {
+    is_move_for(plan, position, request) and succeeds_at(layout, plan, position)
+  }
+}
+
+// Every request that the order is after succeeds within the first `count` moves.
+pub spec fn may_begin(layout: Layout, plan: [Move], order: Order, count: Int) -> Bool {
+  every request in order.after { has_succeeded(layout, plan, request, count) }
 }

@@ -1,15 +1,17 @@
 // All the nodes, and the messages between them. A caller chooses what happens next, in any order,
 // but can't forge a message or reach into a node.
-import ./attempts { are_due, attempts_rise, has_ended, went_stale }
+import ./attempts { are_due, attempts_rise, has_ended, has_succeeded, may_begin, went_stale }
 import ./node { Disk, Envelope, Node, Output }
 import ./partition { Decision, idle_has_decided }
 import ./sequencer {
-  Proposals, can_be_merged, order_merges_proposals, order_only_grows, proposed_by,
+  Proposals, can_be_merged, comes_from_its_batch, order_of, order_merges_proposals,
+  order_only_grows, proposed_by,
 }
 import ./serial {
   containers_are_kept, copies, limits_are_kept, stack_after, stacks_after, verdict_at,
 }
 import ./terminal { Container, Layout, Move, NodeId, Order, Place, Position, Stack, Verdict }
+import ./waitlist { idle_holds_only_skipped }
 
 // Messages are numbered as they're sent.
 pub type MessageId = Size
@@ -26,8 +28,10 @@ pub type Cluster {
 
   // Each request is with the node of its destination, and no node has any other.
   claim every me, node in @nodes {
-    every order in node.desk.requests {
-      @requests.get(order.request) == order and @layout.sites.get(order.to)?.owner == me
+    every order: Order {
+      if node.holds(order) {
+        @requests.get(order.request) == order and @layout.sites.get(order.to)?.owner == me
+      }
     }
   }
 
@@ -35,7 +39,7 @@ pub type Cluster {
     order.request == number
       and @layout.sites.get(order.to) is some(site)
       and @nodes.get(site.owner) is some(node)
-      and node.desk.requests.has(order)
+      and node.holds(order)
   }
 
   // Whatever is proposed from here on, every log and message agrees with it.
@@ -113,6 +117,13 @@ pub spec fn Outcome.has_succeeded(self, request: Int, count: Int) -> Bool {
 pub spec fn Outcome.accounts_for(self, order: Order) -> Bool {
   @concludes(order.request)
     or any request in order.after { not @has_succeeded(request, @moves.size) }
+}
+
+// Each move comes later than a success of every request that it's after.
+pub spec fn Outcome.keeps_order(self) -> Bool {
+  every position, move in @moves {
+    every request in move.order.after { @has_succeeded(request, position) }
+  }
 }
 
 // Every move for a request is stale, unless it's the last.
@@ -236,6 +247,9 @@ pub fn Cluster.outcome(self) -> Outcome {
   claim every _, order in @requests { result.accounts_for(order) }
   claim result.repeats_only_stale()
 
+  // No step was agreed before all that it's after had succeeded.
+  claim result.keeps_order()
+
   proof settled_alike(self)
   log = @nodes[0].sequencer.log
   var verdicts = List<Verdict>(), stacks = List<Stack>()
@@ -267,7 +281,18 @@ pub fn Cluster.outcome(self) -> Outcome {
   }
 
   proof only_requests_are_agreed(self, 0)
-  prove every number, _ in @requests { has_ended(@layout, log.agreed, number) }
+  prove every number, order in @requests {
+    has_ended(@layout, log.agreed, number)
+      or not may_begin(@layout, log.agreed, order, log.agreed.size)
+  } by {
+    only_failures_skip(self, number)
+  }
+
+  prove every position in 0..log.agreed.size {
+    may_begin(@layout, log.agreed, log.agreed[position].order, position)
+  } by {
+    steps_wait_their_turn(self, 0, position)
+  }
 
   prove every later in 0..log.agreed.size {
     every earlier in 0..later {
@@ -427,4 +452,65 @@ pub proof fn only_stale_moves_return(
 
   agreed_was_adopted(cluster, leader)
   prove went_stale(cluster.layout, plan, plan[earlier].order.request, plan[earlier].order.attempt)
+}
+
+// At any moment, each agreed step comes later than a success of every request that it's after.
+// `leader` has the longest log.
+pub proof fn steps_wait_their_turn(cluster: Cluster, leader: NodeId, position: Position) {
+  spec plan = cluster.nodes[leader].sequencer.log.agreed
+
+  require leader < cluster.nodes.size
+  require every node in cluster.nodes {
+    node.sequencer.epoch() <= cluster.nodes[leader].sequencer.epoch()
+  }
+
+  require position < plan.size
+
+  claim may_begin(cluster.layout, plan, plan[position].order, position)
+
+  prove every me in 0..cluster.nodes.size {
+    cluster.nodes[me].sequencer.log.agreed.is_prefix_of(plan)
+  } by {
+    same_order(cluster, me, leader)
+  }
+
+  spec all = cluster.nodes.map(node => node.sequencer.log.proposals)
+  prove every node in cluster.nodes { node.sequencer.log.follows(all, all.size) }
+  prove every node in cluster.nodes { node.sequencer.log.keeps_order(cluster.layout, plan) }
+  prove every author in 0..all.size {
+    every epoch in 0..all[author].size {
+      cluster.nodes[author].sequencer.log.start_of(epoch) <= order_of(all, all.size, epoch).size
+    }
+  }
+
+  comes_from_its_batch(all, cluster.nodes[leader].sequencer.epoch(), position)
+}
+
+// Once the nodes have settled, a request has been accepted or rejected, unless it's after one that
+// didn't succeed.
+proof fn only_failures_skip(cluster: Cluster, number: Size) {
+  spec plan = cluster.nodes[0].sequencer.log.agreed
+
+  require cluster.nodes.size > 0 and cluster.is_settled() and cluster.requests.has(number)
+
+  spec order = cluster.requests[number]
+  claim has_ended(cluster.layout, plan, number)
+    or not may_begin(cluster.layout, plan, order, plan.size)
+
+  settled_alike(cluster)
+  prove every later in 0..plan.size {
+    every earlier in 0..later {
+      if plan[earlier].order.request == plan[later].order.request {
+        verdict_at(cluster.layout, plan, earlier) == :stale
+      }
+    }
+  } by {
+    only_stale_moves_return(cluster, 0, earlier, later)
+  }
+
+  spec node = cluster.nodes[cluster.layout.sites[order.to].owner]
+  prove node.follows(plan)
+  if node.waitlist.holds(order) {
+    idle_holds_only_skipped(node.waitlist, cluster.layout, plan, order)
+  }
 }

@@ -1,11 +1,11 @@
 // The rules that each node follows. A step takes one event, changes the node, and lists the
 // messages to send. Its writes to the disk come before any of those leave.
-import ./attempts { are_due }
+import ./attempts { are_due, may_begin }
 import ./desk { Desk, is_in_order }
 import ./partition { Decision, End, Partition, Progress, Reading, Receipt, Topic }
 import ./sequencer { Log, Part, Proposals, Sequencer, Slot }
 import ./terminal { Container, Layout, Move, NodeId, Order, Place }
-import ./waitlist { Waitlist }
+import ./waitlist { Waitlist, are_distinct }
 
 // There's no vote and no commit. Only a receipt carries a verdict, and no stack ever waits for one.
 pub type Message =
@@ -30,6 +30,12 @@ pub data Disk { waiting: List<Order> = [], requests: List<Order> = [], log: Log 
 spec fn Disk.is_sound(self) -> Bool {
   (every order in @requests { order.attempt == 1 })
     and is_in_order(@log.proposals.flat_map(moves => moves), @requests)
+    and are_distinct(@waiting)
+    and every order in @waiting { not order.after.is_empty() and is_new(order, @requests) }
+}
+
+spec fn is_new(order: Order, begun: [Order]) -> Bool {
+  order.attempt == 1 and every other in begun { other.request != order.request }
 }
 
 pub type Node {
@@ -43,15 +49,33 @@ pub type Node {
   // It proposes the moves that its desk adopts, and no others.
   claim @sequencer.submitted() == @desk.adopted
 
+  claim @waitlist.scanned <= @sequencer.log.agreed.size
+
+  // No step is both waiting and begun.
+  claim every order: Order {
+    if @waitlist.holds(order) { is_new(order, @desk.requests) }
+  }
+
+// It has been handed this request, whether or not that has begun.
+pub spec fn Node.holds(self, order: Order) -> Bool {
+  @desk.requests.has(order) or @waitlist.holds(order)
+}
+
+spec fn Disk.holds(self, order: Order) -> Bool { @requests.has(order) or @waiting.has(order) }
+
 // The claims make two promises. If a node is only told of parts that were really proposed, then
-// those are all that it logs and sends. And if it's only told of readings that the serial run of a
-// plan has, then the same goes for those, and for its decisions.
+// those are all that it logs and sends. And if it's only told of readings and receipts that the
+// serial run of a plan has, then the same goes for those, and for its decisions.
 pub spec fn Message.agrees_with(self, all: Proposals) -> Bool {
   if self is :part(part) { part.is_true(all) } else { true }
 }
 
 pub spec fn Message.follows(self, layout: Layout, plan: [Move]) -> Bool {
-  if self is :reading(reading) { reading.is_true(layout, plan) } else { true }
+  match self {
+    :reading(reading) => reading.is_true(layout, plan)
+    :receipt(receipt) => receipt.is_true(layout, plan)
+    else => true
+  }
 }
 
 pub spec fn Output.agrees_with(self, all: Proposals) -> Bool {
@@ -64,20 +88,33 @@ pub spec fn Output.follows(self, layout: Layout, plan: [Move]) -> Bool {
 }
 
 pub spec fn Node.follows(self, plan: [Move]) -> Bool {
-  @partition.follows(plan) and @desk.follows(@partition.layout, plan)
+  @partition.follows(plan)
+    and @desk.follows(@partition.layout, plan)
+    and @waitlist.follows(@partition.layout, plan)
+    and began_in_turn(@partition.layout, plan, @desk.requests, @sequencer.log)
+}
+
+// No step has begun, or been proposed, before all that it's after had succeeded in this log.
+spec fn began_in_turn(layout: Layout, plan: [Move], begun: [Order], log: Log) -> Bool {
+  log.keeps_order(layout, plan)
+    and every order in begun { may_begin(layout, plan, order, log.agreed.size) }
 }
 
 spec fn Disk.follows(self, layout: Layout, plan: [Move]) -> Bool {
-  @log.agreed.is_prefix_of(plan) and are_due(layout, plan, @log.proposals.flat_map(moves => moves))
+  @log.agreed.is_prefix_of(plan)
+    and are_due(layout, plan, @log.proposals.flat_map(moves => moves))
+    and began_in_turn(layout, plan, @requests, @log)
 }
 
-// It's this node of this terminal, and its partition has been given every agreed move.
+// It's this node of this terminal, and its partition and waitlist have been given every agreed
+// move.
 pub spec fn Node.is_ready(self, layout: Layout, me: Int) -> Bool {
   @partition.layout == layout
     and @partition.me == me
     and @sequencer.me == me
     and @sequencer.node_count == layout.node_count
     and @partition.admitted == @sequencer.log.agreed.size
+    and @waitlist.is_current(@sequencer.log.agreed.size)
 }
 
 // The position of the move that last brought each container to this node, and the place. This saves
@@ -105,6 +142,7 @@ fn Arrivals.at_start(layout: Layout, me: NodeId) -> Arrivals {
 pub fn Node.start(layout: Layout, me: NodeId, take disk: Disk, edit output: Output) -> Node {
   proved require disk.is_sound()
   claim result.desk.requests == old disk.requests
+  claim every order: Order { result.holds(order) == (old disk).holds(order) }
   claim result.is_ready(layout, me) and result.sequencer.log == old disk.log
   claim every all: Proposals {
     if (old disk.log).follows(all, layout.node_count) { result.sequencer.follows(all) }
@@ -135,6 +173,7 @@ pub fn Node.start(layout: Layout, me: NodeId, take disk: Disk, edit output: Outp
 
 pub fn Node.disk(self) -> Disk {
   claim result.is_sound()
+  claim every order: Order { result.holds(order) == @holds(order) }
   claim result.requests == @desk.requests and result.log == @sequencer.log
   claim every plan: List<Move> {
     if @follows(plan) and @sequencer.log.agreed.is_prefix_of(plan) {
@@ -147,9 +186,15 @@ pub fn Node.disk(self) -> Disk {
 
 pub fn Node.request(edit self, order: Order, edit output: Output) {
   proved require order.attempt == 1
-  proved require every other in @desk.requests { other.request != order.request }
-  claim @desk.requests
-    == if order.after.is_empty() { old @desk.requests + [order] } else { old @desk.requests }
+  proved require every other: Order {
+    if @holds(other) { other.request != order.request }
+  }
+
+  claim every other: Order { @holds(other) == (other == order or (old self).holds(other)) }
+  claim if (old @waitlist).is_current(@sequencer.log.agreed.size) {
+    @waitlist.is_current(@sequencer.log.agreed.size)
+  }
+
   claim identical(@sequencer, old @sequencer) and identical(@partition, old @partition)
   claim every all: Proposals {
     if (old output).agrees_with(all) { output.agrees_with(all) }
@@ -160,7 +205,7 @@ pub fn Node.request(edit self, order: Order, edit output: Output) {
   }
 
   claim every plan: List<Move> {
-    if (old self).follows(plan) { @follows(plan) }
+    if (old self).follows(plan) and @sequencer.log.agreed.is_prefix_of(plan) { @follows(plan) }
   }
 
   if order.after.is_empty() {
@@ -173,6 +218,28 @@ pub fn Node.request(edit self, order: Order, edit output: Output) {
 }
 
 fn Node.begin(edit self, order: Order, edit output: Output) {
+  proved require is_new(order, @desk.requests)
+  proved require every other: Order {
+    if @waitlist.holds(other) { other.request != order.request }
+  }
+
+  claim @desk.requests == old @desk.requests + [order] and identical(@waitlist, old @waitlist)
+  claim identical(@sequencer, old @sequencer) and identical(@partition, old @partition)
+  claim every all: Proposals {
+    if (old output).agrees_with(all) { output.agrees_with(all) }
+  }
+
+  claim every plan: List<Move> {
+    if (old output).follows(@partition.layout, plan) { output.follows(@partition.layout, plan) }
+  }
+
+  claim every plan: List<Move> {
+    if (old self).follows(plan)
+        and may_begin(@partition.layout, plan, order, @sequencer.log.agreed.size) {
+      @follows(plan)
+    }
+  }
+
   @desk.open(order)
   @broadcast(:search(order), edit output)
 }
@@ -184,6 +251,7 @@ pub fn Node.receive(edit self, from: NodeId, message: Message, edit output: Outp
 
   // Nothing that it has logged ever changes.
   claim (old @desk.requests).is_prefix_of(@desk.requests)
+  claim every order: Order { @holds(order) == (old self).holds(order) }
   claim (old @sequencer.log.agreed).is_prefix_of(@sequencer.log.agreed)
   claim every all: Proposals {
     if @sequencer.fits(all) { (old @sequencer).fits(all) }
@@ -227,11 +295,43 @@ pub fn Node.receive(edit self, from: NodeId, message: Message, edit output: Outp
     } else {
       @owed.get_or_insert(end, []).push_unique(from)
     }
-    :receipt(receipt) => for order in @waitlist.receive(receipt) { @begin(order, edit output) }
+    :receipt(receipt) => @take_receipt(receipt, edit output)
   }
 
   if @sequencer.agree() { @catch_up(edit output) }
   if @sequencer.propose() is some(part) { @broadcast(:part(part), edit output) }
+}
+
+// Begins the steps that were only waiting for this.
+fn Node.take_receipt(edit self, receipt: Receipt, edit output: Output) {
+  claim (old @desk.requests).is_prefix_of(@desk.requests)
+  claim every order: Order { @holds(order) == (old self).holds(order) }
+  claim if (old @waitlist).is_current(@sequencer.log.agreed.size) {
+    @waitlist.is_current(@sequencer.log.agreed.size)
+  }
+
+  claim identical(@sequencer, old @sequencer) and identical(@partition, old @partition)
+  claim every all: Proposals {
+    if (old output).agrees_with(all) { output.agrees_with(all) }
+  }
+
+  claim every plan: List<Move> {
+    if (old output).follows(@partition.layout, plan) { output.follows(@partition.layout, plan) }
+  }
+
+  claim every plan: List<Move> {
+    if (old self).follows(plan) and receipt.is_true(@partition.layout, plan) { @follows(plan) }
+  }
+
+  released = @waitlist.receive(receipt)
+  for at, order in released {
+    invariant @desk.requests == old @desk.requests + released[..at]
+    invariant every plan: List<Move> {
+      if (old self).follows(plan) and receipt.is_true(@partition.layout, plan) { @follows(plan) }
+    }
+
+    @begin(order, edit output)
+  }
 }
 
 // Asks again for whatever is holding it up. Its timer calls this for as long as it isn't idle.
@@ -257,6 +357,8 @@ fn Node.find(self, order: Order) -> Move? {
 fn Node.catch_up(edit self, edit output: Output) {
   claim @desk.requests == old @desk.requests
   claim identical(@sequencer, old @sequencer) and @partition.layout == old @partition.layout
+  claim @waitlist.is_current(@sequencer.log.agreed.size)
+  claim every order: Order { @waitlist.holds(order) == (old @waitlist).holds(order) }
   claim @partition.admitted == max(old @partition.admitted, @sequencer.log.agreed.size)
   claim every all: Proposals {
     if (old output).agrees_with(all) { output.agrees_with(all) }
@@ -289,7 +391,7 @@ fn Node.catch_up(edit self, edit output: Output) {
 }
 
 fn Node.follow_up(edit self, progress: Progress, edit output: Output) {
-  claim @desk.requests == old @desk.requests
+  claim @desk.requests == old @desk.requests and identical(@waitlist, old @waitlist)
   claim identical(@sequencer, old @sequencer) and identical(@partition, old @partition)
   claim every all: Proposals {
     if (old output).agrees_with(all) { output.agrees_with(all) }
@@ -346,6 +448,14 @@ fn Node.ask(self, depth: Size, edit output: Output) {
 }
 
 fn Node.ask_for_receipts(self, ends: [End], edit output: Output) {
+  claim every all: Proposals {
+    if (old output).agrees_with(all) { output.agrees_with(all) }
+  }
+
+  claim every plan: List<Move> {
+    if (old output).follows(@partition.layout, plan) { output.follows(@partition.layout, plan) }
+  }
+
   for end in ends { @send(@owner(end.place), :want_receipt(end), edit output) }
 }
 

@@ -70,6 +70,10 @@ pub spec fn Decision.is_true(self, layout: Layout, plan: [Move]) -> Bool {
   plan.get(@position) == @move and @verdict == verdict_at(layout, plan, @position)
 }
 
+pub spec fn Receipt.is_true(self, layout: Layout, plan: [Move]) -> Bool {
+  @verdict == verdict_at(layout, plan, @end.position)
+}
+
 pub spec fn Progress.is_true(self, layout: Layout, plan: [Move]) -> Bool {
   (every reading in @readings { reading.is_true(layout, plan) })
     and (every decision in @decisions { decision.is_true(layout, plan) })
@@ -283,6 +287,10 @@ pub fn Partition.reading(self, topic: Topic) -> Reading? {
 // This is none until that stack has decided the move, even if the move's other stack is here too
 // and has.
 pub fn Partition.receipt(self, end: End) -> Receipt? {
+  claim every plan: List<Move> {
+    if @follows(plan) and result is some(receipt) { receipt.is_true(@layout, plan) }
+  }
+
   record = try @records.get(end.place)
   if record.turns.first() is some(turn) and turn.position <= end.position { return none }
   Receipt { end, verdict: try @verdicts.get(end.position) }

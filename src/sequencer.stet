@@ -3,8 +3,8 @@
 // changes, so no two nodes can put together different batches.
 part proofs/merging
 
-import ./attempts { attempts_rise, may_all_precede }
-import ./terminal { Move, NodeId }
+import ./attempts { attempts_rise, may_all_precede, may_begin }
+import ./terminal { Layout, Move, NodeId }
 
 // Names one node's part of one epoch's batch.
 pub data Slot { epoch: Size, author: NodeId }
@@ -69,6 +69,16 @@ pub spec fn Log.follows(self, all: Proposals, node_count: Int) -> Bool {
     and every epoch, end in @batch_ends { end == order_of(all, node_count, epoch + 1).size }
 }
 
+// How many moves were agreed before an epoch.
+pub spec fn Log.start_of(self, epoch: Int) -> Int { @batch_ends.get(epoch - 1) else 0 }
+
+// All that a proposed step is after had succeeded in the batches before its own.
+pub spec fn Log.keeps_order(self, layout: Layout, plan: [Move]) -> Bool {
+  @start_of(@batch_ends.size) == @agreed.size and every epoch, moves in @proposals {
+    every move in moves { may_begin(layout, plan, move.order, @start_of(epoch)) }
+  }
+}
+
 // What it has heard and agreed is as `all` has it.
 pub spec fn Sequencer.follows(self, all: Proposals) -> Bool {
   @log.follows(all, @node_count)
@@ -101,6 +111,15 @@ pub fn Sequencer.propose(edit self) -> Part? {
   claim every all: Proposals {
     if @fits(all) {
       (old self).fits(all) and if result is some(part) { part.is_true(all) }
+    }
+  }
+
+  claim every layout: Layout {
+    every plan: List<Move> {
+      if (old @log).keeps_order(layout, plan)
+          and every move in @submitted() { may_begin(layout, plan, move.order, @log.agreed.size) } {
+        @log.keeps_order(layout, plan)
+      }
     }
   }
 
@@ -137,6 +156,12 @@ pub fn Sequencer.agree(edit self) -> Bool {
   claim @log.proposals == old @log.proposals and (old @log.agreed).is_prefix_of(@log.agreed)
   claim every all: Proposals {
     if (old self).follows(all) { @follows(all) }
+  }
+
+  claim every layout: Layout {
+    every plan: List<Move> {
+      if (old @log).keeps_order(layout, plan) { @log.keeps_order(layout, plan) }
+    }
   }
 
   epoch = @epoch()

@@ -35,6 +35,7 @@ pub spec fn Move.is_for(self, request: Order) -> Bool {
   @order.request == request.request
     and @order.container == request.container
     and @order.to == request.to
+    and @order.after == request.after
 }
 
 pub type Verdict =

@@ -113,3 +113,27 @@ pub proof fn order_merges_proposals(all: Proposals, epochs: Size) {
     first_parts_come_first(all, author, epochs)
   }
 }
+
+proof fn batch_was_proposed(all: Proposals, epoch: Int, authors: Int) {
+  claim every move in batch_of(all, epoch, authors) {
+    any author in 0..authors { proposed(all, author, epoch).has(move) }
+  }
+}
+
+// Each agreed move was proposed for a batch that starts no later than the move.
+pub proof fn comes_from_its_batch(all: Proposals, epochs: Int, position: Int) {
+  require 0 <= position < order_of(all, all.size, epochs).size
+
+  claim any author in 0..all.size {
+    any epoch in 0..all[author].size {
+      order_of(all, all.size, epoch).size <= position
+        and all[author][epoch].has(order_of(all, all.size, epochs)[position])
+    }
+  }
+
+  if position < order_of(all, all.size, epochs - 1).size {
+    comes_from_its_batch(all, epochs - 1, position)
+  } else {
+    batch_was_proposed(all, epochs - 1, all.size)
+  }
+}
