@@ -1,12 +1,79 @@
 // Jobs: moves that run in the order they were planned. The nodes only see their steps, each of
 // which is a request that's after some others.
+part proofs/chains
+
 import ./cluster { Outcome }
+import ./simulation { Request, answers }
 import ./terminal { Position }
 
 // Its steps are the requests from `first` to `last`. `after` has the numbers of earlier jobs.
 pub data Job { name: Text, after: List<Size>, first: Size, last: Size }
 
 pub fn Job.step_count(self) -> Int { @last - @first + 1 }
+
+pub spec fn Job.has(self, request: Int) -> Bool { @first <= request <= @last }
+
+// No step is agreed until every earlier step of its job, and of the jobs that it's after, has
+// succeeded.
+pub spec fn ran_in_order(jobs: [Job], outcome: Outcome) -> Bool {
+  every job in jobs {
+    every position, move in outcome.moves {
+      if job.has(move.order.request) { is_clear(jobs, job, move.order.request, outcome, position) }
+    }
+  }
+}
+
+// Every request is accepted or rejected, unless it's a step whose job stopped before it or was
+// skipped.
+pub spec fn skipped_fairly(jobs: [Job], request_count: Int, outcome: Outcome) -> Bool {
+  every request in 0..request_count {
+    outcome.concludes(request) or any job in jobs {
+      job.has(request) and not is_clear(jobs, job, request, outcome, outcome.moves.size)
+    }
+  }
+}
+
+// All that was planned to come before this step has succeeded within the first `count` moves.
+spec fn is_clear(jobs: [Job], job: Job, step: Int, outcome: Outcome, count: Int) -> Bool {
+  have_succeeded(job.first, step, outcome, count) and every number in job.after {
+    jobs.get(number) is some(other) and have_succeeded(other.first, other.last + 1, outcome, count)
+  }
+}
+
+spec fn have_succeeded(first: Int, end: Int, outcome: Outcome, count: Int) -> Bool {
+  every step in first..end { outcome.has_succeeded(step, count) }
+}
+
+// The requests are linked as the jobs call for, and those outside any job are after nothing.
+pub spec fn are_linked(jobs: [Job], requests: [Request]) -> Bool {
+  (every job in jobs { job.is_linked(jobs, requests) })
+    and only_steps_wait(jobs, requests, requests.size)
+}
+
+pub spec fn Job.is_linked(self, jobs: [Job], requests: [Request]) -> Bool {
+  @first <= @last < requests.size
+    and are_last_steps(requests[@first].order.after, @after, jobs)
+    and is_chain(requests, @first, @last + 1)
+    // So no jobs wait in a circle.
+    and every step in requests[@first].order.after { step < @first }
+}
+
+pub spec fn are_last_steps(steps: [Size], numbers: [Size], jobs: [Job]) -> Bool {
+  steps.size == numbers.size and every at, number in numbers { jobs.get(number)?.last == steps[at] }
+}
+
+// Each of these requests but the first is after just the one before.
+pub spec fn is_chain(requests: [Request], first: Int, end: Int) -> Bool {
+  every step in first + 1..end {
+    requests.get(step) is some(request) and request.order.after is [earlier] and earlier == step - 1
+  }
+}
+
+pub spec fn only_steps_wait(jobs: [Job], requests: [Request], count: Int) -> Bool {
+  every number, request in requests {
+    number >= count or request.order.after.is_empty() or any job in jobs { job.has(number) }
+  }
+}
 
 pub type Ending =
   | done(last_move: Position)

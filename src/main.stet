@@ -2,6 +2,7 @@
 import cli
 import io
 import system
+import ./jobs { links_keep_the_plan, ran_in_order, skipped_fairly }
 import ./report
 import ./scenario
 import ./simulation { Conditions, Delay, Percent, answers }
@@ -59,6 +60,12 @@ fn main() -> u8 {
       }
   }
 
+  // Its jobs ran in the order that they were planned, and nothing was skipped without cause.
+  claim before report.render(shown, run) {
+    ran_in_order(shown.jobs, run.outcome)
+      and skipped_fairly(shown.jobs, shown.script.requests.size, run.outcome)
+  }
+
   options = cli.read<Options>("yard") catch e { return cli.report(e) }
   input = io.reader_or_stdin(options.file?.path()).read_all() catch e { return complain(2, "{e}") }
   text = input.utf8() else return complain(1, "the scenario isn't UTF-8")
@@ -68,6 +75,7 @@ fn main() -> u8 {
   }
 
   run = simulation.run(given.script, options.conditions())
+  proof links_keep_the_plan(given.jobs, run.outcome, given.script.requests)
   io.with_stdout(add => add(report.render(given, run))) catch e {
     return complain(3, "the output is incomplete: {e}")
   }

@@ -1,6 +1,6 @@
 // Reads a scenario: the terminal, and the moves, jobs and crashes to put it through.
 import unicode
-import ./jobs { Job }
+import ./jobs { Job, are_last_steps, are_linked, is_chain, only_steps_wait }
 import ./simulation { Crash, Millis, Request, Script }
 import ./terminal { Container, Layout, Order, Site, Stack }
 
@@ -37,6 +37,7 @@ pub spec fn Scenario.is_valid(self) -> Bool {
     and layout.sites.size == @places.size
     and is_valid_start(layout.sites, @nodes.size, @containers.size)
     and are_valid(@script.requests, @containers.size, @places.size)
+    and are_linked(@jobs, @script.requests)
     and every crash in @script.crashes { crash.node < @nodes.size }
 }
 
@@ -89,7 +90,24 @@ spec fn Reader.is_valid(self) -> Bool {
   @sites.size == @places.numbers.size
     and is_valid_start(@sites, @nodes.numbers.size, @containers.numbers.size)
     and are_valid(@requests, @containers.numbers.size, @sites.size)
+    and @is_linked()
     and every crash in @crashes { crash.node < @nodes.numbers.size }
+}
+
+spec fn Reader.is_linked(self) -> Bool {
+  (every job in @jobs { job.is_linked(@jobs, @requests) }) and match @draft {
+    none =>
+      @job_names.numbers.size == @jobs.size and only_steps_wait(@jobs, @requests, @requests.size)
+    some(draft) => @job_names.numbers.size == @jobs.size + 1 and draft.is_linked(@jobs, @requests)
+  }
+}
+
+spec fn Draft.is_linked(self, above: [Job], requests: [Request]) -> Bool {
+  @first <= requests.size
+    and (every number in @after { above.get(number) is some(job) and job.last < @first })
+    and only_steps_wait(above, requests, @first)
+    and is_chain(requests, @first, requests.size)
+    and if requests.get(@first) is some(step) { are_last_steps(step.order.after, @after, above) }
 }
 
 pub fn parse(text: Str) -> Scenario {
@@ -191,6 +209,8 @@ fn Reader.next_order(self, container: Str, place: Str, take after: List<Size>) -
 }
 
 fn Reader.begin_job(edit self, line: Int, time: Str, name: Str, earlier: [Str]) {
+  claim if succeeds and (old self).is_valid() and old @draft is none { @is_valid() }
+
   at = parse_millis(time)
 
   // These are looked up first, so that a job can't be after itself.
@@ -200,6 +220,8 @@ fn Reader.begin_job(edit self, line: Int, time: Str, name: Str, earlier: [Str]) 
 }
 
 fn Reader.add_step(edit self, container: Str, place: Str) {
+  claim if succeeds and (old self).is_valid() { @is_valid() }
+
   draft = @draft else fail Problem { message: "a move outside a job needs 'at TIME' before it" }
   after: List<Size> = if @requests.size == draft.first {
     draft.after.map(job => @jobs[job].last)
@@ -211,6 +233,9 @@ fn Reader.add_step(edit self, container: Str, place: Str) {
 }
 
 fn Reader.end_job(edit self) {
+  claim @draft is none
+  claim if succeeds and (old self).is_valid() { @is_valid() }
+
   Draft { line, name, after, first, .. } = @draft.take() else return
   if @requests.size == first {
     fail Problem { line, message: "the job {name} has no steps" }

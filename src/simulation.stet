@@ -76,7 +76,8 @@ const longest_retry_wait = 3_600_000
 
 fn is_sooner(a: Due, b: Due) -> Bool { (a.at, a.number) < (b.at, b.number) }
 
-// Each move is for one of the requests, and each request ends with exactly one outcome.
+// Each move is for one of the requests, and each request ends with exactly one outcome, which for a
+// step may be that it's skipped.
 pub spec fn answers(outcome: Outcome, requests: [Request]) -> Bool {
   (every move in outcome.moves {
     any request in requests { move.is_for(request.order) }
@@ -88,7 +89,7 @@ pub spec fn answers(outcome: Outcome, requests: [Request]) -> Bool {
 // Runs until nothing is left to happen.
 pub fn run(script: Script, conditions: Conditions) -> Run {
   claim result.outcome.is_serial(script.layout) and result.outcome.is_harmless(script.layout)
-  claim answers(result.outcome, script.requests)
+  claim answers(result.outcome, script.requests) and result.outcome.keeps_order()
 
   var simulation = Simulation(script.layout, conditions)
   simulation.plan(script)
