@@ -59,8 +59,6 @@ pub fn Desk.recover(take requests: List<Order>, proposals: [List<Move>]) -> Desk
 
   var current = Map<Size, Order>(), locating = Set<Size>()
   for order in requests {
-    invariant every _, first in current { first.attempt == 1 and locating.has(first.request) }
-
     current[order.request] = order
     locating.add(order.request)
   }

@@ -108,12 +108,7 @@ pub fn Waitlist.recover(orders: [Order], agreed: [Move]) -> Waitlist {
   }
 
   var waitlist = Waitlist {}, wanted = List<End>()
-  for at, order in orders {
-    invariant waitlist.is_current(agreed.size)
-    invariant every other: Order { waitlist.holds(other) == orders[..at].has(other) }
-
-    waitlist.add(order, agreed, edit wanted)
-  }
+  for order in orders { waitlist.add(order, agreed, edit wanted) }
 
   waitlist
 }

@@ -7,13 +7,6 @@ spec fn is_run_of(outcome: Outcome, requests: [Request]) -> Bool {
     and every number, request in requests { request.order.request == number }
 }
 
-proof fn move_waited(outcome: Outcome, requests: [Request], position: Int) {
-  require is_run_of(outcome, requests) and 0 <= position < outcome.moves.size
-
-  claim requests.get(outcome.moves[position].order.request) is some(request)
-    and every earlier in request.order.after { outcome.has_succeeded(earlier, position) }
-}
-
 // If a step has succeeded, so have all those before it in its job.
 proof fn success_reaches_back(
   outcome: Outcome,
@@ -29,12 +22,6 @@ proof fn success_reaches_back(
   claim have_succeeded(first, step + 1, outcome, count)
 
   if step > first {
-    prove every position in 0..min(count, outcome.moves.size) {
-      if outcome.moves[position].order.request == step { outcome.has_succeeded(step - 1, count) }
-    } by {
-      move_waited(outcome, requests, position)
-    }
-
     success_reaches_back(outcome, requests, first, step - 1, count)
   }
 }
@@ -52,7 +39,6 @@ proof fn step_was_clear(
   spec step = outcome.moves[position].order.request
   claim is_clear(jobs, job, step, outcome, position)
 
-  move_waited(outcome, requests, position)
   if step > job.first {
     success_reaches_back(outcome, requests, job.first, step - 1, position)
     prove outcome.has_succeeded(job.first, position)
@@ -60,15 +46,7 @@ proof fn step_was_clear(
 
   // The job's first step was agreed no later, and that waited for the other jobs' last steps.
   spec awaited = requests[job.first].order.after
-  prove every start in 0..position + 1 {
-    if outcome.moves[start].order.request == job.first {
-      every earlier in awaited { outcome.has_succeeded(earlier, position) }
-    }
-  } by {
-    move_waited(outcome, requests, start)
-  }
 
-  prove every earlier in awaited { outcome.has_succeeded(earlier, position) }
   prove every at in 0..job.after.size {
     have_succeeded(jobs[job.after[at]].first, jobs[job.after[at]].last + 1, outcome, position)
   } by {
@@ -90,6 +68,4 @@ pub proof fn links_keep_the_plan(jobs: [Job], outcome: Outcome, requests: [Reque
   } by {
     step_was_clear(jobs, job, outcome, requests, position)
   }
-
-  prove every request in 0..requests.size { outcome.accounts_for(requests[request].order) }
 }

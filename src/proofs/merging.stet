@@ -89,6 +89,7 @@ proof fn merged_rises(all: Proposals, epoch: Int, authors: Int) {
     prove every other in 0..all.size {
       may_all_precede(proposed_so_far(all, other, epoch, author), proposed(all, author, epoch))
     } by {
+      // The nodes before this one have already added their parts of this epoch.
       spec epochs = if other < author { epoch + 1 } else { epoch }
       next_part_may_follow(all, epoch, author, other, epochs)
     }
