@@ -45,7 +45,13 @@ pub data Run {
   trace: List<Entry>,
 }
 
-type Action = request(Order) | arrive(MessageId) | ring(NodeId) | crash(NodeId) | restart(NodeId)
+// The agenda moves these about for every message, so the Box keeps them small.
+type Action =
+  | request(Box<Order>)
+  | arrive(MessageId)
+  | ring(NodeId)
+  | crash(NodeId)
+  | restart(NodeId)
 
 // `number` breaks ties, so that actions for the same time are taken as they were scheduled.
 data Due { at: Int, number: Size, action: Action }
@@ -139,7 +145,7 @@ fn Simulation.plan(edit self, script: Script) {
     @plan_crash(@rng.below(@hosts.size), @rng.below(busy_until), 1 + @rng.below(span))
   }
 
-  for request in script.requests { @schedule(request.at, :request(request.order)) }
+  for request in script.requests { @schedule(request.at, :request(Box.of(request.order))) }
 }
 
 fn Simulation.plan_crash(edit self, node: NodeId, at: Int, outage: Int) {
