@@ -145,6 +145,24 @@ test "random crashes begin within ten delays of the last request" with scenarios
   })
 }
 
+test "random crashes reach the whole of a long job, or of a chain of jobs" with scenarios {
+  is_chain = each(false, true)
+  var input = shuttle(0, 0) + List.filled_by(30, node => "node n{node}\n").join("")
+  input.add("at 7 job j0\n")
+  for step in 0..50 {
+    if is_chain and step > 0 { input.add("at 0 job j{step} after j{step - 1}\n") }
+    input.add("move X to {if step % 2 == 0 { "B" } else { "A" }}\n")
+  }
+
+  with_tool(() => {
+    report = report_of("--trace --delay 2 --crashes 200", input)
+    times = traced(report, "  crashes").map(down => down.at)
+    last_step = 7 + 49 * 4 * 2
+    expect times.max() is some(latest) and last_step + 10 < latest <= last_step + 20
+    expect Set.of(times.map(time => time / 50)).size == 9
+  })
+}
+
 test "an option that's out of range is refused" with scenarios {
   option = each("--delay 0", "--loss 100", "--repeat 100", "--crashes -1")
   with_tool(() => { expect run_command("morning {option}").exit_code == 2 })

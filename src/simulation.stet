@@ -140,12 +140,25 @@ fn Simulation.plan(edit self, script: Script) {
 
   // Ten delays are about as long as a move takes, if it has to be resubmitted.
   span = 10 * @conditions.max_delay
-  busy_until = (script.requests.map(request => request.at).max() else 0) + span
+  busy_until = (likely_times(script.requests, @conditions.max_delay).max() else 0) + span
   for _ in 0..@conditions.random_crashes {
     @plan_crash(@rng.below(@hosts.size), @rng.below(busy_until), 1 + @rng.below(span))
   }
 
   for request in script.requests { @schedule(request.at, :request(Box.of(request.order))) }
+}
+
+// About when each request will begin, which is only used to place random crashes. A step comes
+// later in the list than those that it waits for.
+fn likely_times(requests: [Request], max_delay: Delay) -> List<Int> {
+  var times = List<Int>()
+  for request in requests {
+    var time: Int = request.at
+    for earlier in request.order.after { time = max(time, times[earlier] + 4 * max_delay) }
+    times.push(time)
+  }
+
+  times
 }
 
 fn Simulation.plan_crash(edit self, node: NodeId, at: Int, outage: Int) {

@@ -204,6 +204,20 @@ test "a discharge of 50 and its reloading run in order, and only a crash makes a
   if crashes.is_empty() { expect outcome.moves.size == 100 }
 }
 
+test "for random crashes, a step is at its own time, or four delays after those that it waits for" {
+  requests: List<Request> = [
+    request_for(0, 1, 100),
+    step_for(1, 2, 100, after: 0),
+    request_for(2, 1, 5),
+    Request { at: 0, order: Order { request: 3, container: 0, to: 1, after: [2, 1, 2] } },
+    step_for(4, 2, 500, after: 3),
+    step_for(5, 1, 500, after: 4),
+    step_for(6, 1, 0, after: 2),
+  ]
+
+  expect likely_times(requests, 3) == [100, 112, 5, 124, 500, 512, 17]
+}
+
 test "a step sends nothing while it waits, however long that is" {
   runs = [Millis(1000), 1_000_000_000_000].map(at => {
     requests: List<Request> = [request_for(0, 1, at), step_for(1, 2, 0, after: 0)]
