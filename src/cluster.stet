@@ -2,7 +2,7 @@
 // but can't forge a message or reach into a node.
 import ./attempts { are_due, attempts_rise, has_ended, has_succeeded, may_begin, went_stale }
 import ./node { Disk, Envelope, Node, Output }
-import ./partition { Decision, idle_has_decided }
+import ./partition { Decision, Stamps, idle_has_decided }
 import ./sequencer {
   Proposals, can_be_merged, comes_from_its_batch, order_of, order_merges_proposals,
   order_only_grows, proposed_by,
@@ -67,12 +67,13 @@ pub type Event =
   | retry(NodeId)
   | restart(NodeId)  // The node forgets all but its disk.
 
-// `verdicts` has an item for each move, and `stacks` one for each place.
+// `verdicts` has an item for each move, `stacks` for each place and `stamps` for each node.
 pub data Outcome {
   moves: List<Move>,
   batch_ends: List<Size>,
   verdicts: List<Verdict>,
   stacks: List<Stack>,
+  stamps: List<Stamps>,
 }
 
 // Its verdicts and stacks are those of running its moves one at a time.
@@ -146,7 +147,7 @@ pub fn Cluster.new(layout: Layout) -> Cluster {
       output.follows(layout, plan) and every node in nodes { node.follows(plan) }
     }
 
-    nodes.push(Node.start(layout, me, Disk {}, edit output))
+    nodes.push(Node.start(layout, me, Disk {}, 0, edit output))
   }
 
   var in_flight = Map<MessageId, Envelope>(), sent_count: Size = 0
@@ -154,8 +155,8 @@ pub fn Cluster.new(layout: Layout) -> Cluster {
   Cluster { layout, nodes, in_flight, sent_count }
 }
 
-// Returns the decisions that the event led to.
-pub fn Cluster.apply(edit self, event: Event) -> List<Decision> {
+// Returns the decisions that the event led to. `now` is the time on the clock that the nodes share.
+pub fn Cluster.apply(edit self, event: Event, now: Int) -> List<Decision> {
   require if event is :request(order) { order.attempt == 1 and not @requests.has(order.request) }
 
   claim @layout == old @layout
@@ -190,12 +191,12 @@ pub fn Cluster.apply(edit self, event: Event) -> List<Decision> {
     }
     :deliver(id) => {
       envelope = take_message(edit @in_flight, id)
-      @nodes[envelope.to].receive(envelope.from, envelope.message, edit output)
+      @nodes[envelope.to].receive(envelope.from, envelope.message, now, edit output)
     }
     :lose(id) => _ = take_message(edit @in_flight, id)
     :repeat(id) => output.sent.push(@in_flight[id])
     :retry(me) => @nodes[me].retry(edit output)
-    :restart(me) => @nodes[me] = Node.start(@layout, me, @nodes[me].disk(), edit output)
+    :restart(me) => @nodes[me] = Node.start(@layout, me, @nodes[me].disk(), now, edit output)
   }
 
   post(edit @in_flight, edit @sent_count, output.sent)
@@ -252,6 +253,7 @@ pub fn Cluster.outcome(self) -> Outcome {
 
   proof settled_alike(self)
   log = @nodes[0].sequencer.log
+  stamps = @nodes.map(node => node.partition.stamps)
   var verdicts = List<Verdict>(), stacks = List<Stack>()
   for position, move in log.agreed {
     invariant verdicts.size == position
@@ -304,7 +306,7 @@ pub fn Cluster.outcome(self) -> Outcome {
     only_stale_moves_return(self, 0, earlier, later)
   }
 
-  Outcome { moves: log.agreed, batch_ends: log.batch_ends, verdicts, stacks }
+  Outcome { moves: log.agreed, batch_ends: log.batch_ends, verdicts, stacks, stamps }
 }
 
 // At any moment, a node has the same moves, in the same order and the same batches, as any that's

@@ -2,10 +2,11 @@ import random
 import ./model
 import ./terminal { Position }
 
-// Runs a cluster, and checks rules 1 and 3 of NOTES.md after every event, and that no step begins
-// early.
+// Runs a cluster, and checks rules 1, 3 and 10 of NOTES.md after every event, and that no step
+// begins early. Each event takes a millisecond.
 type Watch {
   cluster: Cluster,
+  now: Int = 0,
   verdicts: Map<Position, Verdict> = Map(),
   agreed: List<Move> = [],
   decided: Set<(Position, Place)> = Set(),
@@ -13,9 +14,14 @@ type Watch {
 }
 
 fn Watch.apply(edit self, event: Event) {
-  for decision in @cluster.apply(event) {
+  @now += 1
+  for decision in @cluster.apply(event, @now) {
     expect @verdicts.get_or_insert(decision.position, decision.verdict) == decision.verdict
     Decision { position, move, place, verdict } = decision
+    if verdict == :too_late {
+      expect move.order.deadline is some(deadline) and deadline < @now
+    }
+
     @decided.add((position, place))
     if verdict is :accepted | :already_there
         and @decided.has((position, move.from))
@@ -47,6 +53,7 @@ fn Watch.settle(edit self, edit rng: random.Rng) {
 
 test "any schedule of requests, faults and crashes ends as the serial run does" {
   has_steps = each(false, true)
+  has_deadlines = each(false, true)
   var seen = Set<Verdict>()
   for seed in 0..300 {
     var rng = random.new(seed), requests = List<Order>()
@@ -56,8 +63,10 @@ test "any schedule of requests, faults and crashes ends as the serial run does" 
       me = rng.below(layout.node_count)
       event: Event = match (rng.below(100), rng.choice(watch.cluster.in_flight.keys())) {
         (0..=3, _) => {
-          requests.push(model.random_order(edit rng, layout, requests.size, has_steps))
-          :request(requests[requests.size - 1])
+          var order = model.random_order(edit rng, layout, requests.size, has_steps)
+          if has_deadlines and rng.below(3) > 0 { order.deadline = watch.now + rng.below(600) }
+          requests.push(order)
+          :request(order)
         }
         (4, _) => :restart(me)
         (5..=7, _) | (_, none) => :retry(me)
@@ -80,5 +89,5 @@ test "any schedule of requests, faults and crashes ends as the serial run does" 
     expect watch.cluster.outcome() == outcome
   }
 
-  expect seen == Set.of(Verdict.all)
+  expect seen == Set.of(Verdict.all.filter(verdict => has_deadlines or verdict != :too_late))
 }

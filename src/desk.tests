@@ -2,7 +2,7 @@ import ./terminal { Verdict }
 
 fn attempt(number: Size) -> Move {
   Move {
-    order: Order { request: 4, attempt: number, container: 0, to: 1 },
+    order: Order { request: 4, attempt: number, container: 0, to: 1, deadline: 50 },
     from: 0,
     predicted: [0],
   }
@@ -21,7 +21,8 @@ test "a stale move is resubmitted once, and any other verdict ends the request" 
   expect desk.conclude(decision_on(1, :stale)) is none
   expect not desk.adopt(attempt(1)) and desk.adopt(attempt(2))
 
-  expect desk.conclude(decision_on(2, each(:accepted, :already_there, :buried, :full))) is none
+  expect desk.conclude(decision_on(2, each(:accepted, :too_late, :already_there, :buried, :full)))
+    is none
   expect desk.is_idle() and not desk.adopt(attempt(2))
 }
 

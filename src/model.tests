@@ -1,7 +1,8 @@
 // A plain terminal on one machine, to compare runs with. It calls none of the nodes' code.
 import random
 import ./cluster { Outcome }
-import ./terminal { Layout, Order, Place, Site, Stack, Verdict }
+import ./partition { End }
+import ./terminal { Layout, Move, Order, Place, Position, Site, Stack, Verdict }
 
 // A few short stacks on up to four nodes, so that moves often meet. Some nodes may have none.
 pub fn random_layout(edit rng: random.Rng) -> Layout {
@@ -31,17 +32,28 @@ pub fn random_order(
   Order { request, container, to: rng.below(layout.sites.size), after }
 }
 
-// Checks rules 2, 4, 5, 6, 8 and 9 of NOTES.md.
+// report.tests checks these times against the trace.
+fn came_too_late(layout: Layout, outcome: Outcome, position: Position) -> Bool {
+  Move { order, from, .. } = outcome.moves[position]
+  deadline = order.deadline else return false
+  [from, order.to].any(place => {
+    outcome.stamps[layout.sites[place].owner][End { position, place }] > deadline
+  })
+}
+
+// Checks rules 2, 4, 5, 6, 8, 9 and 11 of NOTES.md.
 pub fn check_outcome(layout: Layout, requests: [Order], outcome: Outcome) {
   var stacks: List<Stack> = layout.sites.map(site => site.start), verdicts = List<Verdict>()
   var held = Set<(Place, Stack)>()
-  for move in outcome.moves {
+  for position, move in outcome.moves {
     Order { container, to, .. } = move.order
 
     // A prediction is something that the stack has really held, so a stale one has changed since.
     for place, stack in stacks { held.add((place, stack)) }
     expect move.predicted.has(container) and held.has((move.from, move.predicted))
-    verdict: Verdict = if stacks[move.from] != move.predicted {
+    verdict: Verdict = if came_too_late(layout, outcome, position) {
+      :too_late
+    } else if stacks[move.from] != move.predicted {
       :stale
     } else if stacks[to].has(container) {
       :already_there

@@ -2,7 +2,7 @@
 // messages to send. Its writes to the disk come before any of those leave.
 import ./attempts { are_due, may_begin }
 import ./desk { Desk, is_in_order }
-import ./partition { Decision, End, Partition, Progress, Reading, Receipt, Topic }
+import ./partition { Decision, End, Partition, Progress, Reading, Receipt, Stamps, Topic }
 import ./sequencer { Log, Part, Proposals, Sequencer, Slot }
 import ./terminal { Container, Layout, Move, NodeId, Order, Place }
 import ./waitlist { Waitlist, are_distinct }
@@ -25,7 +25,12 @@ pub data Output { sent: List<Envelope> = [], decisions: List<Decision> = [] }
 
 // All that survives a crash. It has only inputs, and no stacks, readings or verdicts. A step goes
 // from `waiting` to `requests` as it begins.
-pub data Disk { waiting: List<Order> = [], requests: List<Order> = [], log: Log = Log {} }
+pub data Disk {
+  waiting: List<Order> = [],
+  requests: List<Order> = [],
+  log: Log = Log {},
+  stamps: Stamps = Map(),
+}
 
 spec fn Disk.is_sound(self) -> Bool {
   (every order in @requests { order.attempt == 1 })
@@ -139,7 +144,13 @@ fn Arrivals.at_start(layout: Layout, me: NodeId) -> Arrivals {
 
 // Starts a node, with an empty disk or the one that a crash left. It replays the logged batches on
 // the first stacks, and asks at once for all the readings that those need.
-pub fn Node.start(layout: Layout, me: NodeId, take disk: Disk, edit output: Output) -> Node {
+pub fn Node.start(
+  layout: Layout,
+  me: NodeId,
+  take disk: Disk,
+  now: Int,
+  edit output: Output,
+) -> Node {
   proved require disk.is_sound()
   claim result.desk.requests == old disk.requests
   claim every order: Order { result.holds(order) == (old disk).holds(order) }
@@ -162,11 +173,11 @@ pub fn Node.start(layout: Layout, me: NodeId, take disk: Disk, edit output: Outp
     waitlist: Waitlist.recover(disk.waiting, disk.log.agreed),
     desk: Desk.recover(disk.requests, disk.log.proposals),
     sequencer: Sequencer(me, layout.node_count, disk.log),
-    partition: Partition(layout, me),
+    partition: Partition(layout, me, disk.stamps),
     arrivals: Arrivals.at_start(layout, me),
   }
 
-  node.catch_up(edit output)
+  node.catch_up(now, edit output)
   node.ask(node.partition.admitted, edit output)
   node
 }
@@ -181,7 +192,12 @@ pub fn Node.disk(self) -> Disk {
     }
   }
 
-  Disk { waiting: @waitlist.orders(), requests: @desk.requests, log: @sequencer.log }
+  Disk {
+    waiting: @waitlist.orders(),
+    requests: @desk.requests,
+    log: @sequencer.log,
+    stamps: @partition.stamps,
+  }
 }
 
 pub fn Node.request(edit self, order: Order, edit output: Output) {
@@ -244,7 +260,7 @@ fn Node.begin(edit self, order: Order, edit output: Output) {
   @broadcast(:search(order), edit output)
 }
 
-pub fn Node.receive(edit self, from: NodeId, message: Message, edit output: Output) {
+pub fn Node.receive(edit self, from: NodeId, message: Message, now: Int, edit output: Output) {
   claim if (old self).is_ready(old @partition.layout, old @sequencer.me) {
     @is_ready(old @partition.layout, old @sequencer.me)
   }
@@ -287,7 +303,7 @@ pub fn Node.receive(edit self, from: NodeId, message: Message, edit output: Outp
     }
     :reading(reading) => {
       var progress = Progress {}
-      @partition.receive(reading, edit progress)
+      @partition.receive(reading, now, edit progress)
       @follow_up(progress, edit output)
     }
     :want_receipt(end) => if @partition.receipt(end) is some(receipt) {
@@ -298,7 +314,7 @@ pub fn Node.receive(edit self, from: NodeId, message: Message, edit output: Outp
     :receipt(receipt) => @take_receipt(receipt, edit output)
   }
 
-  if @sequencer.agree() { @catch_up(edit output) }
+  if @sequencer.agree() { @catch_up(now, edit output) }
   if @sequencer.propose() is some(part) { @broadcast(:part(part), edit output) }
 }
 
@@ -354,7 +370,7 @@ fn Node.find(self, order: Order) -> Move? {
 }
 
 // Gives the partition and the waitlist the agreed moves that they haven't had.
-fn Node.catch_up(edit self, edit output: Output) {
+fn Node.catch_up(edit self, now: Int, edit output: Output) {
   claim @desk.requests == old @desk.requests
   claim identical(@sequencer, old @sequencer) and @partition.layout == old @partition.layout
   claim @waitlist.is_current(@sequencer.log.agreed.size)
@@ -380,7 +396,7 @@ fn Node.catch_up(edit self, edit output: Output) {
       }
     }
 
-    @partition.admit(move, edit progress)
+    @partition.admit(move, now, edit progress)
   }
 
   @follow_up(progress, edit output)

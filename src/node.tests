@@ -1,4 +1,4 @@
-import ./terminal { Site }
+import ./terminal { Site, Verdict }
 
 const ship_and_yard = Layout {
   node_count: 2,
@@ -8,14 +8,14 @@ const ship_and_yard = Layout {
 const unload = Order { request: 0, container: 1, to: 1 }
 
 fn started(edit output: Output) -> List<Node> {
-  List.filled_by(2, me => Node.start(ship_and_yard, me, Disk {}, edit output))
+  List.filled_by(2, me => Node.start(ship_and_yard, me, Disk {}, 0, edit output))
 }
 
 // Delivers the messages in order, along with those that they cause.
-fn deliver_all(edit nodes: List<Node>, edit output: Output) {
+fn deliver_all(edit nodes: List<Node>, edit output: Output, now: Int = 0) {
   while not output.sent.is_empty() {
     envelope = output.sent.remove(0)
-    nodes[envelope.to].receive(envelope.from, envelope.message, edit output)
+    nodes[envelope.to].receive(envelope.from, envelope.message, now, edit output)
   }
 }
 
@@ -37,13 +37,29 @@ test "a crash loses the stacks, and a replay rebuilds them, even if both nodes c
 
   crashed: List<NodeId> = each([0], [1], [0, 1])
   for me in crashed {
-    nodes[me] = Node.start(ship_and_yard, me, nodes[me].disk(), edit output)
+    nodes[me] = Node.start(ship_and_yard, me, nodes[me].disk(), 0, edit output)
     expect nodes[me].partition.stack(me) == ship_and_yard.sites[me].start
   }
 
   deliver_all(edit nodes, edit output)
   expect nodes[0].partition.stack(0) == [0] and nodes[1].partition.stack(1) == [1]
   expect nodes.all(node => node.is_idle() and node.sequencer.log.agreed.size == 1)
+}
+
+test "a move that was in time still is when it's replayed after its deadline" {
+  var output = Output {}, nodes = started(edit output)
+  nodes[1].request(Order { ..unload, deadline: 50 }, edit output)
+  deliver_all(edit nodes, edit output, now: 50)
+
+  crashed: List<NodeId> = each([0], [1], [0, 1])
+  for me in crashed {
+    nodes[me] = Node.start(ship_and_yard, me, nodes[me].disk(), 900, edit output)
+  }
+
+  deliver_all(edit nodes, edit output, now: 900)
+  expect nodes[0].partition.stack(0) == [0] and nodes[1].partition.stack(1) == [1]
+  expect output.decisions.map(decision => decision.verdict)
+    == List.filled(2 + crashed.size, Verdict.accepted)
 }
 
 test "a container's last arrival counts, in whatever order the stacks replay" {
@@ -56,17 +72,17 @@ test "a container's last arrival counts, in whatever order the stacks replay" {
 test "a receipt that's asked for early is sent once the move is decided, and again if it's asked for" {
   var output = Output {}, nodes = started(edit output), receipts = List<Envelope>()
   end = End { position: 0, place: 0 }
-  for _ in 0..2 { nodes[0].receive(1, :want_receipt(end), edit output) }
+  for _ in 0..2 { nodes[0].receive(1, :want_receipt(end), 0, edit output) }
   expect output.sent == []
 
   nodes[1].request(unload, edit output)
   while output.sent.pop() is some(envelope) {
     if envelope.message is :receipt(_) { receipts.push(envelope) }
-    nodes[envelope.to].receive(envelope.from, envelope.message, edit output)
+    nodes[envelope.to].receive(envelope.from, envelope.message, 0, edit output)
   }
 
   expect receipts
     == [Envelope { from: 0, to: 1, message: :receipt(Receipt { end, verdict: :accepted }) }]
-  nodes[0].receive(1, :want_receipt(end), edit output)
+  nodes[0].receive(1, :want_receipt(end), 0, edit output)
   expect output.sent == receipts
 }

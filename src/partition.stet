@@ -3,6 +3,9 @@
 // Each stack serves its moves in the agreed order. When a move's turn comes, the stack is read, and
 // the reading is sent to the move's other stack. Once it has that one's reading too, it has all
 // that `judge` needs. Stacks don't otherwise wait for each other, so unrelated moves overlap.
+//
+// A reading also says when it was taken. A deadline is judged by those two times, and never by the
+// clock as the verdict is reached, which would differ between the stacks and in a replay.
 import ./serial { stack_after, verdict_at }
 import ./terminal {
   Container, Layout, Move, NodeId, Place, Position, Stack, Verdict, carry_out, judge,
@@ -15,13 +18,18 @@ pub data Topic { position: Position, place: Place, partner: Place }
 // A move needs its source's contents, but only its destination's height.
 pub type View = contents(Stack) | height(Size)
 
-pub data Reading { topic: Topic, view: View }
+pub data Sample { view: View, at: Int }
+pub data Reading { topic: Topic, sample: Sample }
 
 // The verdict that one of a move's stacks has reached, and acted on.
 pub data Decision { position: Position, move: Move, place: Place, verdict: Verdict }
 
 // One of a move's two stacks.
 pub data End { position: Position, place: Place }
+
+// When a node's stacks first reached the moves that have deadlines. A replay can't work these out
+// again, so they survive a crash.
+pub type Stamps = Map<End, Int>
 
 // Says that a stack has acted on a move. It plays no part in deciding that move.
 pub data Receipt { end: End, verdict: Verdict }
@@ -39,10 +47,11 @@ pub type Partition {
   pub readonly me: NodeId,
   pub readonly admitted: Size = 0,  // How many of the agreed moves it has been given.
   pub readonly verdicts: Map<Position, Verdict> = Map(),
+  pub readonly stamps: Stamps,
   records: Map<Place, Record>,
   busy: Set<Place> = Set(),  // The stacks that have a turn. In a large terminal, few do.
   // Its own readings are never dropped, since a peer that crashes will ask for them again.
-  readings: Map<(Position, Place), View> = Map(),
+  readings: Map<(Position, Place), Sample> = Map(),
 }
   claim every place, site in @layout.sites {
     if site.owner == @me { @records.has(place) }
@@ -56,7 +65,7 @@ pub type Partition {
 // They say that if a partition is given only that plan's moves and true readings, then it holds and
 // sends only what the serial run of the plan has.
 pub spec fn Reading.is_true(self, layout: Layout, plan: [Move]) -> Bool {
-  @view.shows(stack_after(layout, plan, @topic.position, @topic.place))
+  @sample.view.shows(stack_after(layout, plan, @topic.position, @topic.place))
 }
 
 spec fn View.shows(self, stack: [Container]) -> Bool {
@@ -101,7 +110,9 @@ spec fn Record.follows(self, layout: Layout, plan: [Move], place: Int, admitted:
 
 pub spec fn Partition.follows(self, plan: [Move]) -> Bool {
   (every place, record in @records { record.follows(@layout, plan, place, @admitted) })
-    and (every key, view in @readings { view.shows(stack_after(@layout, plan, key.0, key.1)) })
+    and (every key, sample in @readings {
+      sample.view.shows(stack_after(@layout, plan, key.0, key.1))
+    })
     and (every position, verdict in @verdicts { verdict == verdict_at(@layout, plan, position) })
     and @skips_none(plan)
 }
@@ -138,7 +149,7 @@ spec fn Partition.is_turn(self, place: Place, turn: Turn) -> Bool {
   @records.get(place) is some(record) and record.turns.size > 0 and record.turns[0] == turn
 }
 
-pub fn Partition.new(layout: Layout, me: NodeId) -> Partition {
+pub fn Partition.new(layout: Layout, me: NodeId, take stamps: Stamps = Map()) -> Partition {
   claim result.layout == layout and result.me == me and result.admitted == 0
   claim every plan: List<Move> { result.follows(plan) }
 
@@ -147,7 +158,7 @@ pub fn Partition.new(layout: Layout, me: NodeId) -> Partition {
     if site.owner == me { records[place] = Record { stack: site.start } }
   }
 
-  Partition { layout, me, records }
+  Partition { layout, me, stamps, records }
 }
 
 fn partner_of(move: Move, place: Place) -> Place {
@@ -155,7 +166,7 @@ fn partner_of(move: Move, place: Place) -> Place {
 }
 
 // Takes the next move in the agreed order. Every move is given, even one that's not for this node.
-pub fn Partition.admit(edit self, move: Move, edit progress: Progress) {
+pub fn Partition.admit(edit self, move: Move, now: Int, edit progress: Progress) {
   require move.from < @layout.sites.size and move.order.to < @layout.sites.size
 
   claim @layout == old @layout and @admitted == old @admitted + 1
@@ -183,12 +194,12 @@ pub fn Partition.admit(edit self, move: Move, edit progress: Progress) {
     if (old self).follows(plan) and plan.get(old @admitted) == move { @follows(plan) }
   }
 
-  @advance(move.from, edit progress)
-  @advance(move.order.to, edit progress)
+  @advance(move.from, now, edit progress)
+  @advance(move.order.to, now, edit progress)
 }
 
 // A reading may come more than once, and before its move does.
-pub fn Partition.receive(edit self, reading: Reading, edit progress: Progress) {
+pub fn Partition.receive(edit self, reading: Reading, now: Int, edit progress: Progress) {
   claim @layout == old @layout and @admitted == old @admitted
   claim every plan: List<Move> {
     if (old self).follows(plan)
@@ -198,11 +209,11 @@ pub fn Partition.receive(edit self, reading: Reading, edit progress: Progress) {
     }
   }
 
-  @readings[(reading.topic.position, reading.topic.place)] = reading.view
-  @advance(reading.topic.partner, edit progress)
+  @readings[(reading.topic.position, reading.topic.place)] = reading.sample
+  @advance(reading.topic.partner, now, edit progress)
 }
 
-fn Partition.advance(edit self, place: Place, edit progress: Progress) {
+fn Partition.advance(edit self, place: Place, now: Int, edit progress: Progress) {
   claim @layout == old @layout and @admitted == old @admitted
   claim every plan: List<Move> {
     if (old self).follows(plan) and (old progress).is_true(@layout, plan) {
@@ -212,14 +223,14 @@ fn Partition.advance(edit self, place: Place, edit progress: Progress) {
 
   while @records.get(place)?.turns.first() is some(first) {
     turn = copy first
-    @read_stack(place, turn, edit progress)
+    @read_stack(place, turn, now, edit progress)
     verdict = @verdict_for(turn) else return
     @finish(place, turn, verdict)
     progress.decisions.push(Decision { position: turn.position, move: turn.move, place, verdict })
   }
 }
 
-fn Partition.read_stack(edit self, place: Place, turn: Turn, edit progress: Progress) {
+fn Partition.read_stack(edit self, place: Place, turn: Turn, now: Int, edit progress: Progress) {
   proved require @is_turn(place, turn)
   claim @is_turn(place, turn)
   claim @layout == old @layout and @admitted == old @admitted
@@ -232,9 +243,14 @@ fn Partition.read_stack(edit self, place: Place, turn: Turn, edit progress: Prog
   if @readings.has((turn.position, place)) { return }
   stack = @records[place].stack
   view: View = if place == turn.move.from { :contents(stack) } else { :height(stack.size) }
-  @readings[(turn.position, place)] = view
+  var sample = Sample { view, at: now }
+  if turn.move.order.deadline is not none {
+    sample.at = @stamps.get_or_insert(End { position: turn.position, place }, now)
+  }
+
+  @readings[(turn.position, place)] = sample
   topic = Topic { position: turn.position, place, partner: partner_of(turn.move, place) }
-  progress.readings.push(Reading { topic, view })
+  progress.readings.push(Reading { topic, sample })
 }
 
 // This is none until both stacks have been read.
@@ -250,13 +266,14 @@ fn Partition.verdict_for(self, turn: Turn) -> Verdict? {
 
   source = try @readings.get((turn.position, turn.move.from))
   target = try @readings.get((turn.position, turn.move.order.to))
-  :contents(contents) = source else panic("a source's reading has its contents")
-  height = match target {
+  :contents(contents) = source.view else panic("a source's reading has its contents")
+  height = match target.view {
     :height(size) => size
     :contents(stack) => stack.size  // The destination is the source.
   }
 
-  judge(turn.move, contents, height, @layout.sites[turn.move.order.to].limit)
+  limit = @layout.sites[turn.move.order.to].limit
+  judge(turn.move, contents, height, limit, max(source.at, target.at))
 }
 
 fn Partition.finish(edit self, place: Place, turn: Turn, verdict: Verdict) {
@@ -281,7 +298,7 @@ pub fn Partition.reading(self, topic: Topic) -> Reading? {
     if @follows(plan) and result is some(reading) { reading.is_true(@layout, plan) }
   }
 
-  Reading { topic, view: try @readings.get((topic.position, topic.place)) }
+  Reading { topic, sample: try @readings.get((topic.position, topic.place)) }
 }
 
 // This is none until that stack has decided the move, even if the move's other stack is here too

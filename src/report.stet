@@ -19,6 +19,7 @@ pub fn render(scenario: Scenario, run: Run) -> Text {
 
 table verdict_words(verdict: Verdict) -> Str {
   :accepted      => "accepted"
+  :too_late      => "rejected: too late"
   :stale         => "stale, resubmitted"
   :already_there => "rejected: already there"
   :buried        => "rejected: buried"

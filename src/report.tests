@@ -52,6 +52,7 @@ fn Reader.route(self, position: Position) -> Text {
 fn Reader.verdict(self, position: Position) -> Text {
   match @run.outcome.verdicts[position] {
     :accepted => "accepted"
+    :too_late => "rejected: too late"
     :stale => "stale, resubmitted"
     :already_there => "rejected: already there"
     :buried => "rejected: buried"

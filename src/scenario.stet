@@ -1,8 +1,8 @@
 // Reads a scenario: the terminal, and the moves, jobs and crashes to put it through.
 import unicode
 import ./jobs { Job, are_last_steps, are_linked, is_chain, only_steps_wait }
-import ./simulation { Crash, Millis, Request, Script }
-import ./terminal { Container, Layout, Order, Site, Stack }
+import ./simulation { Crash, Request, Script }
+import ./terminal { Container, Layout, Millis, Order, Site, Stack }
 
 // Each list of names is indexed by the number that the script uses.
 pub data Scenario {

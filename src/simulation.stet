@@ -3,10 +3,8 @@
 import random
 import ./cluster { Cluster, Event, MessageId, Outcome }
 import ./partition { Decision }
-import ./terminal { Layout, NodeId, Order, Place, Position }
+import ./terminal { Layout, Millis, NodeId, Order, Place, Position }
 
-// A time or a duration that the user gives. The limit, some 31 years, keeps the clock in range.
-pub type Millis = Int where 0 <= it <= 1_000_000_000_000
 pub type Delay = Int where 1 <= it <= 1_000_000_000
 pub type Percent = Int where 0 <= it <= 99  // At 100, nothing would ever arrive.
 
@@ -208,7 +206,7 @@ fn Simulation.step(edit self, node: NodeId, event: Event) {
   epoch = @epoch(node)
   begun = @begun(node).size
   was_only_waiting = @cluster.nodes[node].is_only_waiting()
-  decisions = @cluster.apply(event)
+  decisions = @cluster.apply(event, @now)
   for at in begun..@begun(node).size { @record(node, :requested(@begun(node)[at])) }
   if @epoch(node) > epoch { @record(node, :agreed(epoch)) }
   for decision in decisions {
@@ -269,7 +267,7 @@ fn Simulation.route_messages(edit self) {
     @counts.sent += 1
     if @rng.below(100) < @conditions.repeats {
       @counts.repeated += 1
-      _ = @cluster.apply(:repeat(id))
+      _ = @cluster.apply(:repeat(id), @now)
     }
 
     if @rng.below(100) < @conditions.loss {
@@ -282,7 +280,7 @@ fn Simulation.route_messages(edit self) {
 
 fn Simulation.lose(edit self, id: MessageId) {
   if not @is_local(id) { @counts.lost += 1 }
-  _ = @cluster.apply(:lose(id))
+  _ = @cluster.apply(:lose(id), @now)
 }
 
 fn Simulation.record(edit self, node: NodeId, take what: Happening) {

@@ -8,6 +8,9 @@ pub type NodeId = Size
 // A move's position in the agreed order, counted from 0 across all the batches.
 pub type Position = Size
 
+// A time or a duration that the user gives. The limit, some 31 years, keeps the clock in range.
+pub type Millis = Int where 0 <= it <= 1_000_000_000_000
+
 // The containers in one place, from the bottom to the top.
 pub type Stack = List<Container>
 
@@ -24,6 +27,7 @@ pub data Order {
   container: Container,
   to: Place,
   after: List<Size> = [],  // For a job's step, the requests that have to succeed before it begins.
+  deadline: Millis? = none,
 }
 
 // An order, with where its container was seen and all that was in that stack at the time.
@@ -36,10 +40,12 @@ pub spec fn Move.is_for(self, request: Order) -> Bool {
     and @order.container == request.container
     and @order.to == request.to
     and @order.after == request.after
+    and @order.deadline == request.deadline
 }
 
 pub type Verdict =
   | accepted
+  | too_late       // Its turn came after its deadline.
   | stale          // The source isn't as predicted, so the order has to be resubmitted.
   | already_there  // The source is the destination.
   | buried         // The container isn't on top.
@@ -48,11 +54,13 @@ pub type Verdict =
 // Whether a job goes on after a step that ends this way.
 pub fn Verdict.is_success(self) -> Bool { self is :accepted | :already_there }
 
-// Decides a move from what its source holds. `height` and `limit` are the destination's.
-pub fn judge(move: Move, source: [Container], height: Size, limit: Size) -> Verdict {
+// Decides a move from what its source holds. `height` and `limit` are the destination's, and
+// `turn_at` is when the later of its two stacks reached it.
+pub fn judge(move: Move, source: [Container], height: Size, limit: Size, turn_at: Int) -> Verdict {
   // No container is lifted from under another, or put where there's no room.
   claim if result == :accepted { source.last() == move.order.container and height < limit }
 
+  if move.order.deadline is some(deadline) and turn_at > deadline { return :too_late }
   if source != move.predicted { return :stale }
   if move.from == move.order.to { return :already_there }
   if source.last() != move.order.container { return :buried }

@@ -35,7 +35,8 @@ test "a step waits through a stale move, and for good after a rejected one" {
   expect waitlist.hear(0, :stale) == []
 
   waitlist.catch_up([move_of(4), move_of(4)], edit wanted)
-  expect waitlist.missing() == ends_of(1) and waitlist.hear(1, each(:buried, :full)) == []
+  expect waitlist.missing() == ends_of(1)
+    and waitlist.hear(1, each(:too_late, :buried, :full)) == []
   expect waitlist.is_idle() and waitlist.orders() == [step_of(5, [4])]
 }
 
