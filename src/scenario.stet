@@ -172,16 +172,18 @@ fn Reader.read(edit self, words: [Str], line: Int) {
     ["node", name] => _ = @nodes.declare(name)
     ["stack", name, "max", limit] => @add_stack(name, limit, [])
     ["stack", name, "max", limit, "holds", ..] => @add_stack(name, limit, words[5..])
-    ["at", time, "move", container, "to", place] => {
+    ["at", time, "move", container, "to", place]
+        | ["at", time, "move", container, "to", place, "by", ..] => {
       order = @next_order(container, place, [])
-      @requests.push(Request { at: parse_millis(time), order })
+      @add_request(parse_millis(time), order, words[6..])
     }
     ["at", time, "job", name] => @begin_job(line, time, name, [])
     ["at", time, "job", name, "after", _, ..] => @begin_job(line, time, name, words[5..])
     ["at", _, "job", ..] => fail Problem {
       message: "expected 'at TIME job NAME' or 'at TIME job NAME after JOB...'",
     }
-    ["move", container, "to", place] => @add_step(container, place)
+    ["move", container, "to", place] | ["move", container, "to", place, "by", ..] =>
+      @add_step(container, place, words[4..])
     ["at", time, "crash", node, "for", outage] => @crashes.push(Crash {
       at: parse_millis(time),
       node: @nodes.find(node),
@@ -208,6 +210,11 @@ fn Reader.next_order(self, container: Str, place: Str, take after: List<Size>) -
   }
 }
 
+// `ending` is the words that follow the move's stack.
+fn Reader.add_request(edit self, at: Millis, take order: Order, ending: [Str]) {
+  @requests.push(Request { at, order: Order { ..order, deadline: parse_deadline(ending, at) } })
+}
+
 fn Reader.begin_job(edit self, line: Int, time: Str, name: Str, earlier: [Str]) {
   claim if succeeds and (old self).is_valid() and old @draft is none { @is_valid() }
 
@@ -219,7 +226,7 @@ fn Reader.begin_job(edit self, line: Int, time: Str, name: Str, earlier: [Str]) 
   @draft = Draft { line, at, name, after, first: @requests.size }
 }
 
-fn Reader.add_step(edit self, container: Str, place: Str) {
+fn Reader.add_step(edit self, container: Str, place: Str, ending: [Str]) {
   claim if succeeds and (old self).is_valid() { @is_valid() }
 
   draft = @draft else fail Problem { message: "a move outside a job needs 'at TIME' before it" }
@@ -229,7 +236,7 @@ fn Reader.add_step(edit self, container: Str, place: Str) {
     [@requests.size - 1]
   }
 
-  @requests.push(Request { at: draft.at, order: @next_order(container, place, after) })
+  @add_request(draft.at, @next_order(container, place, after), ending)
 }
 
 fn Reader.end_job(edit self) {
@@ -275,6 +282,17 @@ fn Reader.add_stack(edit self, name: Str, height: Str, contents: [Str]) {
 }
 
 fn parse_height(word: Str) -> Size? { Size.of(try word.parse_digits(10)) }
+
+fn parse_deadline(words: [Str], at: Millis) -> Millis? {
+  if words.is_empty() { return none }
+  ["by", time] = words else fail Problem { message: "expected 'by TIME' to end the line" }
+  deadline = parse_millis(time)
+  if deadline < at {
+    fail Problem { message: "the deadline {deadline} is earlier than the move's time of {at}" }
+  }
+
+  deadline
+}
 
 fn parse_millis(word: Str) -> Millis {
   if word.parse_digits(10) is some(number) and Millis.of(number) is some(millis) { return millis }

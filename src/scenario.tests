@@ -53,8 +53,12 @@ test "a name is declared once, before it's used" {
 
 test "numbers are in range" {
   number = each("-1", "x", "1.5", "1000000000001", "99999999999999999999999")
-  line =
-    each("at {number} move A to Y", "at {number} crash ship for 1", "at 1 crash ship for {number}")
+  line = each(
+    "at {number} move A to Y",
+    "at 0 move A to Y by {number}",
+    "at {number} crash ship for 1",
+    "at 1 crash ship for {number}",
+  )
   expect complaint(line) == "{number} isn't a number of milliseconds from 0 to 1000000000000"
   expect complaint("at 1000000000000 crash ship for 0") == "nothing"
   expect complaint("stack Z max -1") == "-1 isn't a stack's height"
@@ -136,4 +140,28 @@ test "a step names a container and a stack" {
   expect mistake_in("move A") == "7: expected 'move CONTAINER to STACK'"
   expect mistake_in("move C to Y") == "7: no container called C has been declared"
   expect mistake_in("move A to Z") == "7: no stack called Z has been declared"
+}
+
+test "a plain move or a step may end with a deadline, which its job's other steps don't share" {
+  lines = "at 7 move B to Y by 7 # Now.\nat 5 job a\nmove B to Y by 1000000000000\nmove A to Y"
+  expect parse(terminal_text + lines).script.requests.map(request => request.order.deadline)
+    == [7, 1_000_000_000_000, none]
+}
+
+test "a deadline is one time, no earlier than its move's or its job's" {
+  (ending, message) = each(
+    ("by", "expected 'by TIME' to end the line"),
+    ("by 9 9", "expected 'by TIME' to end the line"),
+    ("by 9 by 9", "expected 'by TIME' to end the line"),
+    ("by noon", "noon isn't a number of milliseconds from 0 to 1000000000000"),
+    ("by 4", "the deadline 4 is earlier than the move's time of 5"),
+  )
+
+  expect mistake_in("at 5 job b\nmove A to Y\n{each("at 5 ", "")}move A to Y {ending}")
+    == "9: {message}"
+}
+
+test "a container or a stack can still be called by" {
+  given = parse("node n\nstack by max 1 holds by\nat 0 move by to by\nat 0 move by to by by 3")
+  expect given.script.requests.map(request => request.order.deadline) == [none, 3]
 }
