@@ -23,6 +23,7 @@ data Reader {
   asked: List<Text> = [],
   begun: List<Size> = [],
   outages: List<Outage> = [],
+  reached_at: Map<(Position, Place), Int> = Map(),
   decided_at: Map<(Position, Place), Int> = Map(),
 }
 
@@ -154,6 +155,28 @@ fn Reader.read_trace_line(edit self, line: Str) {
       @stories[node] = Story { batches: number(batches) }
     }
     else => @read_decision(node, words[3..])
+  }
+
+  @note_turns(node)
+}
+
+// A stack has reached its next move, if its node has logged that.
+fn Reader.note_turns(edit self, node: NodeId) {
+  for place in 0..@given.places.size {
+    position = @next_move(place) else continue
+    if @owner(place) == node and @batch(position) <= @stories[node].batches {
+      _ = @reached_at.get_or_insert((position, place), @now)
+    }
+  }
+}
+
+// A move is too late just when the trace shows its turn coming after the scenario's deadline.
+fn Reader.check_deadlines(self) {
+  for position, move in @run.outcome.moves {
+    deadline = @given.script.requests[move.order.request].order.deadline
+    turn_at = max(@reached_at[(position, move.from)], @reached_at[(position, move.order.to)])
+    expect (@verdict(position) == "rejected: too late")
+      == (deadline is some(time) and turn_at > time)
   }
 }
 
@@ -298,7 +321,8 @@ fn Reader.expected_summary(self) -> List<Text> {
 
 test "the trace, the tables and the summary tell the same story as the scenario" (seed: Int) {
   var rng = random.new(seed)
-  given = samples.random_scenario(edit rng, has_jobs: each(false, true))
+  given =
+    samples.random_scenario(edit rng, has_jobs: each(false, true), has_deadlines: each(false, true))
   conditions = Conditions {
     seed,
     max_delay: 1 + rng.below(20),
@@ -316,6 +340,7 @@ test "the trace, the tables and the summary tell the same story as the scenario"
   }
 
   reader.check_trace_is_whole()
+  reader.check_deadlines()
   reader.check_outages(conditions.random_crashes > 0)
   var expected: List<List<Text>> = [
     reader.expected_moves(),
@@ -327,6 +352,21 @@ test "the trace, the tables and the summary tell the same story as the scenario"
 
   // Without a trace, the rest is the same.
   expect sections_of(render(given, simulation.run(given.script, conditions))) == sections
+}
+
+test "deadlines that are met change nothing that's printed" (seed: Int) {
+  var rng = random.new(seed)
+  given = samples.random_scenario(edit rng, has_jobs: true)
+  conditions = Conditions { seed, loss: 20, repeats: 20, random_crashes: 2, is_traced: true }
+  run = simulation.run(given.script, conditions)
+
+  // Each request is due just as it was done.
+  var timed = copy given
+  for position, move in run.outcome.moves {
+    timed.script.requests[move.order.request].order.deadline = run.done_at[position]
+  }
+
+  expect render(timed, simulation.run(timed.script, conditions)) == render(given, run)
 }
 
 const scraps = "ab1é箱-#  \t\u{a0}\u{3000}"

@@ -7,7 +7,11 @@ import ./simulation { Crash, Request, Script }
 import ./terminal { Layout, Order }
 
 // Its times are close together and in no order, so they tie, and outages overlap.
-pub fn random_scenario(edit rng: random.Rng, has_jobs: Bool = false) -> Scenario {
+pub fn random_scenario(
+  edit rng: random.Rng,
+  has_jobs: Bool = false,
+  has_deadlines: Bool = false,
+) -> Scenario {
   var layout = model.random_layout(edit rng), container_count = 0
 
   // A scenario lists its stacks node by node, and numbers its containers as they appear.
@@ -27,6 +31,10 @@ pub fn random_scenario(edit rng: random.Rng, has_jobs: Bool = false) -> Scenario
         order: model.random_order(edit rng, layout, requests.size),
       })
     }
+  }
+
+  for edit request in requests {
+    if has_deadlines and rng.below(3) > 0 { request.order.deadline = request.at + rng.below(300) }
   }
 
   crashes = List.filled_by(rng.below(4), _ => {
@@ -83,7 +91,8 @@ pub fn text_of(given: Scenario) -> Text {
       }
     }
 
-    text.add("move {given.containers[order.container]} to {given.places[order.to]}\n")
+    text.add("move {given.containers[order.container]} to {given.places[order.to]}")
+    text.add(if order.deadline is some(deadline) { " by {deadline}\n" } else { "\n" })
   }
 
   for Crash { at, node, outage } in given.script.crashes {

@@ -22,7 +22,7 @@ test "a scenario is read, with its comments, blank lines and CR LFs" {
 
 test "every valid scenario is read as it was written" (seed: Int) {
   var rng = random.new(seed)
-  given = samples.random_scenario(edit rng, has_jobs: each(false, true))
+  given = samples.random_scenario(edit rng, has_jobs: each(false, true), has_deadlines: true)
   expect parse(samples.text_of(given)) == given
 }
 

@@ -1,7 +1,7 @@
 import ./model
 import ./node { Envelope, Message }
 import ./samples
-import ./terminal { Site }
+import ./terminal { Site, Verdict }
 
 // Node 0 holds container 0, and each of the other two has an empty stack.
 const three_nodes = Layout {
@@ -29,7 +29,14 @@ test "every run ends, and ends as the serial run does" (
     model.random_order(edit rng, layout, request, has_steps)
   })
 
-  script = Script { layout, requests: orders.map(order => Request { at: rng.below(300), order }) }
+  var script = Script {
+    layout,
+    requests: orders.map(order => Request { at: rng.below(300), order }),
+  }
+
+  if each(false, true) {
+    for edit request in script.requests { request.order.deadline = request.at + rng.below(1000) }
+  }
 
   conditions = Conditions {
     seed,
@@ -39,7 +46,8 @@ test "every run ends, and ends as the serial run does" (
     random_crashes: u16(rng.below(6)),
   }
 
-  model.check_outcome(layout, orders, run(script, conditions).outcome)
+  outcome = run(script, conditions).outcome
+  model.check_outcome(layout, script.requests.map(request => request.order), outcome)
 }
 
 test "a move gets through the worst network" {
@@ -66,6 +74,41 @@ test "a move waits out the longest outage of any node, even with a shorter one i
   done = run(script, Conditions {})
   expect done.outcome.stacks == [[], [0], []] and done.counts.crashes == 1
   expect done.done_at[0] > 1_000_000_000_000
+}
+
+fn due_by(deadline: Millis, request: Request) -> Request {
+  Request { ..request, order: Order { ..request.order, deadline } }
+}
+
+test "a resubmitted move keeps its deadline, and isn't resubmitted once that has passed" {
+  // The second request is logged by 4 ms, but its source is busy with the first until 5 ms. Its
+  // second try's turn comes at 10 ms.
+  (deadline, verdicts) = each(
+    (4, [Verdict.accepted, :too_late][..]),
+    (5, [Verdict.accepted, :stale, :too_late][..]),
+    (9, [Verdict.accepted, :stale, :too_late][..]),
+    (10, [Verdict.accepted, :stale, :accepted][..]),
+  )
+
+  requests: List<Request> = [request_for(0, 1, 0), due_by(deadline, request_for(1, 2, 0))]
+  done = run(Script { layout: three_nodes, requests }, Conditions { max_delay: 1 })
+  expect done.outcome.verdicts == verdicts
+}
+
+test "an outage makes a move too late, unless both its stacks had reached it" {
+  // Node 1 proposes the move at 2 ms, and the others answer at 3 ms. It's logged at 4 ms.
+  (node, at) = (each(0..3), each(0..8))
+  script = Script {
+    layout: three_nodes,
+    requests: [due_by(500, request_for(0, 1, 0))],
+    crashes: [Crash { at, node, outage: 1000 }],
+  }
+
+  // Node 2 has no stack in the move, so only its part of the batch is needed.
+  is_late = at <= if node == 2 { 3 } else { 4 }
+  done = run(script, Conditions { max_delay: 1 })
+  expect done.outcome.verdicts == [if is_late { :too_late } else { :accepted }]
+  expect done.outcome.stacks == if is_late { [[0], [], []] } else { [[], [0], []] }
 }
 
 test "a seed repeats its run, and another seed doesn't" {
