@@ -3,6 +3,7 @@ import server/scenarios { CommandResult, run_command, start_command, write_file 
 
 const morning: [u8] = embed "../examples/morning.yard"
 const call: [u8] = embed "../examples/call.yard"
+const cutoff: [u8] = embed "../examples/cutoff.yard"
 const morning_report: [u8] = embed "../test/morning.out"
 
 fn with_tool(scene: fn()) {
@@ -190,7 +191,7 @@ test "a scenario can't color the terminal through an error message" with scenari
 }
 
 test "a damaged scenario is refused, or else runs to its end" (position: u16, new_byte: u8?) {
-  var input = copy each(morning, call)
+  var input = copy each(morning, call, cutoff)
   index = Int(position) % input.size
   if new_byte is some(byte) { input[index] = byte } else { input.truncate(index) }
   given = scenario.parse(input.utf8_lossy()) catch _ { return }

@@ -1,6 +1,7 @@
 #!/bin/sh
 # Runs 50,000 requests on 10 nodes and 5,000 stacks, over a bad network and with crashes. Then it
 # runs the printed moves one at a time, and compares the printed outcomes and stacks with that.
+# The moves to every tenth stack are due by 5000 ms, and only those may be too late after that.
 set -eu
 
 awk 'BEGIN {
@@ -9,8 +10,10 @@ awk 'BEGIN {
     if (s % 500 == 0) print "node n" s / 500
     print "stack s" s " max 4 holds c" 2 * s " c" 2 * s + 1
   }
-  for (m = 0; m < 50000; m++)
-    print "at " int(m / 10) " move c" int(rand() * 10000) " to s" int(rand() * 5000)
+  for (m = 0; m < 50000; m++) {
+    move = "at " int(m / 10) " move c" int(rand() * 10000) " to s" int(rand() * 5000)
+    print move (move ~ /0$/ ? " by 5000" : "")
+  }
 }' > scenario
 
 "$PROGRAM" scenario --loss 10 --repeat 10 --crashes 10 > out
@@ -28,7 +31,8 @@ awk '
   $6 == "->" {
     container = $4; from = $5; to = $7
     for (ms = 8; $ms != "ms"; ms++) {}
-    if (held[from] != words(8, ms - 2)) verdict = " stale, resubmitted"
+    if ($NF == "late" && to ~ /0$/ && $(ms - 1) > 5000) { verdict = " rejected: too late"; late++ }
+    else if (held[from] != words(8, ms - 2)) verdict = " stale, resubmitted"
     else if (from == to) verdict = " rejected: already there"
     else if ($(ms - 2) != container) verdict = " rejected: buried"
     else if (height[to] == 4) verdict = " rejected: no room"
@@ -46,5 +50,8 @@ awk '
     stacks++
   }
 
-  END { if (!failed && (ended != 50000 || stacks != 5000)) wrong(ended " ended, " stacks " stacks") }
+  END {
+    if (!failed && (ended != 50000 || stacks != 5000 || !late))
+      wrong(ended " ended, " late + 0 " late, " stacks " stacks")
+  }
 ' scenario out

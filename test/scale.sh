@@ -35,6 +35,9 @@ shuttle() {
   }'
 }
 
+# Makes each of the shuttle's moves due just before the next.
+with_deadlines() { awk '$3 == "move" { $0 = $0 " by " substr($2, 1, length($2) - 6) "999999" } 1'; }
+
 # 20,000 steps take one container round four nodes, as one job or as a chain of jobs. One node
 # crashes along the way.
 tour() {
@@ -67,6 +70,7 @@ fan() {
 yard 2 200000 80000 1000 | check "many stacks" 80000 || failed=1
 yard 8 100000 60000 0 | check "large batches" 60000 --loss 20 || failed=1
 shuttle 200000 | check "a long replay" 200000 --loss 40 || failed=1
+shuttle 200000 | with_deadlines | check "a long replay of deadlines" 200000 --loss 40 || failed=1
 tour job | check "a long job" 20000 --loss 20 --repeat 10 || failed=1
 tour chain | check "a chain of jobs" 20000 --loss 20 --repeat 10 || failed=1
 fan | check "many jobs at once" 20002 --loss 20 || failed=1
