@@ -2,15 +2,17 @@
 // but can't forge a message or reach into a node.
 import ./attempts { are_due, attempts_rise, has_ended, has_succeeded, may_begin, went_stale }
 import ./node { Disk, Envelope, Node, Output }
-import ./partition { Decision, Stamps, idle_has_decided }
+import ./partition { Decision, idle_has_decided }
 import ./sequencer {
   Proposals, can_be_merged, comes_from_its_batch, order_of, order_merges_proposals,
   order_only_grows, proposed_by,
 }
 import ./serial {
-  containers_are_kept, copies, limits_are_kept, stack_after, stacks_after, verdict_at,
+  Plan, containers_are_kept, copies, limits_are_kept, stack_after, stacks_after, verdict_at,
 }
-import ./terminal { Container, Layout, Move, NodeId, Order, Place, Position, Stack, Verdict }
+import ./terminal {
+  Container, Layout, Move, NodeId, Order, Place, Position, Stack, Stamps, Verdict,
+}
 import ./waitlist { idle_holds_only_skipped }
 
 // Messages are numbered as they're sent.
@@ -50,14 +52,19 @@ pub type Cluster {
     }
   }
 
-  // Whatever is agreed from here on, every stack, verdict, resubmission and message is as its
-  // serial run has it.
-  claim every plan: List<Move> {
-    if every node in @nodes { node.sequencer.log.agreed.is_prefix_of(plan) } {
+  // Whatever is agreed and stamped from here on, every stack, verdict, resubmission and message is
+  // as its serial run has it.
+  claim every plan: Plan {
+    if every node in @nodes { node.fits(plan) } {
       (every node in @nodes { node.follows(plan) })
         and (every _, envelope in @in_flight { envelope.message.follows(@layout, plan) })
     }
   }
+
+// One node's log, with the stamps that all the nodes have made so far.
+pub spec fn Cluster.plan(self, me: NodeId) -> Plan {
+  Plan { moves: @nodes[me].sequencer.log.agreed, stamps: @nodes.map(node => node.partition.stamps) }
+}
 
 pub type Event =
   | request(Order)
@@ -76,12 +83,14 @@ pub data Outcome {
   stamps: List<Stamps>,
 }
 
+spec fn Outcome.plan(self) -> Plan { Plan { moves: @moves, stamps: @stamps } }
+
 // Its verdicts and stacks are those of running its moves one at a time.
 pub spec fn Outcome.is_serial(self, layout: Layout) -> Bool {
   @verdicts.size == @moves.size
-    and (every position, verdict in @verdicts { verdict == verdict_at(layout, @moves, position) })
+    and (every position, verdict in @verdicts { verdict == verdict_at(layout, @plan(), position) })
     and @stacks.size == layout.sites.size
-    and every place, stack in @stacks { stack == stack_after(layout, @moves, @moves.size, place) }
+    and every place, stack in @stacks { stack == stack_after(layout, @plan(), @moves.size, place) }
 }
 
 // Each container is in as many places as at the start, and no stack has grown past its limit.
@@ -143,8 +152,14 @@ pub fn Cluster.new(layout: Layout) -> Cluster {
 
   var nodes = List<Node>(), output = Output {}
   for me in 0..layout.node_count {
-    invariant every plan: List<Move> {
-      output.follows(layout, plan) and every node in nodes { node.follows(plan) }
+    invariant every node in nodes {
+      every order: Order { not node.holds(order) }
+    }
+
+    invariant every plan: Plan {
+      if every node in nodes { node.fits(plan) } {
+        output.follows(layout, plan) and every node in nodes { node.follows(plan) }
+      }
     }
 
     nodes.push(Node.start(layout, me, Disk {}, 0, edit output))
@@ -177,8 +192,8 @@ pub fn Cluster.apply(edit self, event: Event, now: Int) -> List<Decision> {
   }
 
   // Each decision, even in a replay, is the one that the serial run makes.
-  claim every plan: List<Move> {
-    if every node in @nodes { node.sequencer.log.agreed.is_prefix_of(plan) } {
+  claim every plan: Plan {
+    if every node in @nodes { node.fits(plan) } {
       every decision in result { decision.is_true(@layout, plan) }
     }
   }
@@ -252,12 +267,14 @@ pub fn Cluster.outcome(self) -> Outcome {
   claim result.keeps_order()
 
   proof settled_alike(self)
+  proof all_follow(self, 0)
   log = @nodes[0].sequencer.log
   stamps = @nodes.map(node => node.partition.stamps)
+  spec plan = @plan(0)
   var verdicts = List<Verdict>(), stacks = List<Stack>()
   for position, move in log.agreed {
     invariant verdicts.size == position
-    invariant every at, verdict in verdicts { verdict == verdict_at(@layout, log.agreed, at) }
+    invariant every at, verdict in verdicts { verdict == verdict_at(@layout, plan, at) }
 
     owner = @nodes[@layout.sites[move.order.to].owner]
     verdicts.push(owner.partition.verdicts.get(position) else panic("an idle node has decided"))
@@ -267,11 +284,11 @@ pub fn Cluster.outcome(self) -> Outcome {
     stacks.push(@nodes[site.owner].partition.stack(place) else panic("a node has its own stacks"))
   }
 
-  prove stacks == stacks_after(@layout, log.agreed, log.agreed.size)
+  prove stacks == stacks_after(@layout, plan, log.agreed.size)
   prove every container: Container {
     copies(stacks, container) == @layout.sites.sum(site => site.start.count_of(container))
   } by {
-    containers_are_kept(@layout, log.agreed, log.agreed.size, container)
+    containers_are_kept(@layout, plan, log.agreed.size, container)
   }
 
   prove every place in 0..@layout.sites.size {
@@ -279,19 +296,18 @@ pub fn Cluster.outcome(self) -> Outcome {
       stacks[place].size <= @layout.sites[place].limit
     }
   } by {
-    limits_are_kept(@layout, log.agreed, log.agreed.size, place)
+    limits_are_kept(@layout, plan, log.agreed.size, place)
   }
 
   proof only_requests_are_agreed(self, 0)
   prove every number, order in @requests {
-    has_ended(@layout, log.agreed, number)
-      or not may_begin(@layout, log.agreed, order, log.agreed.size)
+    has_ended(@layout, plan, number) or not may_begin(@layout, plan, order, log.agreed.size)
   } by {
     only_failures_skip(self, number)
   }
 
   prove every position in 0..log.agreed.size {
-    may_begin(@layout, log.agreed, log.agreed[position].order, position)
+    may_begin(@layout, plan, log.agreed[position].order, position)
   } by {
     steps_wait_their_turn(self, 0, position)
   }
@@ -351,6 +367,21 @@ proof fn settled_alike(cluster: Cluster) {
   }
 }
 
+// Every node follows the serial run of the longest log.
+proof fn all_follow(cluster: Cluster, leader: NodeId) {
+  require leader < cluster.nodes.size
+  require every node in cluster.nodes {
+    node.sequencer.epoch() <= cluster.nodes[leader].sequencer.epoch()
+  }
+
+  spec plan = cluster.plan(leader)
+  claim every node in cluster.nodes { node.follows(plan) }
+
+  prove every me in 0..cluster.nodes.size { cluster.nodes[me].fits(plan) } by {
+    same_order(cluster, me, leader)
+  }
+}
+
 // At any moment, two nodes that have decided a move have the same verdict on it.
 pub proof fn same_verdict(cluster: Cluster, one: NodeId, other: NodeId, position: Position) {
   require one < cluster.nodes.size and other < cluster.nodes.size
@@ -360,24 +391,18 @@ pub proof fn same_verdict(cluster: Cluster, one: NodeId, other: NodeId, position
   claim cluster.nodes[one].partition.verdicts[position]
     == cluster.nodes[other].partition.verdicts[position]
 
-  // Both follow the serial run of the longest log.
   if cluster.nodes.find_max_by(node => node.sequencer.epoch()) is some(leader) {
-    spec plan = cluster.nodes[leader].sequencer.log.agreed
-    prove every me in 0..cluster.nodes.size {
-      cluster.nodes[me].sequencer.log.agreed.is_prefix_of(plan)
-    } by {
-      same_order(cluster, me, leader)
-    }
+    all_follow(cluster, leader)
   }
 }
 
 // Once the nodes have settled, the node of each of a move's stacks has decided it, as the serial
 // run does. That goes for the source as much as for the destination.
 pub proof fn both_ends_decide(cluster: Cluster, position: Position, place: Place) {
-  spec plan = cluster.nodes[0].sequencer.log.agreed
+  spec plan = cluster.plan(0)
 
   require cluster.nodes.size > 0 and cluster.is_settled()
-  require position < plan.size and plan[position].involves(place)
+  require position < plan.moves.size and plan.moves[position].involves(place)
   require place < cluster.layout.sites.size
     and cluster.layout.sites[place].owner < cluster.nodes.size
 
@@ -385,6 +410,7 @@ pub proof fn both_ends_decide(cluster: Cluster, position: Position, place: Place
   claim owner.partition.verdicts.get(position) == verdict_at(cluster.layout, plan, position)
 
   settled_alike(cluster)
+  all_follow(cluster, 0)
   idle_has_decided(owner.partition, plan, position, place)
 }
 
@@ -435,46 +461,44 @@ pub proof fn only_stale_moves_return(
   earlier: Position,
   later: Position,
 ) {
-  spec plan = cluster.nodes[leader].sequencer.log.agreed
+  spec plan = cluster.plan(leader)
 
   require leader < cluster.nodes.size
   require every node in cluster.nodes {
     node.sequencer.epoch() <= cluster.nodes[leader].sequencer.epoch()
   }
 
-  require earlier < later < plan.size and plan[earlier].order.request == plan[later].order.request
+  require earlier < later < plan.moves.size
+    and plan.moves[earlier].order.request == plan.moves[later].order.request
 
   claim verdict_at(cluster.layout, plan, earlier) == :stale
 
-  prove every me in 0..cluster.nodes.size {
-    cluster.nodes[me].sequencer.log.agreed.is_prefix_of(plan)
-  } by {
-    same_order(cluster, me, leader)
-  }
+  all_follow(cluster, leader)
 
   agreed_was_adopted(cluster, leader)
-  prove went_stale(cluster.layout, plan, plan[earlier].order.request, plan[earlier].order.attempt)
+  prove went_stale(
+    cluster.layout,
+    plan,
+    plan.moves[earlier].order.request,
+    plan.moves[earlier].order.attempt,
+  )
 }
 
 // At any moment, each agreed step comes later than a success of every request that it's after.
 // `leader` has the longest log.
 pub proof fn steps_wait_their_turn(cluster: Cluster, leader: NodeId, position: Position) {
-  spec plan = cluster.nodes[leader].sequencer.log.agreed
+  spec plan = cluster.plan(leader)
 
   require leader < cluster.nodes.size
   require every node in cluster.nodes {
     node.sequencer.epoch() <= cluster.nodes[leader].sequencer.epoch()
   }
 
-  require position < plan.size
+  require position < plan.moves.size
 
-  claim may_begin(cluster.layout, plan, plan[position].order, position)
+  claim may_begin(cluster.layout, plan, plan.moves[position].order, position)
 
-  prove every me in 0..cluster.nodes.size {
-    cluster.nodes[me].sequencer.log.agreed.is_prefix_of(plan)
-  } by {
-    same_order(cluster, me, leader)
-  }
+  all_follow(cluster, leader)
 
   spec all = cluster.nodes.map(node => node.sequencer.log.proposals)
   prove every node in cluster.nodes { node.sequencer.log.follows(all, all.size) }
@@ -491,18 +515,19 @@ pub proof fn steps_wait_their_turn(cluster: Cluster, leader: NodeId, position: P
 // Once the nodes have settled, a request has been accepted or rejected, unless it's after one that
 // didn't succeed.
 proof fn only_failures_skip(cluster: Cluster, number: Size) {
-  spec plan = cluster.nodes[0].sequencer.log.agreed
+  spec plan = cluster.plan(0)
 
   require cluster.nodes.size > 0 and cluster.is_settled() and cluster.requests.has(number)
 
   spec order = cluster.requests[number]
   claim has_ended(cluster.layout, plan, number)
-    or not may_begin(cluster.layout, plan, order, plan.size)
+    or not may_begin(cluster.layout, plan, order, plan.moves.size)
 
   settled_alike(cluster)
-  prove every later in 0..plan.size {
+  all_follow(cluster, 0)
+  prove every later in 0..plan.moves.size {
     every earlier in 0..later {
-      if plan[earlier].order.request == plan[later].order.request {
+      if plan.moves[earlier].order.request == plan.moves[later].order.request {
         verdict_at(cluster.layout, plan, earlier) == :stale
       }
     }

@@ -5,6 +5,7 @@ import ./attempts {
   are_due, attempts_rise, has_ended, is_due, is_requested, went_stale, may_precede,
 }
 import ./partition { Decision }
+import ./serial { Plan }
 import ./terminal { Layout, Move, Order }
 
 pub type Desk {
@@ -37,7 +38,7 @@ spec fn is_latest(order: Order, is_locating: Bool, adopted: [Move]) -> Bool {
 }
 
 // It has only tried a request again, or closed it, as the serial run of the plan calls for.
-pub spec fn Desk.follows(self, layout: Layout, plan: [Move]) -> Bool {
+pub spec fn Desk.follows(self, layout: Layout, plan: Plan) -> Bool {
   are_due(layout, plan, @adopted)
     and (every _, order in @current { is_due(layout, plan, order) })
     and every order in @requests {
@@ -52,7 +53,7 @@ pub fn Desk.recover(take requests: List<Order>, proposals: [List<Move>]) -> Desk
   proved require is_in_order(proposals.flat_map(moves => moves), requests)
   claim result.requests == old requests and result.adopted == proposals.flat_map(moves => moves)
   claim every layout: Layout {
-    every plan: List<Move> {
+    every plan: Plan {
       if are_due(layout, plan, result.adopted) { result.follows(layout, plan) }
     }
   }
@@ -76,7 +77,7 @@ pub fn Desk.open(edit self, order: Order) {
   proved require order.attempt == 1 and every other in @requests { other.request != order.request }
   claim @requests == old @requests + [order] and @adopted == old @adopted
   claim every layout: Layout {
-    every plan: List<Move> {
+    every plan: Plan {
       if (old self).follows(layout, plan) { @follows(layout, plan) }
     }
   }
@@ -92,7 +93,7 @@ pub fn Desk.adopt(edit self, move: Move) -> Bool {
   claim @requests == old @requests
   claim @adopted == if result { old @adopted + [move] } else { old @adopted }
   claim every layout: Layout {
-    every plan: List<Move> {
+    every plan: Plan {
       if (old self).follows(layout, plan) { @follows(layout, plan) }
     }
   }
@@ -109,7 +110,7 @@ pub fn Desk.adopt(edit self, move: Move) -> Bool {
 pub fn Desk.conclude(edit self, decision: Decision) -> Order? {
   claim @requests == old @requests and @adopted == old @adopted
   claim every layout: Layout {
-    every plan: List<Move> {
+    every plan: Plan {
       if (old self).follows(layout, plan) and decision.is_true(layout, plan) {
         @follows(layout, plan)
       }

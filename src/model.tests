@@ -1,8 +1,7 @@
 // A plain terminal on one machine, to compare runs with. It calls none of the nodes' code.
 import random
 import ./cluster { Outcome }
-import ./partition { End }
-import ./terminal { Layout, Move, Order, Place, Position, Site, Stack, Verdict }
+import ./terminal { End, Layout, Move, Order, Place, Position, Site, Stack, Verdict }
 
 // A few short stacks on up to four nodes, so that moves often meet. Some nodes may have none.
 pub fn random_layout(edit rng: random.Rng) -> Layout {

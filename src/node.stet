@@ -2,9 +2,10 @@
 // messages to send. Its writes to the disk come before any of those leave.
 import ./attempts { are_due, may_begin }
 import ./desk { Desk, is_in_order }
-import ./partition { Decision, End, Partition, Progress, Reading, Receipt, Stamps, Topic }
+import ./partition { Decision, Partition, Progress, Reading, Receipt, Topic }
 import ./sequencer { Log, Part, Proposals, Sequencer, Slot }
-import ./terminal { Container, Layout, Move, NodeId, Order, Place }
+import ./serial { Plan }
+import ./terminal { Container, End, Layout, Move, NodeId, Order, Place, Stamps }
 import ./waitlist { Waitlist, are_distinct }
 
 // There's no vote and no commit. Only a receipt carries a verdict, and no stack ever waits for one.
@@ -75,7 +76,7 @@ pub spec fn Message.agrees_with(self, all: Proposals) -> Bool {
   if self is :part(part) { part.is_true(all) } else { true }
 }
 
-pub spec fn Message.follows(self, layout: Layout, plan: [Move]) -> Bool {
+pub spec fn Message.follows(self, layout: Layout, plan: Plan) -> Bool {
   match self {
     :reading(reading) => reading.is_true(layout, plan)
     :receipt(receipt) => receipt.is_true(layout, plan)
@@ -87,12 +88,17 @@ pub spec fn Output.agrees_with(self, all: Proposals) -> Bool {
   every envelope in @sent { envelope.message.agrees_with(all) }
 }
 
-pub spec fn Output.follows(self, layout: Layout, plan: [Move]) -> Bool {
+pub spec fn Output.follows(self, layout: Layout, plan: Plan) -> Bool {
   (every envelope in @sent { envelope.message.follows(layout, plan) })
     and (every decision in @decisions { decision.is_true(layout, plan) })
 }
 
-pub spec fn Node.follows(self, plan: [Move]) -> Bool {
+// The plan has the moves that it has logged and the stamps that it has made so far.
+pub spec fn Node.fits(self, plan: Plan) -> Bool {
+  @sequencer.log.agreed.is_prefix_of(plan.moves) and @partition.fits(plan)
+}
+
+pub spec fn Node.follows(self, plan: Plan) -> Bool {
   @partition.follows(plan)
     and @desk.follows(@partition.layout, plan)
     and @waitlist.follows(@partition.layout, plan)
@@ -100,13 +106,13 @@ pub spec fn Node.follows(self, plan: [Move]) -> Bool {
 }
 
 // No step has begun, or been proposed, before all that it's after had succeeded in this log.
-spec fn began_in_turn(layout: Layout, plan: [Move], begun: [Order], log: Log) -> Bool {
+spec fn began_in_turn(layout: Layout, plan: Plan, begun: [Order], log: Log) -> Bool {
   log.keeps_order(layout, plan)
     and every order in begun { may_begin(layout, plan, order, log.agreed.size) }
 }
 
-spec fn Disk.follows(self, layout: Layout, plan: [Move]) -> Bool {
-  @log.agreed.is_prefix_of(plan)
+spec fn Disk.follows(self, layout: Layout, plan: Plan) -> Bool {
+  @log.agreed.is_prefix_of(plan.moves)
     and are_due(layout, plan, @log.proposals.flat_map(moves => moves))
     and began_in_turn(layout, plan, @requests, @log)
 }
@@ -163,8 +169,14 @@ pub fn Node.start(
     if (old output).agrees_with(all) { output.agrees_with(all) }
   }
 
-  claim every plan: List<Move> {
-    if (old output).follows(layout, plan) and (old disk).follows(layout, plan) {
+  claim every plan: Plan {
+    if result.partition.fits(plan) { plan.has_stamps(me, old disk.stamps) }
+  }
+
+  claim every plan: Plan {
+    if result.partition.fits(plan)
+        and (old output).follows(layout, plan)
+        and (old disk).follows(layout, plan) {
       output.follows(layout, plan) and result.follows(plan)
     }
   }
@@ -186,8 +198,9 @@ pub fn Node.disk(self) -> Disk {
   claim result.is_sound()
   claim every order: Order { result.holds(order) == @holds(order) }
   claim result.requests == @desk.requests and result.log == @sequencer.log
-  claim every plan: List<Move> {
-    if @follows(plan) and @sequencer.log.agreed.is_prefix_of(plan) {
+  claim identical(result.stamps, @partition.stamps)
+  claim every plan: Plan {
+    if @follows(plan) and @sequencer.log.agreed.is_prefix_of(plan.moves) {
       result.follows(@partition.layout, plan)
     }
   }
@@ -216,12 +229,14 @@ pub fn Node.request(edit self, order: Order, edit output: Output) {
     if (old output).agrees_with(all) { output.agrees_with(all) }
   }
 
-  claim every plan: List<Move> {
+  claim every plan: Plan {
     if (old output).follows(@partition.layout, plan) { output.follows(@partition.layout, plan) }
   }
 
-  claim every plan: List<Move> {
-    if (old self).follows(plan) and @sequencer.log.agreed.is_prefix_of(plan) { @follows(plan) }
+  claim every plan: Plan {
+    if (old self).follows(plan) and @sequencer.log.agreed.is_prefix_of(plan.moves) {
+      @follows(plan)
+    }
   }
 
   if order.after.is_empty() {
@@ -245,11 +260,11 @@ fn Node.begin(edit self, order: Order, edit output: Output) {
     if (old output).agrees_with(all) { output.agrees_with(all) }
   }
 
-  claim every plan: List<Move> {
+  claim every plan: Plan {
     if (old output).follows(@partition.layout, plan) { output.follows(@partition.layout, plan) }
   }
 
-  claim every plan: List<Move> {
+  claim every plan: Plan {
     if (old self).follows(plan)
         and may_begin(@partition.layout, plan, order, @sequencer.log.agreed.size) {
       @follows(plan)
@@ -282,9 +297,13 @@ pub fn Node.receive(edit self, from: NodeId, message: Message, now: Int, edit ou
     }
   }
 
-  claim every plan: List<Move> {
+  claim every plan: Plan {
+    if @partition.fits(plan) { (old @partition).fits(plan) }
+  }
+
+  claim every plan: Plan {
     if (old output).follows(@partition.layout, plan)
-        and @sequencer.log.agreed.is_prefix_of(plan)
+        and @fits(plan)
         and (old self).follows(plan)
         and message.follows(@partition.layout, plan) {
       output.follows(@partition.layout, plan) and @follows(plan)
@@ -331,18 +350,18 @@ fn Node.take_receipt(edit self, receipt: Receipt, edit output: Output) {
     if (old output).agrees_with(all) { output.agrees_with(all) }
   }
 
-  claim every plan: List<Move> {
+  claim every plan: Plan {
     if (old output).follows(@partition.layout, plan) { output.follows(@partition.layout, plan) }
   }
 
-  claim every plan: List<Move> {
+  claim every plan: Plan {
     if (old self).follows(plan) and receipt.is_true(@partition.layout, plan) { @follows(plan) }
   }
 
   released = @waitlist.receive(receipt)
   for at, order in released {
     invariant @desk.requests == old @desk.requests + released[..at]
-    invariant every plan: List<Move> {
+    invariant every plan: Plan {
       if (old self).follows(plan) and receipt.is_true(@partition.layout, plan) { @follows(plan) }
     }
 
@@ -380,18 +399,24 @@ fn Node.catch_up(edit self, now: Int, edit output: Output) {
     if (old output).agrees_with(all) { output.agrees_with(all) }
   }
 
-  claim every plan: List<Move> {
-    if (old output).follows(@partition.layout, plan)
-        and @sequencer.log.agreed.is_prefix_of(plan)
-        and (old self).follows(plan) {
+  claim every plan: Plan {
+    if @partition.fits(plan) { (old @partition).fits(plan) }
+  }
+
+  claim every plan: Plan {
+    if (old output).follows(@partition.layout, plan) and @fits(plan) and (old self).follows(plan) {
       output.follows(@partition.layout, plan) and @follows(plan)
     }
   }
 
   var progress = Progress {}
   while @sequencer.log.agreed.get(@partition.admitted) is some(move) {
-    invariant every plan: List<Move> {
-      if @sequencer.log.agreed.is_prefix_of(plan) and (old @partition).follows(plan) {
+    invariant every plan: Plan {
+      if @partition.fits(plan) { (old @partition).fits(plan) }
+    }
+
+    invariant every plan: Plan {
+      if @fits(plan) and (old @partition).follows(plan) {
         @partition.follows(plan) and progress.is_true(@partition.layout, plan)
       }
     }
@@ -413,13 +438,13 @@ fn Node.follow_up(edit self, progress: Progress, edit output: Output) {
     if (old output).agrees_with(all) { output.agrees_with(all) }
   }
 
-  claim every plan: List<Move> {
+  claim every plan: Plan {
     if (old output).follows(@partition.layout, plan) and progress.is_true(@partition.layout, plan) {
       output.follows(@partition.layout, plan)
     }
   }
 
-  claim every plan: List<Move> {
+  claim every plan: Plan {
     if (old @desk).follows(@partition.layout, plan) and progress.is_true(@partition.layout, plan) {
       @desk.follows(@partition.layout, plan)
     }
@@ -450,7 +475,7 @@ fn Node.ask(self, depth: Size, edit output: Output) {
     if (old output).agrees_with(all) { output.agrees_with(all) }
   }
 
-  claim every plan: List<Move> {
+  claim every plan: Plan {
     if (old output).follows(@partition.layout, plan) { output.follows(@partition.layout, plan) }
   }
 
@@ -468,7 +493,7 @@ fn Node.ask_for_receipts(self, ends: [End], edit output: Output) {
     if (old output).agrees_with(all) { output.agrees_with(all) }
   }
 
-  claim every plan: List<Move> {
+  claim every plan: Plan {
     if (old output).follows(@partition.layout, plan) { output.follows(@partition.layout, plan) }
   }
 
@@ -486,7 +511,7 @@ fn Node.broadcast(self, message: Message, edit output: Output) {
     if (old output).agrees_with(all) and message.agrees_with(all) { output.agrees_with(all) }
   }
 
-  claim every plan: List<Move> {
+  claim every plan: Plan {
     if (old output).follows(@partition.layout, plan) and message.follows(@partition.layout, plan) {
       output.follows(@partition.layout, plan)
     }

@@ -6,9 +6,9 @@
 //
 // A reading also says when it was taken. A deadline is judged by those two times, and never by the
 // clock as the verdict is reached, which would differ between the stacks and in a replay.
-import ./serial { stack_after, verdict_at }
+import ./serial { Plan, reached_at, stack_after, verdict_at }
 import ./terminal {
-  Container, Layout, Move, NodeId, Place, Position, Stack, Verdict, carry_out, judge,
+  Container, End, Layout, Move, NodeId, Place, Position, Stack, Stamps, Verdict, carry_out, judge,
 }
 
 // Names a reading: what `place` holds just before the move at `position`, whose other stack is
@@ -23,13 +23,6 @@ pub data Reading { topic: Topic, sample: Sample }
 
 // The verdict that one of a move's stacks has reached, and acted on.
 pub data Decision { position: Position, move: Move, place: Place, verdict: Verdict }
-
-// One of a move's two stacks.
-pub data End { position: Position, place: Place }
-
-// When a node's stacks first reached the moves that have deadlines. A replay can't work these out
-// again, so they survive a crash.
-pub type Stamps = Map<End, Int>
 
 // Says that a stack has acted on a move. It plays no part in deciding that move.
 pub data Receipt { end: End, verdict: Verdict }
@@ -57,15 +50,27 @@ pub type Partition {
     if site.owner == @me { @records.has(place) }
   }
 
+  claim every place, _ in @records { @layout.sites.get(place)?.owner == @me }
+
   claim every place: Place {
     @busy.has(place) == (@records.get(place) is some(record) and not record.turns.is_empty())
   }
 
-// The claims below are about any `plan`, which stands for all the moves that will ever be agreed.
-// They say that if a partition is given only that plan's moves and true readings, then it holds and
-// sends only what the serial run of the plan has.
-pub spec fn Reading.is_true(self, layout: Layout, plan: [Move]) -> Bool {
-  @sample.view.shows(stack_after(layout, plan, @topic.position, @topic.place))
+// The claims below are about any `plan`, which stands for all the moves that will ever be agreed
+// and all the stamps that will ever be made. They say that if a partition is given only that plan's
+// moves and true readings, and makes only its stamps, then it holds and sends only what the serial
+// run of the plan has.
+pub spec fn Partition.fits(self, plan: Plan) -> Bool { plan.has_stamps(@me, @stamps) }
+
+pub spec fn Reading.is_true(self, layout: Layout, plan: Plan) -> Bool {
+  @sample.is_true(layout, plan, @topic.position, @topic.place)
+}
+
+spec fn Sample.is_true(self, layout: Layout, plan: Plan, position: Position, place: Place) -> Bool {
+  @view.shows(stack_after(layout, plan, position, place))
+    and if plan.moves.get(position) is some(move) and move.order.deadline is not none {
+      reached_at(layout, plan, End { position, place }) == @at
+    }
 }
 
 spec fn View.shows(self, stack: [Container]) -> Bool {
@@ -75,15 +80,15 @@ spec fn View.shows(self, stack: [Container]) -> Bool {
   }
 }
 
-pub spec fn Decision.is_true(self, layout: Layout, plan: [Move]) -> Bool {
-  plan.get(@position) == @move and @verdict == verdict_at(layout, plan, @position)
+pub spec fn Decision.is_true(self, layout: Layout, plan: Plan) -> Bool {
+  plan.moves.get(@position) == @move and @verdict == verdict_at(layout, plan, @position)
 }
 
-pub spec fn Receipt.is_true(self, layout: Layout, plan: [Move]) -> Bool {
+pub spec fn Receipt.is_true(self, layout: Layout, plan: Plan) -> Bool {
   @verdict == verdict_at(layout, plan, @end.position)
 }
 
-pub spec fn Progress.is_true(self, layout: Layout, plan: [Move]) -> Bool {
+pub spec fn Progress.is_true(self, layout: Layout, plan: Plan) -> Bool {
   (every reading in @readings { reading.is_true(layout, plan) })
     and (every decision in @decisions { decision.is_true(layout, plan) })
 }
@@ -95,11 +100,11 @@ spec fn Record.position(self, at: Int, admitted: Int) -> Int {
 
 // The stack is as the serial run has it before its first turn, and that run doesn't change it
 // between one turn and the next.
-spec fn Record.follows(self, layout: Layout, plan: [Move], place: Int, admitted: Int) -> Bool {
+spec fn Record.follows(self, layout: Layout, plan: Plan, place: Int, admitted: Int) -> Bool {
   @stack == stack_after(layout, plan, @position(0, admitted), place)
     and every at in 0..@turns.size {
       turn = @turns[at]
-      plan.get(turn.position) == turn.move
+      plan.moves.get(turn.position) == turn.move
         and turn.move.from < layout.sites.size
         and turn.move.order.to < layout.sites.size
         and (place == turn.move.from or place == turn.move.order.to)
@@ -108,21 +113,19 @@ spec fn Record.follows(self, layout: Layout, plan: [Move], place: Int, admitted:
     }
 }
 
-pub spec fn Partition.follows(self, plan: [Move]) -> Bool {
+pub spec fn Partition.follows(self, plan: Plan) -> Bool {
   (every place, record in @records { record.follows(@layout, plan, place, @admitted) })
-    and (every key, sample in @readings {
-      sample.view.shows(stack_after(@layout, plan, key.0, key.1))
-    })
+    and (every key, sample in @readings { sample.is_true(@layout, plan, key.0, key.1) })
     and (every position, verdict in @verdicts { verdict == verdict_at(@layout, plan, position) })
     and @skips_none(plan)
 }
 
-spec fn has_move_for(plan: [Move], position: Int, place: Int) -> Bool {
-  plan.get(position) is some(move) and move.involves(place)
+spec fn has_move_for(plan: Plan, position: Int, place: Int) -> Bool {
+  plan.moves.get(position) is some(move) and move.involves(place)
 }
 
 // A stack's moves are decided up to its first turn, and it has none between one turn and the next.
-spec fn Partition.skips_none(self, plan: [Move]) -> Bool {
+spec fn Partition.skips_none(self, plan: Plan) -> Bool {
   every place, record in @records {
     (every position in 0..record.position(0, @admitted) {
       if has_move_for(plan, position, place) { @verdicts.has(position) }
@@ -136,10 +139,10 @@ spec fn Partition.skips_none(self, plan: [Move]) -> Bool {
 }
 
 // An idle partition has decided each move that it was given for one of its stacks.
-pub proof fn idle_has_decided(partition: Partition, plan: [Move], position: Int, place: Int) {
+pub proof fn idle_has_decided(partition: Partition, plan: Plan, position: Int, place: Int) {
   require partition.follows(plan) and partition.is_idle()
-  require 0 <= position < partition.admitted and position < plan.size
-  require plan[position].involves(place)
+  require 0 <= position < partition.admitted and position < plan.moves.size
+  require plan.moves[position].involves(place)
   require partition.layout.sites.get(place) is some(site) and site.owner == partition.me
 
   claim partition.verdicts.get(position) == verdict_at(partition.layout, plan, position)
@@ -151,7 +154,8 @@ spec fn Partition.is_turn(self, place: Place, turn: Turn) -> Bool {
 
 pub fn Partition.new(layout: Layout, me: NodeId, take stamps: Stamps = Map()) -> Partition {
   claim result.layout == layout and result.me == me and result.admitted == 0
-  claim every plan: List<Move> { result.follows(plan) }
+  claim identical(result.stamps, old stamps)
+  claim every plan: Plan { result.follows(plan) }
 
   var records = Map<Place, Record>()
   for place, site in layout.sites {
@@ -170,10 +174,15 @@ pub fn Partition.admit(edit self, move: Move, now: Int, edit progress: Progress)
   require move.from < @layout.sites.size and move.order.to < @layout.sites.size
 
   claim @layout == old @layout and @admitted == old @admitted + 1
-  claim every plan: List<Move> {
-    if (old self).follows(plan)
+  claim every plan: Plan {
+    if @fits(plan) { (old self).fits(plan) }
+  }
+
+  claim every plan: Plan {
+    if @fits(plan)
+        and (old self).follows(plan)
         and (old progress).is_true(@layout, plan)
-        and plan.get(old @admitted) == move {
+        and plan.moves.get(old @admitted) == move {
       @follows(plan) and progress.is_true(@layout, plan)
     }
   }
@@ -190,8 +199,8 @@ pub fn Partition.admit(edit self, move: Move, now: Int, edit progress: Progress)
   }
 
   @admitted += 1
-  prove every plan: List<Move> {
-    if (old self).follows(plan) and plan.get(old @admitted) == move { @follows(plan) }
+  prove every plan: Plan {
+    if (old self).follows(plan) and plan.moves.get(old @admitted) == move { @follows(plan) }
   }
 
   @advance(move.from, now, edit progress)
@@ -201,8 +210,13 @@ pub fn Partition.admit(edit self, move: Move, now: Int, edit progress: Progress)
 // A reading may come more than once, and before its move does.
 pub fn Partition.receive(edit self, reading: Reading, now: Int, edit progress: Progress) {
   claim @layout == old @layout and @admitted == old @admitted
-  claim every plan: List<Move> {
-    if (old self).follows(plan)
+  claim every plan: Plan {
+    if @fits(plan) { (old self).fits(plan) }
+  }
+
+  claim every plan: Plan {
+    if @fits(plan)
+        and (old self).follows(plan)
         and (old progress).is_true(@layout, plan)
         and reading.is_true(@layout, plan) {
       @follows(plan) and progress.is_true(@layout, plan)
@@ -215,8 +229,12 @@ pub fn Partition.receive(edit self, reading: Reading, now: Int, edit progress: P
 
 fn Partition.advance(edit self, place: Place, now: Int, edit progress: Progress) {
   claim @layout == old @layout and @admitted == old @admitted
-  claim every plan: List<Move> {
-    if (old self).follows(plan) and (old progress).is_true(@layout, plan) {
+  claim every plan: Plan {
+    if @fits(plan) { (old self).fits(plan) }
+  }
+
+  claim every plan: Plan {
+    if @fits(plan) and (old self).follows(plan) and (old progress).is_true(@layout, plan) {
       @follows(plan) and progress.is_true(@layout, plan)
     }
   }
@@ -234,8 +252,12 @@ fn Partition.read_stack(edit self, place: Place, turn: Turn, now: Int, edit prog
   proved require @is_turn(place, turn)
   claim @is_turn(place, turn)
   claim @layout == old @layout and @admitted == old @admitted
-  claim every plan: List<Move> {
-    if (old self).follows(plan) and (old progress).is_true(@layout, plan) {
+  claim every plan: Plan {
+    if @fits(plan) { (old self).fits(plan) }
+  }
+
+  claim every plan: Plan {
+    if @fits(plan) and (old self).follows(plan) and (old progress).is_true(@layout, plan) {
       @follows(plan) and progress.is_true(@layout, plan)
     }
   }
@@ -255,9 +277,9 @@ fn Partition.read_stack(edit self, place: Place, turn: Turn, now: Int, edit prog
 
 // This is none until both stacks have been read.
 fn Partition.verdict_for(self, turn: Turn) -> Verdict? {
-  claim every plan: List<Move> {
+  claim every plan: Plan {
     if @follows(plan)
-        and plan.get(turn.position) == turn.move
+        and plan.moves.get(turn.position) == turn.move
         and turn.move.from < @layout.sites.size
         and result is some(verdict) {
       verdict == verdict_at(@layout, plan, turn.position)
@@ -279,7 +301,7 @@ fn Partition.verdict_for(self, turn: Turn) -> Verdict? {
 fn Partition.finish(edit self, place: Place, turn: Turn, verdict: Verdict) {
   proved require @is_turn(place, turn)
   claim @layout == old @layout and @admitted == old @admitted
-  claim every plan: List<Move> {
+  claim every plan: Plan {
     if (old self).follows(plan) and verdict == verdict_at(@layout, plan, turn.position) {
       @follows(plan)
     }
@@ -294,7 +316,7 @@ fn Partition.finish(edit self, place: Place, turn: Turn, verdict: Verdict) {
 
 // This is none if the move hasn't had its turn yet. The reading is then sent when it does.
 pub fn Partition.reading(self, topic: Topic) -> Reading? {
-  claim every plan: List<Move> {
+  claim every plan: Plan {
     if @follows(plan) and result is some(reading) { reading.is_true(@layout, plan) }
   }
 
@@ -304,7 +326,7 @@ pub fn Partition.reading(self, topic: Topic) -> Reading? {
 // This is none until that stack has decided the move, even if the move's other stack is here too
 // and has.
 pub fn Partition.receipt(self, end: End) -> Receipt? {
-  claim every plan: List<Move> {
+  claim every plan: Plan {
     if @follows(plan) and result is some(receipt) { receipt.is_true(@layout, plan) }
   }
 
@@ -331,7 +353,7 @@ pub fn Partition.missing(self, depth: Size) -> List<Topic> {
 
 // What one of its own stacks holds now.
 pub fn Partition.stack(self, place: Place) -> read Stack? {
-  claim every plan: List<Move> {
+  claim every plan: Plan {
     if @follows(plan) and @is_idle() and result is some(stack) {
       stack == stack_after(@layout, plan, @admitted, place)
     }

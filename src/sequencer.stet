@@ -4,6 +4,7 @@
 part proofs/merging
 
 import ./attempts { attempts_rise, may_all_precede, may_begin }
+import ./serial { Plan }
 import ./terminal { Layout, Move, NodeId }
 
 // Names one node's part of one epoch's batch.
@@ -73,7 +74,7 @@ pub spec fn Log.follows(self, all: Proposals, node_count: Int) -> Bool {
 pub spec fn Log.start_of(self, epoch: Int) -> Int { @batch_ends.get(epoch - 1) else 0 }
 
 // All that a proposed step is after had succeeded in the batches before its own.
-pub spec fn Log.keeps_order(self, layout: Layout, plan: [Move]) -> Bool {
+pub spec fn Log.keeps_order(self, layout: Layout, plan: Plan) -> Bool {
   @start_of(@batch_ends.size) == @agreed.size and every epoch, moves in @proposals {
     every move in moves { may_begin(layout, plan, move.order, @start_of(epoch)) }
   }
@@ -115,7 +116,7 @@ pub fn Sequencer.propose(edit self) -> Part? {
   }
 
   claim every layout: Layout {
-    every plan: List<Move> {
+    every plan: Plan {
       if (old @log).keeps_order(layout, plan)
           and every move in @submitted() { may_begin(layout, plan, move.order, @log.agreed.size) } {
         @log.keeps_order(layout, plan)
@@ -159,7 +160,7 @@ pub fn Sequencer.agree(edit self) -> Bool {
   }
 
   claim every layout: Layout {
-    every plan: List<Move> {
+    every plan: Plan {
       if (old @log).keeps_order(layout, plan) { @log.keeps_order(layout, plan) }
     }
   }

@@ -43,6 +43,13 @@ pub spec fn Move.is_for(self, request: Order) -> Bool {
     and @order.deadline == request.deadline
 }
 
+// One of a move's two stacks.
+pub data End { position: Position, place: Place }
+
+// When a node's stacks first reached the moves that have deadlines. A replay can't work these out
+// again, so they survive a crash.
+pub type Stamps = Map<End, Int>
+
 pub type Verdict =
   | accepted
   | too_late       // Its turn came after its deadline.

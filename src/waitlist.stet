@@ -4,8 +4,9 @@
 // both of that move's stacks for a receipt. Until then it asks nothing, so a step that waits for a
 // long time costs nothing. A step that's skipped is one that waits for good.
 import ./attempts { has_succeeded, is_move_for, may_begin, succeeds_at }
-import ./partition { End, Receipt }
-import ./terminal { Layout, Move, Order, Place, Position }
+import ./partition { Receipt }
+import ./serial { Plan }
+import ./terminal { End, Layout, Move, Order, Place, Position }
 
 // `lacks` has the requests that it's still waiting for.
 data Step { order: Order, lacks: Set<Size> }
@@ -33,7 +34,7 @@ spec fn Step.is_listed(self, number: Size, waiters: Map<Size, List<Size>>) -> Bo
   }
 }
 
-spec fn Step.follows(self, layout: Layout, plan: [Move], count: Int) -> Bool {
+spec fn Step.follows(self, layout: Layout, plan: Plan, count: Int) -> Bool {
   every request in @order.after {
     @lacks.has(request) or has_succeeded(layout, plan, request, count)
   }
@@ -51,7 +52,7 @@ pub spec fn Waitlist.is_current(self, count: Int) -> Bool {
 }
 
 // It has only counted true successes, and is still asking about any that a step lacks.
-pub spec fn Waitlist.follows(self, layout: Layout, plan: [Move]) -> Bool {
+pub spec fn Waitlist.follows(self, layout: Layout, plan: Plan) -> Bool {
   (every _, step in @steps { step.follows(layout, plan, @scanned) })
     and (every position, inquiry in @inquiries {
       position < @scanned and is_move_for(plan, position, inquiry.request)
@@ -64,7 +65,7 @@ pub spec fn Waitlist.follows(self, layout: Layout, plan: [Move]) -> Bool {
         }
     })
     and every position in 0..@scanned {
-      plan.get(position) is some(move)
+      plan.moves.get(position) is some(move)
         and @latest.get(move.order.request) is some(last)
         and last >= position
     }
@@ -77,23 +78,18 @@ pub spec fn are_distinct(orders: [Order]) -> Bool {
 }
 
 // An idle waitlist only holds a step that's after a request which hasn't succeeded.
-pub proof fn idle_holds_only_skipped(
-  waitlist: Waitlist,
-  layout: Layout,
-  plan: [Move],
-  order: Order,
-) {
-  require waitlist.follows(layout, plan) and waitlist.is_current(plan.size)
+pub proof fn idle_holds_only_skipped(waitlist: Waitlist, layout: Layout, plan: Plan, order: Order) {
+  require waitlist.follows(layout, plan) and waitlist.is_current(plan.moves.size)
   require waitlist.is_idle() and waitlist.holds(order)
-  require every later in 0..plan.size {
+  require every later in 0..plan.moves.size {
     every earlier in 0..later {
-      if plan[earlier].order.request == plan[later].order.request {
+      if plan.moves[earlier].order.request == plan.moves[later].order.request {
         not succeeds_at(layout, plan, earlier)
       }
     }
   }
 
-  claim not may_begin(layout, plan, order, plan.size)
+  claim not may_begin(layout, plan, order, plan.moves.size)
 }
 
 // Rebuilds a waitlist from the node's logs. The receipts that it had are missing again.
@@ -102,8 +98,8 @@ pub fn Waitlist.recover(orders: [Order], agreed: [Move]) -> Waitlist {
   claim result.is_current(agreed.size)
   claim every order: Order { result.holds(order) == orders.has(order) }
   claim every layout: Layout {
-    every plan: List<Move> {
-      if agreed.is_prefix_of(plan) { result.follows(layout, plan) }
+    every plan: Plan {
+      if agreed.is_prefix_of(plan.moves) { result.follows(layout, plan) }
     }
   }
 
@@ -124,8 +120,10 @@ pub fn Waitlist.add(edit self, order: Order, agreed: [Move], edit wanted: List<E
   }
 
   claim every layout: Layout {
-    every plan: List<Move> {
-      if (old self).follows(layout, plan) and agreed.is_prefix_of(plan) { @follows(layout, plan) }
+    every plan: Plan {
+      if (old self).follows(layout, plan) and agreed.is_prefix_of(plan.moves) {
+        @follows(layout, plan)
+      }
     }
   }
 
@@ -141,8 +139,10 @@ pub fn Waitlist.add(edit self, order: Order, agreed: [Move], edit wanted: List<E
 
 fn Waitlist.watch(edit self, request: Size, waiter: Size, agreed: [Move], edit wanted: List<End>) {
   claim every layout: Layout {
-    every plan: List<Move> {
-      if (old self).follows(layout, plan) and agreed.is_prefix_of(plan) { @follows(layout, plan) }
+    every plan: Plan {
+      if (old self).follows(layout, plan) and agreed.is_prefix_of(plan.moves) {
+        @follows(layout, plan)
+      }
     }
   }
 
@@ -159,8 +159,10 @@ pub fn Waitlist.catch_up(edit self, agreed: [Move], edit wanted: List<End>) {
   claim if old @scanned <= agreed.size { @is_current(agreed.size) }
   claim every order: Order { @holds(order) == (old self).holds(order) }
   claim every layout: Layout {
-    every plan: List<Move> {
-      if (old self).follows(layout, plan) and agreed.is_prefix_of(plan) { @follows(layout, plan) }
+    every plan: Plan {
+      if (old self).follows(layout, plan) and agreed.is_prefix_of(plan.moves) {
+        @follows(layout, plan)
+      }
     }
   }
 
@@ -170,8 +172,10 @@ pub fn Waitlist.catch_up(edit self, agreed: [Move], edit wanted: List<End>) {
 fn Waitlist.scan(edit self, agreed: [Move], edit wanted: List<End>) {
   claim @scanned == max(old @scanned, agreed.size)
   claim every layout: Layout {
-    every plan: List<Move> {
-      if (old self).follows(layout, plan) and agreed.is_prefix_of(plan) { @follows(layout, plan) }
+    every plan: Plan {
+      if (old self).follows(layout, plan) and agreed.is_prefix_of(plan.moves) {
+        @follows(layout, plan)
+      }
     }
   }
 
@@ -201,7 +205,7 @@ pub fn Waitlist.receive(edit self, receipt: Receipt) -> List<Order> {
   }
 
   claim every layout: Layout {
-    every plan: List<Move> {
+    every plan: Plan {
       if (old self).follows(layout, plan) and receipt.is_true(layout, plan) {
         @follows(layout, plan)
           and every order in result { may_begin(layout, plan, order, @scanned) }
@@ -228,7 +232,7 @@ fn Waitlist.release(edit self, request: Size) -> List<Order> {
   }
 
   claim every layout: Layout {
-    every plan: List<Move> {
+    every plan: Plan {
       if (old self).follows(layout, plan) and has_succeeded(layout, plan, request, @scanned) {
         @follows(layout, plan)
           and every order in result { may_begin(layout, plan, order, @scanned) }
@@ -249,7 +253,7 @@ fn Waitlist.release(edit self, request: Size) -> List<Order> {
     }
 
     invariant every layout: Layout {
-      every plan: List<Move> {
+      every plan: Plan {
         if (old self).follows(layout, plan) and has_succeeded(layout, plan, request, @scanned) {
           @follows(layout, plan)
             and every order in released { may_begin(layout, plan, order, @scanned) }
@@ -278,7 +282,7 @@ fn Waitlist.cross_off(edit self, request: Size, waiter: Size) -> Order? {
   }
 
   claim every layout: Layout {
-    every plan: List<Move> {
+    every plan: Plan {
       if (old self).follows(layout, plan) and has_succeeded(layout, plan, request, @scanned) {
         @follows(layout, plan)
           and if result is some(order) { may_begin(layout, plan, order, @scanned) }
