@@ -8,10 +8,11 @@ import ./sequencer {
   order_only_grows, proposed_by,
 }
 import ./serial {
-  Plan, containers_are_kept, copies, limits_are_kept, stack_after, stacks_after, verdict_at,
+  Plan, containers_are_kept, copies, is_timed, limits_are_kept, reached_at, stack_after,
+  stacks_after, verdict_at,
 }
 import ./terminal {
-  Container, Layout, Move, NodeId, Order, Place, Position, Stack, Stamps, Verdict,
+  Container, End, Layout, Move, NodeId, Order, Place, Position, Stack, Stamps, Verdict, are_stamped,
 }
 import ./waitlist { idle_holds_only_skipped }
 
@@ -24,9 +25,15 @@ pub type Cluster {
   pub readonly requests: Map<Size, Order> = Map(),  // All that have been handed in, by number.
   pub readonly in_flight: Map<MessageId, Envelope> = Map(),
   pub readonly sent_count: Size = 0,
+  pub readonly now: Int = 0,  // The time of the last event.
 }
   claim @nodes.size == @layout.node_count
   claim every me, node in @nodes { node.is_ready(@layout, me) }
+
+  // No stamp is from the future.
+  claim every node in @nodes {
+    every _, at in node.partition.stamps { at <= @now }
+  }
 
   // Each request is with the node of its destination, and no node has any other.
   claim every me, node in @nodes {
@@ -136,6 +143,20 @@ pub spec fn Outcome.keeps_order(self) -> Bool {
   }
 }
 
+// A move is too late if it has a deadline that one of its stacks missed, and otherwise it isn't.
+pub spec fn Outcome.keeps_deadlines(self, layout: Layout) -> Bool {
+  every position, move in @moves {
+    is_too_late = @verdicts.get(position) == :too_late
+    match move.order.deadline {
+      none => not is_too_late
+      some(deadline) => reached_at(layout, @plan(), End { position, place: move.from })
+          is some(at_source)
+        and reached_at(layout, @plan(), End { position, place: move.order.to }) is some(at_target)
+        and is_too_late == (at_source > deadline or at_target > deadline)
+    }
+  }
+}
+
 // Every move for a request is stale, unless it's the last.
 pub spec fn Outcome.repeats_only_stale(self) -> Bool {
   every later in 0..@moves.size {
@@ -173,8 +194,9 @@ pub fn Cluster.new(layout: Layout) -> Cluster {
 // Returns the decisions that the event led to. `now` is the time on the clock that the nodes share.
 pub fn Cluster.apply(edit self, event: Event, now: Int) -> List<Decision> {
   require if event is :request(order) { order.attempt == 1 and not @requests.has(order.request) }
+  require now >= @now
 
-  claim @layout == old @layout
+  claim @layout == old @layout and @now == now
 
   // `requests` has those that were handed in, and no others.
   claim every number: Size {
@@ -191,6 +213,11 @@ pub fn Cluster.apply(edit self, event: Event, now: Int) -> List<Decision> {
     (old @nodes)[me].sequencer.log.agreed.is_prefix_of(node.sequencer.log.agreed)
   }
 
+  // Nor does any change when a stack first reached a move.
+  claim every me, node in @nodes {
+    are_stamped((old @nodes)[me].partition.stamps, node.partition.stamps, now)
+  }
+
   // Each decision, even in a replay, is the one that the serial run makes.
   claim every plan: Plan {
     if every node in @nodes { node.fits(plan) } {
@@ -198,6 +225,7 @@ pub fn Cluster.apply(edit self, event: Event, now: Int) -> List<Decision> {
     }
   }
 
+  @now = now
   var output = Output {}
   match event {
     :request(order) => {
@@ -266,6 +294,10 @@ pub fn Cluster.outcome(self) -> Outcome {
   // No step was agreed before all that it's after had succeeded.
   claim result.keeps_order()
 
+  // Just the moves whose turns came after their deadlines are too late, by the nodes' own stamps.
+  claim result.keeps_deadlines(@layout)
+  claim every me, node in @nodes { result.stamps.get(me) == node.partition.stamps }
+
   proof settled_alike(self)
   proof all_follow(self, 0)
   log = @nodes[0].sequencer.log
@@ -274,6 +306,7 @@ pub fn Cluster.outcome(self) -> Outcome {
   var verdicts = List<Verdict>(), stacks = List<Stack>()
   for position, move in log.agreed {
     invariant verdicts.size == position
+    invariant every at in 0..position { is_timed(@layout, plan, at) }
     invariant every at, verdict in verdicts { verdict == verdict_at(@layout, plan, at) }
 
     owner = @nodes[@layout.sites[move.order.to].owner]
@@ -394,6 +427,23 @@ pub proof fn same_verdict(cluster: Cluster, one: NodeId, other: NodeId, position
   if cluster.nodes.find_max_by(node => node.sequencer.epoch()) is some(leader) {
     all_follow(cluster, leader)
   }
+}
+
+// At any moment, a node has only found a move too late if it has a deadline, and that has passed.
+// `leader` has the longest log.
+pub proof fn deadline_has_passed(cluster: Cluster, leader: NodeId, me: NodeId, position: Position) {
+  require leader < cluster.nodes.size and me < cluster.nodes.size
+  require every node in cluster.nodes {
+    node.sequencer.epoch() <= cluster.nodes[leader].sequencer.epoch()
+  }
+
+  require cluster.nodes[me].partition.verdicts.get(position) == :too_late
+
+  claim cluster.nodes[leader].sequencer.log.agreed.get(position) is some(move)
+    and move.order.deadline is some(deadline)
+    and deadline < cluster.now
+
+  all_follow(cluster, leader)
 }
 
 // Once the nodes have settled, the node of each of a move's stacks has decided it, as the serial

@@ -66,6 +66,9 @@ fn main() -> u8 {
       and skipped_fairly(shown.jobs, shown.script.requests.size, run.outcome)
   }
 
+  // Just the moves whose turns came after their deadlines were too late.
+  claim before report.render(shown, run) { run.outcome.keeps_deadlines(shown.script.layout) }
+
   options = cli.read<Options>("yard") catch e { return cli.report(e) }
   input = io.reader_or_stdin(options.file?.path()).read_all() catch e { return complain(2, "{e}") }
   text = input.utf8() else return complain(1, "the scenario isn't UTF-8")

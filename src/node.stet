@@ -5,7 +5,7 @@ import ./desk { Desk, is_in_order }
 import ./partition { Decision, Partition, Progress, Reading, Receipt, Topic }
 import ./sequencer { Log, Part, Proposals, Sequencer, Slot }
 import ./serial { Plan }
-import ./terminal { Container, End, Layout, Move, NodeId, Order, Place, Stamps }
+import ./terminal { Container, End, Layout, Move, NodeId, Order, Place, Stamps, are_stamped }
 import ./waitlist { Waitlist, are_distinct }
 
 // There's no vote and no commit. Only a receipt carries a verdict, and no stack ever waits for one.
@@ -169,10 +169,7 @@ pub fn Node.start(
     if (old output).agrees_with(all) { output.agrees_with(all) }
   }
 
-  claim every plan: Plan {
-    if result.partition.fits(plan) { plan.has_stamps(me, old disk.stamps) }
-  }
-
+  claim are_stamped(old disk.stamps, result.partition.stamps, now)
   claim every plan: Plan {
     if result.partition.fits(plan)
         and (old output).follows(layout, plan)
@@ -297,10 +294,7 @@ pub fn Node.receive(edit self, from: NodeId, message: Message, now: Int, edit ou
     }
   }
 
-  claim every plan: Plan {
-    if @partition.fits(plan) { (old @partition).fits(plan) }
-  }
-
+  claim are_stamped(old @partition.stamps, @partition.stamps, now)
   claim every plan: Plan {
     if (old output).follows(@partition.layout, plan)
         and @fits(plan)
@@ -399,10 +393,7 @@ fn Node.catch_up(edit self, now: Int, edit output: Output) {
     if (old output).agrees_with(all) { output.agrees_with(all) }
   }
 
-  claim every plan: Plan {
-    if @partition.fits(plan) { (old @partition).fits(plan) }
-  }
-
+  claim are_stamped(old @partition.stamps, @partition.stamps, now)
   claim every plan: Plan {
     if (old output).follows(@partition.layout, plan) and @fits(plan) and (old self).follows(plan) {
       output.follows(@partition.layout, plan) and @follows(plan)
@@ -411,10 +402,7 @@ fn Node.catch_up(edit self, now: Int, edit output: Output) {
 
   var progress = Progress {}
   while @sequencer.log.agreed.get(@partition.admitted) is some(move) {
-    invariant every plan: Plan {
-      if @partition.fits(plan) { (old @partition).fits(plan) }
-    }
-
+    invariant are_stamped(old @partition.stamps, @partition.stamps, now)
     invariant every plan: Plan {
       if @fits(plan) and (old @partition).follows(plan) {
         @partition.follows(plan) and progress.is_true(@partition.layout, plan)

@@ -6,9 +6,10 @@
 //
 // A reading also says when it was taken. A deadline is judged by those two times, and never by the
 // clock as the verdict is reached, which would differ between the stacks and in a replay.
-import ./serial { Plan, reached_at, stack_after, verdict_at }
+import ./serial { Plan, is_timed, reached_at, stack_after, verdict_at }
 import ./terminal {
-  Container, End, Layout, Move, NodeId, Place, Position, Stack, Stamps, Verdict, carry_out, judge,
+  Container, End, Layout, Move, NodeId, Place, Position, Stack, Stamps, Verdict, are_stamped,
+  carry_out, judge,
 }
 
 // Names a reading: what `place` holds just before the move at `position`, whose other stack is
@@ -116,7 +117,9 @@ spec fn Record.follows(self, layout: Layout, plan: Plan, place: Int, admitted: I
 pub spec fn Partition.follows(self, plan: Plan) -> Bool {
   (every place, record in @records { record.follows(@layout, plan, place, @admitted) })
     and (every key, sample in @readings { sample.is_true(@layout, plan, key.0, key.1) })
-    and (every position, verdict in @verdicts { verdict == verdict_at(@layout, plan, position) })
+    and (every position, verdict in @verdicts {
+      verdict == verdict_at(@layout, plan, position) and is_timed(@layout, plan, position)
+    })
     and @skips_none(plan)
 }
 
@@ -174,10 +177,7 @@ pub fn Partition.admit(edit self, move: Move, now: Int, edit progress: Progress)
   require move.from < @layout.sites.size and move.order.to < @layout.sites.size
 
   claim @layout == old @layout and @admitted == old @admitted + 1
-  claim every plan: Plan {
-    if @fits(plan) { (old self).fits(plan) }
-  }
-
+  claim are_stamped(old @stamps, @stamps, now)
   claim every plan: Plan {
     if @fits(plan)
         and (old self).follows(plan)
@@ -210,10 +210,7 @@ pub fn Partition.admit(edit self, move: Move, now: Int, edit progress: Progress)
 // A reading may come more than once, and before its move does.
 pub fn Partition.receive(edit self, reading: Reading, now: Int, edit progress: Progress) {
   claim @layout == old @layout and @admitted == old @admitted
-  claim every plan: Plan {
-    if @fits(plan) { (old self).fits(plan) }
-  }
-
+  claim are_stamped(old @stamps, @stamps, now)
   claim every plan: Plan {
     if @fits(plan)
         and (old self).follows(plan)
@@ -229,10 +226,7 @@ pub fn Partition.receive(edit self, reading: Reading, now: Int, edit progress: P
 
 fn Partition.advance(edit self, place: Place, now: Int, edit progress: Progress) {
   claim @layout == old @layout and @admitted == old @admitted
-  claim every plan: Plan {
-    if @fits(plan) { (old self).fits(plan) }
-  }
-
+  claim are_stamped(old @stamps, @stamps, now)
   claim every plan: Plan {
     if @fits(plan) and (old self).follows(plan) and (old progress).is_true(@layout, plan) {
       @follows(plan) and progress.is_true(@layout, plan)
@@ -252,10 +246,7 @@ fn Partition.read_stack(edit self, place: Place, turn: Turn, now: Int, edit prog
   proved require @is_turn(place, turn)
   claim @is_turn(place, turn)
   claim @layout == old @layout and @admitted == old @admitted
-  claim every plan: Plan {
-    if @fits(plan) { (old self).fits(plan) }
-  }
-
+  claim are_stamped(old @stamps, @stamps, now)
   claim every plan: Plan {
     if @fits(plan) and (old self).follows(plan) and (old progress).is_true(@layout, plan) {
       @follows(plan) and progress.is_true(@layout, plan)
@@ -282,7 +273,7 @@ fn Partition.verdict_for(self, turn: Turn) -> Verdict? {
         and plan.moves.get(turn.position) == turn.move
         and turn.move.from < @layout.sites.size
         and result is some(verdict) {
-      verdict == verdict_at(@layout, plan, turn.position)
+      verdict == verdict_at(@layout, plan, turn.position) and is_timed(@layout, plan, turn.position)
     }
   }
 
@@ -302,7 +293,9 @@ fn Partition.finish(edit self, place: Place, turn: Turn, verdict: Verdict) {
   proved require @is_turn(place, turn)
   claim @layout == old @layout and @admitted == old @admitted
   claim every plan: Plan {
-    if (old self).follows(plan) and verdict == verdict_at(@layout, plan, turn.position) {
+    if (old self).follows(plan)
+        and verdict == verdict_at(@layout, plan, turn.position)
+        and is_timed(@layout, plan, turn.position) {
       @follows(plan)
     }
   }

@@ -21,13 +21,15 @@ pub spec fn is_valid_start(sites: [Site], node_count: Int, container_count: Int)
     }
 }
 
-// Each is a first attempt with a number of its own, for a container and a place that exist.
+// Each is a first attempt with a number of its own, for a container and a place that exist. None is
+// due before its time.
 pub spec fn are_valid(requests: [Request], container_count: Int, place_count: Int) -> Bool {
   every number, request in requests {
     request.order.request == number
       and request.order.attempt == 1
       and request.order.container < container_count
       and request.order.to < place_count
+      and if request.order.deadline is some(deadline) { request.at <= deadline }
   }
 }
 

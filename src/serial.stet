@@ -1,6 +1,6 @@
 // What it means to run moves one at a time, in order, and why that harms no container. The nodes
 // never run any of this. Their claims say that they get the same results.
-import ./terminal { Container, End, Layout, Move, Stamps, Verdict }
+import ./terminal { Container, End, Layout, Move, Position, Stamps, Verdict }
 
 // All that a run depends on: the moves in their agreed order, and each node's stamps.
 pub data Plan { moves: List<Move>, stamps: List<Stamps> }
@@ -27,6 +27,14 @@ pub spec fn turn_at(layout: Layout, plan: Plan, position: Int) -> Int {
     reached_at(layout, plan, End { position, place: move.from }) else 0,
     reached_at(layout, plan, End { position, place: move.order.to }) else 0,
   )
+}
+
+// If the move has a deadline, both its stacks have stamped it.
+pub spec fn is_timed(layout: Layout, plan: Plan, position: Position) -> Bool {
+  if plan.moves.get(position) is some(move) and move.order.deadline is not none {
+    reached_at(layout, plan, End { position, place: move.from }) is not none
+      and reached_at(layout, plan, End { position, place: move.order.to }) is not none
+  }
 }
 
 // A move that names a place which doesn't exist would stop a node. Here it changes nothing.
@@ -101,6 +109,7 @@ pub proof fn only_tops_change(
 pub proof fn rejections_are_true(layout: Layout, stacks: [[Container]], move: Move, time: Int) {
   spec verdict = verdict_on(layout, stacks, move, time)
   spec container = move.order.container
+  claim if verdict == :too_late { move.order.deadline is some(deadline) and deadline < time }
   claim if verdict == :already_there { stacks[move.order.to].has(container) }
   claim if verdict == :buried {
     any level in 0..stacks[move.from].size - 1 { stacks[move.from][level] == container }
@@ -109,6 +118,13 @@ pub proof fn rejections_are_true(layout: Layout, stacks: [[Container]], move: Mo
   claim if verdict == :full {
     stacks[move.order.to].size >= layout.sites[move.order.to].limit
   }
+}
+
+// A move that comes after its deadline moves nothing, whatever the stacks hold.
+pub proof fn late_moves_nothing(layout: Layout, stacks: [[Container]], move: Move, time: Int) {
+  require move.order.deadline is some(deadline) and deadline < time
+
+  claim step(layout, stacks, move, time) == stacks
 }
 
 // No container is ever lost or in two places: there are as many of it as at the start.

@@ -94,6 +94,7 @@ pub spec fn answers(outcome: Outcome, requests: [Request]) -> Bool {
 pub fn run(script: Script, conditions: Conditions) -> Run {
   claim result.outcome.is_serial(script.layout) and result.outcome.is_harmless(script.layout)
   claim answers(result.outcome, script.requests) and result.outcome.keeps_order()
+  claim result.outcome.keeps_deadlines(script.layout)
 
   var simulation = Simulation(script.layout, conditions)
   simulation.plan(script)

@@ -50,6 +50,12 @@ pub data End { position: Position, place: Place }
 // again, so they survive a crash.
 pub type Stamps = Map<End, Int>
 
+// No stamp has changed or gone, and each new one has the time `now`.
+pub spec fn are_stamped(before: Stamps, after: Stamps, now: Int) -> Bool {
+  (every end, at in before { after.get(end) == at })
+    and every end, at in after { before.get(end) == at or at == now }
+}
+
 pub type Verdict =
   | accepted
   | too_late       // Its turn came after its deadline.
