@@ -146,13 +146,14 @@ pub spec fn Outcome.keeps_order(self) -> Bool {
 // A move is too late if it has a deadline that one of its stacks missed, and otherwise it isn't.
 pub spec fn Outcome.keeps_deadlines(self, layout: Layout) -> Bool {
   every position, move in @moves {
+    source = reached_at(layout, @plan(), End { position, place: move.from })
+    target = reached_at(layout, @plan(), End { position, place: move.order.to })
     is_too_late = @verdicts.get(position) == :too_late
     match move.order.deadline {
       none => not is_too_late
-      some(deadline) => reached_at(layout, @plan(), End { position, place: move.from })
-          is some(at_source)
-        and reached_at(layout, @plan(), End { position, place: move.order.to }) is some(at_target)
-        and is_too_late == (at_source > deadline or at_target > deadline)
+      some(deadline) => source is some(one)
+        and target is some(other)
+        and is_too_late == (one > deadline or other > deadline)
     }
   }
 }
@@ -213,7 +214,7 @@ pub fn Cluster.apply(edit self, event: Event, now: Int) -> List<Decision> {
     (old @nodes)[me].sequencer.log.agreed.is_prefix_of(node.sequencer.log.agreed)
   }
 
-  // Nor does any change when a stack first reached a move.
+  // No event changes a stamp, and a new one has the event's time.
   claim every me, node in @nodes {
     are_stamped((old @nodes)[me].partition.stamps, node.partition.stamps, now)
   }
@@ -317,7 +318,6 @@ pub fn Cluster.outcome(self) -> Outcome {
     stacks.push(@nodes[site.owner].partition.stack(place) else panic("a node has its own stacks"))
   }
 
-  prove stacks == stacks_after(@layout, plan, log.agreed.size)
   prove every container: Container {
     copies(stacks, container) == @layout.sites.sum(site => site.start.count_of(container))
   } by {

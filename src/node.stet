@@ -402,7 +402,6 @@ fn Node.catch_up(edit self, now: Int, edit output: Output) {
 
   var progress = Progress {}
   while @sequencer.log.agreed.get(@partition.admitted) is some(move) {
-    invariant are_stamped(old @partition.stamps, @partition.stamps, now)
     invariant every plan: Plan {
       if @fits(plan) and (old @partition).follows(plan) {
         @partition.follows(plan) and progress.is_true(@partition.layout, plan)
@@ -439,10 +438,24 @@ fn Node.follow_up(edit self, progress: Progress, edit output: Output) {
   }
 
   for reading in progress.readings {
+    invariant every plan: Plan {
+      if (old output).follows(@partition.layout, plan)
+          and progress.is_true(@partition.layout, plan) {
+        output.follows(@partition.layout, plan)
+      }
+    }
+
     @send(@owner(reading.topic.partner), :reading(reading), edit output)
   }
 
   for decision in progress.decisions {
+    invariant every plan: Plan {
+      if (old output).follows(@partition.layout, plan)
+          and progress.is_true(@partition.layout, plan) {
+        output.follows(@partition.layout, plan)
+      }
+    }
+
     order = decision.move.order
     if decision.verdict == :accepted and decision.place == order.to {
       @arrivals.note(order.container, decision.position, order.to)

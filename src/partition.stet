@@ -19,6 +19,7 @@ pub data Topic { position: Position, place: Place, partner: Place }
 // A move needs its source's contents, but only its destination's height.
 pub type View = contents(Stack) | height(Size)
 
+// For a move with a deadline, `at` is when the stack was first read, even in a replay.
 pub data Sample { view: View, at: Int }
 pub data Reading { topic: Topic, sample: Sample }
 
