@@ -6,6 +6,7 @@ A simulated container terminal, whose ship, yard and gate stacks are held on dif
     tmp/main examples/morning.yard
     tmp/main examples/morning.yard --trace --seed 7 --loss 20 --repeat 10 --crashes 2
     tmp/main examples/call.yard
+    tmp/main examples/cutoff.yard
 
 The first run begins like this ([test/morning.out](test/morning.out) has all of it). Move 3 is done before move 2, and move 4 has to be resubmitted.
 
@@ -42,7 +43,7 @@ A job's steps are the `move` lines that follow it, with only blank lines and com
 
 - A job begins once its time has come and every job that it's after is done.
 - Each step is a request like any other. It succeeds if it's accepted or already there, though the latter still prints and counts as rejected. The next step begins once both stacks have decided that success.
-- A step that's rejected as buried or no room stops its job. Nothing is undone, and the later steps are skipped. So is every job that's after a stopped or skipped one.
+- A step that's rejected as too late, buried or no room stops its job. Nothing is undone, and the later steps are skipped. So is every job that's after a stopped or skipped one.
 - Jobs reserve nothing, so other moves may come between steps. They survive crashes, and wait for a node that's down.
 
 With jobs, the report names each move's step, counts the steps that were skipped, and says how each job ended. The trace shows when each step begins. [examples/call.yard](examples/call.yard) is a ship's call on three nodes, and this is from [its report](test/call.out):
@@ -55,25 +56,43 @@ With jobs, the report names each move's step, counts the steps that were skipped
     deliver  1 of 3  stopped at #11
     tidy     0 of 1  skipped after deliver
 
+## Deadlines
+A plain move or a job's step may end with a deadline. That's a time on the scenario's clock, no earlier than the move's own time or its job's.
+
+    at 20 move WOOL to Y1 by 500
+    at 0 job load after unload
+      move FIGS to BAY1 by 900
+
+- A move whose turn comes after its deadline ends as `rejected: too late`, whatever held it up. The deadline itself is still in time, and a resubmitted move keeps it.
+- A move's turn comes when both its stacks have reached it in the agreed order. They still have to swap readings, so a move that was in time can be done after its deadline, and long after if a node crashes just then.
+- Too late comes before every other verdict, stale included. The move is still predicted, agreed, listed and traced, and counts as rejected. It moves nothing, and is never tried again.
+- A step that's too late stops its job. A skipped step stays skipped, whatever its deadline.
+
+In [examples/cutoff.yard](examples/cutoff.yard), an outage costs a truck its slot, and a ship its last container ([the report](test/cutoff.out)).
+
 ## How it works
 1. **Predict** (src/desk.stet). A request goes to the node that holds its destination. That asks where the container is, and takes the answer's stack as the move's prediction.
 2. **Agree** (src/sequencer.stet). Each node logs its part of the next batch, and sends it to the others. The batch is all the parts, in node order.
 3. **Execute** (src/partition.stet). Each stack serves its moves in the agreed order. The source sends its contents to the destination, which sends its height to the source. Both apply the same rule (src/terminal.stet). If the source isn't as predicted, the request goes back to step 1.
-4. **Replay** (src/node.stet). A crash leaves only the logs of requests and batches. The node runs its batches again from the first stacks, and asks its peers for the values that they had sent.
+4. **Replay** (src/node.stet). A crash leaves only the logs of requests and batches, and the stamps described below. The node runs its batches again from the first stacks, and asks its peers for the values that they had sent.
 
 A job's step waits at its destination's node before it's predicted (src/waitlist.stet). When that node logs a move that the step is waiting for, it asks both of the move's stacks for a receipt, which each sends once it has decided. That's no vote, since no stack waits for a receipt. The waiting steps are on the node's disk, and after a crash it asks for their receipts again.
+
+When a stack first reaches a move that has a deadline, its node stamps the time on its disk. The stack sends that stamp with its contents or its height, and both stacks compare the later of the two with the deadline. So they agree with no extra message, and a replay gives the same verdict however late it runs.
 
 src/cluster.stet holds the nodes and the messages in flight, and src/simulation.stet chooses what happens to them next.
 
 ## What's proved
-These are proved of the nodes' own code, for any number of nodes and any order of deliveries, losses, repeats and crashes. The claims are in src/cluster.stet, and src/serial.stet defines running moves one at a time.
+These are proved of the nodes' own code, for any number of nodes and any order of deliveries, losses, repeats and crashes. The claims are in src/cluster.stet, and src/serial.stet defines running moves one at a time, each at the later of its stamps.
 
 At every moment:
 - The nodes have the same moves, in the same order and the same batches, though some may be behind. No crash takes back an agreed move.
 - Any two nodes that have decided a move have the same verdict on it. Every decision, even in a replay, is the one that running the agreed moves one at a time gives.
 - A move is only accepted if its container is on top, and it changes only the tops of stacks.
-- A move is only rejected for a true reason: its container is under another or already there, or its destination is full.
-- Every agreed move has the container and the destination of a request that was handed in.
+- A move is only rejected for a true reason: its container is under another or already there, its destination is full, or it's too late.
+- No move is too late unless it has a deadline, and that has passed. A move that's too late moves nothing.
+- A stamp has the time at which it was made, and no crash changes it.
+- Every agreed move has the container, the destination and the deadline of a request that was handed in.
 - A request is only agreed again if each of its earlier moves is stale. So none is carried out twice, or tried again after it was rejected.
 - A step comes later in the agreed order than a success of each request that it waits for.
 
@@ -81,18 +100,20 @@ Once the nodes have settled:
 - The source's node and the destination's node have both decided every move.
 - Every request that was handed in has exactly one outcome. It's only skipped if it waits for a request that didn't succeed.
 - The outcomes and the stacks are those of running the agreed moves one at a time.
+- Both stacks have stamped every move that has a deadline, and it's too late just if either stamp is after that.
 - Each container is in as many places as at the start, and no stack that began within its limit is over it.
 
 These are proved of the command, for any input:
-- A scenario that's accepted starts each container in exactly one place, and each stack within its limit. Its moves and crashes name only things that exist (src/scenario.stet).
-- In the run that's passed to the report, each of the scenario's containers ends in exactly one place, no stack is over its limit, and the outcomes and stacks are those of running the agreed moves one at a time (src/main.stet).
+- A scenario that's accepted starts each container in exactly one place, and each stack within its limit. Its moves and crashes name only things that exist, and no deadline is earlier than its move's time (src/scenario.stet).
+- In the run that's passed to the report, each of the scenario's containers ends in exactly one place, no stack is over its limit, and the outcomes and stacks are those of running the agreed moves one at a time. A move is too late just if it has a deadline, and one of its stamps is after that (src/main.stet).
 - In that run, no step is agreed until every earlier step of its job, and of the jobs that it's after, has succeeded. A step is only skipped if one of those didn't succeed, and a plain request never is (src/jobs.stet).
 
-The proofs take it that a node's log survives a crash, that a crash falls between two of a node's steps, and that no message is corrupted or forged. They say nothing of a run that panics or never settles, and they stop before the run is put into words.
+The proofs take it that a node's log and stamps survive a crash, that the nodes share one clock, that a crash falls between two of a node's steps, and that no message is corrupted or forged. They say nothing of a run that panics or never settles, and they stop before the run is put into words.
 
 ## What's checked on every run
 If one of these failed, the command would panic and print no report.
 - The simulation hands the nodes each of the scenario's requests once, and no others. src/main.stet's claim of one outcome for each of the scenario's requests relies on this check.
+- The clock that the nodes are given never goes back.
 - The nodes have settled when nothing is left to happen.
 
 ## What's only tested
@@ -100,7 +121,8 @@ If one of these failed, the command would panic and print no report.
 - That a move's prediction is something that its stack has really held, and that a request's tries are numbered 1, 2, 3 and so on.
 - That unrelated moves and jobs overlap, and that a waiting step holds up nobody else.
 - That a step begins once, no sooner than its job's time, and only when both stacks have decided what it waits for. So without crashes, a job that has its stacks to itself never goes stale.
+- That a stack stamps a move just as it first reaches it, by the clock that the trace shows. src/report.tests works out each move's turn from the trace, and checks that deadlines which are met change nothing that's printed.
 - That a valid scenario is accepted and read as it was written, and the messages for one that isn't.
 - The simulated clock and network. src/simulation.tests follows each message of generated runs, to check its delay, the counts and the waits between retries, and src/main.tests checks each option against what `--help` says.
 - That a message costs no more in a large run, such as one of 20,000 steps (test/scale.sh), and that a destination sends only its height.
-- The printed report, including how it says that each job ended. src/report.tests checks the trace, the tables and the summary of generated runs against the scenario and each other. test/large.sh checks the outcomes and stacks of 50,000 requests against a serial run of its own.
+- The printed report, including how it says that each job ended. src/report.tests checks the trace, the tables and the summary of generated runs against the scenario and each other. test/large.sh checks the outcomes and stacks of 50,000 requests against a serial run of its own, though of a move that's too late it only checks that its deadline had passed.
