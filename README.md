@@ -83,7 +83,7 @@ When a stack first reaches a move that has a deadline, its node stamps the time 
 src/cluster.stet holds the nodes and the messages in flight, and src/simulation.stet chooses what happens to them next.
 
 ## What's proved
-These are proved of the nodes' own code, for any number of nodes and any order of deliveries, losses, repeats and crashes. The claims are in src/cluster.stet, and src/serial.stet defines running moves one at a time, each at the later of its stamps.
+These are proved of the nodes' own code, for any number of nodes and any order of deliveries, losses, repeats and crashes (src/cluster.stet and src/serial.stet).
 
 At every moment:
 - The nodes have the same moves, in the same order and the same batches, though some may be behind. No crash takes back an agreed move.
@@ -91,24 +91,29 @@ At every moment:
 - A move is only accepted if its container is on top, and it changes only the tops of stacks.
 - A move is only rejected for a true reason: its container is under another or already there, its destination is full, or it's too late.
 - No move is too late unless it has a deadline, and that has passed. A move that's too late moves nothing.
-- A stamp has the time at which it was made, and no crash changes it.
 - Every agreed move has the container, the destination and the deadline of a request that was handed in.
-- A request is only agreed again if each of its earlier moves is stale. So none is carried out twice, or tried again after it was rejected.
-- A step comes later in the agreed order than a success of each request that it waits for.
+- A request is only tried again after a stale move. So none is carried out twice, or tried again after it was rejected.
+- In the agreed order, a step only comes after all the steps that it waits for have succeeded.
 
-Once the nodes have settled:
+Once the nodes have settled, which means that they have the same batches and nothing left to do:
 - The source's node and the destination's node have both decided every move.
-- Every request that was handed in has exactly one outcome. It's only skipped if it waits for a request that didn't succeed.
+- Every request that was handed in has exactly one outcome. It's only skipped if it waits for a step that didn't succeed.
 - The outcomes and the stacks are those of running the agreed moves one at a time.
-- Both stacks have stamped every move that has a deadline, and it's too late just if either stamp is after that.
-- Each container is in as many places as at the start, and no stack that began within its limit is over it.
+- No container has been lost or doubled, and no stack has grown past its limit. While a move is half done, its container can be in both stacks or neither.
+- A move whose turn came after its deadline is too late, and no other is. This is proved of the times that its two stacks stamped, which never change. That they stamp it just as they reach it is only tested. Nothing promises that an accepted move is done by its deadline.
 
-These are proved of the command, for any input:
-- A scenario that's accepted starts each container in exactly one place, and each stack within its limit. Its moves and crashes name only things that exist, and no deadline is earlier than its move's time (src/scenario.stet).
-- In the run that's passed to the report, each of the scenario's containers ends in exactly one place, no stack is over its limit, and the outcomes and stacks are those of running the agreed moves one at a time. A move is too late just if it has a deadline, and one of its stamps is after that (src/main.stet).
-- In that run, no step is agreed until every earlier step of its job, and of the jobs that it's after, has succeeded. A step is only skipped if one of those didn't succeed, and a plain request never is (src/jobs.stet).
+These are proved of the command (src/scenario.stet and src/main.stet). They're about the scenario as it was read. That it's read as you wrote it, with every move, `by` and `after`, is only tested.
+- A scenario that's accepted starts each container in exactly one place, and each stack within its limit. Its moves and crashes name only things that exist, and no deadline is earlier than its move's time.
+- Each container ends in exactly one place, and no stack is over its limit. The outcomes and stacks are those of running the agreed moves one at a time, with deadlines judged as above.
+- In the agreed order, a step only comes after every earlier step of its job, and of the jobs that it's after, has succeeded. It's only skipped if one of those didn't succeed, and a plain request never is.
 
-The proofs take it that a node's log and stamps survive a crash, that the nodes share one clock, that a crash falls between two of a node's steps, and that no message is corrupted or forged. They say nothing of a run that panics or never settles, and they stop before the run is put into words.
+The proofs assume that:
+- a node's disk survives a crash, with its requests, waiting steps, batches and stamps
+- a crash never catches a node halfway through handling a message or a request
+- the nodes share one clock
+- no message is corrupted or forged
+
+They don't show that a run ever ends, how long it takes or that it doesn't panic, and they don't cover the printing of the report.
 
 ## What's checked on every run
 If one of these failed, the command would panic and print no report.
