@@ -63,3 +63,50 @@ Each sentence was read against its claims, and none was false. But the list coul
 - the command's rules are about the scenario as it was read, so dropping a `by` or an `after` would break no claim
 - a container is only proved to be in one place once the nodes have settled
 - the proofs also rely on requests and waiting steps surviving a crash
+
+## 2027-01-07, a second look at the same code (729713a)
+One more bug, which is also of speed. No wrong verdict, lost container or panic was found.
+
+### What was tried
+- 10,000 random scenarios, each compared with runs that should match it, and all did. Without deadlines they print what the build before deadlines did, and without jobs what the build before jobs did. Distant deadlines, repeated names in `after` and plain requests written as one-step jobs changed no decision. Adding nearly 10^12 ms to every time only shifted the times.
+- Input through links, a named pipe and oddly named files, 1.4 GB of comments, a writer and a reader that stall for 70 s, closed input and output, signals, a `by` or a `move` in the wrong place, and control characters.
+- Replays of jobs that use thousands of stacks, several nodes that crash together, outages that touch, and requests that compete for one source.
+
+### Bug: after a power cut, replaying a long job takes minutes
+One job shifts a row of containers along by one stack. Long after it's done, all four nodes are down for a second. Unlike the bug above, no message is lost and no destination is shared.
+
+    row() { awk -v n=$1 'BEGIN {
+      for (k = 0; k < 4; k++) {
+        print "node n" k "\nat 36000000 crash n" k " for 1000"
+        for (i = k; i <= n; i += 4) print "stack s" i " max 1" (i ? " holds c" i : "")
+      }
+      print "at 0 job shift"
+      for (i = 1; i <= n; i++) print "move c" i " to s" i - 1
+    }'; }
+    row 80000 | tmp/main | tail -5
+
+**The right answer** takes a few seconds. Each node replays its log once, which should cost no more than running the job did. With just n0's crash, the run takes 1.2 s and 2,473,594 messages.
+
+**The program** took over five minutes, though every step was accepted as it should be. Twice the steps cost four times the messages.
+
+| steps | messages, no crash | time | messages, power cut | time |
+|-:|-:|-:|-:|-:|
+| 20,000 | 588,026 | 0.3 s | 51,156,532 | 10 s |
+| 40,000 | 1,176,546 | 0.5 s | 203,256,357 | 59 s |
+| 80,000 | 2,353,594 | 1 s | 812,433,776 | 322 s |
+
+The 20,000 steps take 53 s with `--loss 50`. With no loss, they cost about the same as in the table if they're plain requests 200 ms apart, or if the nodes restart a second apart. 80,000 steps between random stacks take only 2 s with the same power cut.
+
+### For the owner to decide
+These break no rule in NOTES.md. Each was seen, and could hurt a user.
+
+1. **A replay can cost a move its deadline, even between two nodes that never crashed.** Here c2000 has been in LANE for ten hours, and every node is up when it's requested. The report says `c2000 s2000 -> TRUCK` and `rejected: too late`, naming a stack that it left two moves earlier. That happens with 50 of 100 seeds, and with `--seed 2` it's accepted in 25 ms. NOTES.md lets a replaying node answer searches, which used to cost only a resubmission. Should it still?
+
+       { printf 'node gate\nstack LANE max 1\nnode truck\nstack TRUCK max 1\n'; row 2000
+         printf 'move c2000 to LANE\nat 36002000 move c2000 to TRUCK by 36007000\n'; } | tmp/main
+
+2. **With no faults at all, a job can stop at a step whose container is already there.** X is at the bottom of Y, while eight jobs each put 20 containers on Y from another node. A job that begins at 100 with `move X to Y by 600` goes stale 27 times, and is then too late, though X never moved. It's too late with 27 of 100 seeds.
+3. **On one node, a discharge written as plain requests grows with the cube of its size.** 800 containers in one stack, requested top down at time 0, make a scenario of 20 KB. All are accepted, but after 319,600 stale moves, with 5.7 GB of memory and a report of 1.3 GB. Half as many take 0.8 GB.
+4. **Even with no loss, `--crashes` can miss the end of a job of 50 steps.** It follows the ticket's formula, but the crashes themselves slow the job. Take `row 50` without its crash lines. With `--crashes 30`, the last crash typically met step 28, and never a step after 38, in 100 seeds. With `--delay 1 --crashes 1`, none came after step 35, in 500.
+5. **The longest outage is slow if requests are waiting for it.** With `crash ship for 1000000000000`, the nearest thing to a node that never returns, 1,000 requests for the ship's containers on three nodes take 97 s and 556 million messages. An outage of a day takes 0.02 s.
+6. **Outages that touch depend on the order of their lines.** `at 0 crash b for 100` followed by `at 100 crash b for 100` counts two crashes, and b restarts, takes requests and sends messages at 100. With the lines swapped it counts one, and b stays down.
