@@ -631,3 +631,38 @@ test "too late comes before the other reasons to reject a move" with scenarios {
 
   check_report(lines, printed)
 }
+
+// The words of the report's last row for a container's move, from the container's name on.
+fn last_move(report: Str, container: Str) -> List<Str> {
+  rows = report.lines().map(line => line.words().list())
+  row = rows.last_where(words => words.has("->") and words.has(container)) else panic("no move")
+  copy row[row.find(container) else 0..]
+}
+
+fn accepted_at(report: Str, container: Str) -> Int {
+  [.., time, "ms", "accepted"] = last_move(report, container) else panic("{container} is rejected")
+  time.to_int() else panic("{time} is a time")
+}
+
+test "moves go on as soon as a long outage is over" with scenarios {
+  input = """
+    node a
+    stack A max 1 holds X
+    node b
+    stack B max 1
+    stack C max 1 holds W
+    stack D max 1
+    at 0 crash a for 28800000
+    at 1 move W to D
+    at 28860000 move X to B by 29460000
+    """
+
+  (loss, allowed) = each((0, 200), (20, 2000))
+  with_tool(() => {
+    for seed in 1..=20 {
+      report = report_of("--seed {seed} --loss {loss}", input)
+      expect accepted_at(report, "W") <= 28_800_000 + allowed
+      expect accepted_at(report, "X") <= 28_860_000 + allowed
+    }
+  })
+}
