@@ -350,6 +350,19 @@ test "a node never waits to ask again for longer than it has been stuck, or a ro
   }
 }
 
+test "once every node is back, the moves are soon done, however long the outages were" (seed: Int) {
+  var rng = random.new(seed)
+  script = stop_and_go(edit rng, each(false, true))
+  max_delay = 1 + rng.below(20)
+
+  // Each of up to 30 requests may have to wait for the others, and for a replay.
+  (loss, delays) = each((0, 300), (20, 3000))
+  restarts = script.crashes.map(crash => crash.at + crash.outage)
+  calm_from = (restarts + script.requests.map(request => Int(request.at))).max() else 0
+  done = run(script, Conditions { seed, max_delay, loss, repeats: 20 * rng.below(3) })
+  for time in done.done_at { expect time <= calm_from + delays * max_delay }
+}
+
 // Every message that's delivered in a run.
 fn delivered_messages(script: Script, conditions: Conditions) -> List<Message> {
   var simulation = Simulation(script.layout, conditions), messages = List<Message>()
