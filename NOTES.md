@@ -15,6 +15,7 @@
 9. No step is skipped unless its job stopped or was skipped.
 10. No move is too late unless it has a deadline, and that has passed.
 11. A move that's too late moves nothing, and is never tried again.
+12. Once every node is back and has replayed, no move goes on waiting because an outage was long.
 
 These hold whatever is delayed, lost or repeated, and whichever nodes crash.
 
@@ -34,7 +35,8 @@ These hold whatever is delayed, lost or repeated, and whichever nodes crash.
 - A request whose node is down waits, and is handed in when the node restarts. Messages that reach a node while it's down are lost.
 - A message from a node to itself takes no time, and isn't counted or touched by `--loss` or `--repeat`. A repeat counts as sent, and may itself be lost or repeated. The count of lost messages includes those that reached a node while it was down.
 - Outages of one node that overlap count as one crash, so the report may count fewer than `--crashes` asked for. Random crashes begin no later than ten of the longest delays after the last request, and last up to ten. For that alone, a step's time is the later of its job's time and four longest delays after the time of each step that it waits for.
-- A node asks again for what it lacks once every longest round trip. It waits longer, up to an hour, the longer it has been stuck. It stops being stuck when it logs a batch, decides a move, begins a step that was waiting or restarts, or when it gets other work while only its waiting steps were stuck. It asks nothing for a waiting step until a move that the step waits for is agreed. A node that restarts doesn't announce it, so a stuck one may not notice until it next asks.
+- A node asks again for what it lacks once every longest round trip. It waits longer, up to an hour, the longer it has been stuck. It stops being stuck when it logs a batch, decides a move, begins a step that was waiting, restarts or hears that a peer has, or when it gets other work while only its waiting steps were stuck. It asks nothing for a waiting step until a move that the step waits for is agreed.
+- A node that restarts tells every other node so, again and again until each has answered.
 - A move's two stacks act at different moments, so a container can briefly be seen in both or neither. No other move can run on the stack that's behind.
 - A move's "done at" is when both its stacks had first decided it. Replays don't change that.
 - A scenario's times are at most 10^12 ms, which keeps the simulated clock in range.

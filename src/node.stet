@@ -18,6 +18,8 @@ pub type Message =
   | reading(Reading)
   | want_receipt(End)
   | receipt(Receipt)
+  | restarted
+  | welcome(heard_at: Int)  // Answers `restarted`.
 
 // A node also sends messages to itself, so its own stacks and parts are no special case.
 pub data Envelope { from: NodeId, to: NodeId, message: Message }
@@ -31,6 +33,7 @@ pub data Disk {
   requests: List<Order> = [],
   log: Log = Log {},
   stamps: Stamps = Map(),
+  is_from_crash: Bool = false,
 }
 
 spec fn Disk.is_sound(self) -> Bool {
@@ -51,6 +54,8 @@ pub type Node {
   pub readonly waitlist: Waitlist,
   arrivals: Arrivals,
   owed: Map<End, List<NodeId>> = Map(),  // Who has asked for each receipt that isn't ready.
+  started_at: Int,
+  unaware: Set<NodeId> = Set(),  // The peers that may not have heard of its restart.
 }
   // It proposes the moves that its desk adopts, and no others.
   claim @sequencer.submitted() == @desk.adopted
@@ -149,7 +154,8 @@ fn Arrivals.at_start(layout: Layout, me: NodeId) -> Arrivals {
 }
 
 // Starts a node, with an empty disk or the one that a crash left. It replays the logged batches on
-// the first stacks, and asks at once for all the readings that those need.
+// the first stacks, and asks at once for all the readings that those need. After a crash it tells
+// its peers that it's back, since they may have all but stopped asking.
 pub fn Node.start(
   layout: Layout,
   me: NodeId,
@@ -184,6 +190,11 @@ pub fn Node.start(
     sequencer: Sequencer(me, layout.node_count, disk.log),
     partition: Partition(layout, me, disk.stamps),
     arrivals: Arrivals.at_start(layout, me),
+    started_at: now,
+  }
+
+  for peer in 0..layout.node_count {
+    if disk.is_from_crash and peer != me { node.unaware.add(peer) }
   }
 
   node.catch_up(now, edit output)
@@ -207,6 +218,7 @@ pub fn Node.disk(self) -> Disk {
     requests: @desk.requests,
     log: @sequencer.log,
     stamps: @partition.stamps,
+    is_from_crash: true,
   }
 }
 
@@ -325,6 +337,8 @@ pub fn Node.receive(edit self, from: NodeId, message: Message, now: Int, edit ou
       @owed.get_or_insert(end, []).push_unique(from)
     }
     :receipt(receipt) => @take_receipt(receipt, edit output)
+    :restarted => @send(from, :welcome(now), edit output)
+    :welcome(heard_at) => if heard_at > @started_at { @unaware.swap_remove(from) }
   }
 
   if @sequencer.agree() { @catch_up(now, edit output) }
@@ -363,8 +377,10 @@ fn Node.take_receipt(edit self, receipt: Receipt, edit output: Output) {
   }
 }
 
-// Asks again for whatever is holding it up. Its timer calls this for as long as it isn't idle.
+// Sends again whatever may have been lost. Its timer calls this for as long as it `needs_retry`.
 pub fn Node.retry(self, edit output: Output) { @ask(1, edit output) }
+
+pub fn Node.needs_retry(self) -> Bool { not @is_idle() or not @unaware.is_empty() }
 
 pub fn Node.is_idle(self) -> Bool { not @is_working() and @waitlist.is_idle() }
 
@@ -487,6 +503,7 @@ fn Node.ask(self, depth: Size, edit output: Output) {
   }
 
   @ask_for_receipts(@waitlist.missing(), edit output)
+  for peer in @unaware { @send(peer, :restarted, edit output) }
 }
 
 fn Node.ask_for_receipts(self, ends: [End], edit output: Output) {

@@ -86,3 +86,21 @@ test "a receipt that's asked for early is sent once the move is decided, and aga
   nodes[0].receive(1, :want_receipt(end), 0, edit output)
   expect output.sent == receipts
 }
+
+test "a node tells its peer of a restart until it's answered, and an earlier one's answer won't do" {
+  var output = Output {}, nodes = started(edit output)
+  notice = Envelope { from: 0, to: 1, message: :restarted }
+  for now in [10, 20] {
+    output = Output {}
+    nodes[0] = Node.start(ship_and_yard, 0, nodes[0].disk(), now, edit output)
+    expect output.sent == [notice]
+  }
+
+  output = Output {}
+  nodes[0].receive(1, :welcome(15), 21, edit output)
+  nodes[0].retry(edit output)
+  expect output.sent == [notice] and nodes[0].needs_retry()
+
+  deliver_all(edit nodes, edit output, now: 22)
+  expect not nodes[0].needs_retry()
+}

@@ -175,7 +175,11 @@ fn Simulation.perform(edit self, action: Action) {
     :request(order) => @hand_in(order)
     :arrive(id) => {
       to = @cluster.in_flight[id].to
-      if @is_up(to) { @step(to, :deliver(id)) } else { @lose(id) }
+      if not @is_up(to) { return @lose(id) }
+
+      // The peer may be all that this node was stuck for.
+      if @cluster.in_flight[id].message is :restarted { @note_progress(to) }
+      @step(to, :deliver(id))
     }
     :ring(node) => @ring(node)
     :crash(node) => {
@@ -206,6 +210,7 @@ fn Simulation.hand_in(edit self, order: Order) {
 fn Simulation.step(edit self, node: NodeId, event: Event) {
   epoch = @epoch(node)
   begun = @begun(node).size
+  was_idle = @cluster.nodes[node].is_idle()
   was_only_waiting = @cluster.nodes[node].is_only_waiting()
   decisions = @cluster.apply(event, @now)
   for at in begun..@begun(node).size { @record(node, :requested(@begun(node)[at])) }
@@ -222,6 +227,9 @@ fn Simulation.step(edit self, node: NodeId, event: Event) {
   if @epoch(node) > epoch or not decisions.is_empty() or @hosts[node].ring_at is none {
     @note_progress(node)
   }
+
+  // An idle node's timer may still be running, for a peer that hasn't answered.
+  if was_idle and not @cluster.nodes[node].is_idle() { @note_progress(node) }
 
   // The time that a step has spent waiting mustn't slow its own retries, or those of other work.
   has_released_step = event is :deliver(_) and @begun(node).size > begun
@@ -249,7 +257,7 @@ fn Simulation.set_timer(edit self, node: NodeId) {
 fn Simulation.ring(edit self, node: NodeId) {
   if @hosts[node].ring_at != @now { return }
   @hosts[node].ring_at = none
-  if @is_up(node) and not @cluster.nodes[node].is_idle() {
+  if @is_up(node) and @cluster.nodes[node].needs_retry() {
     @set_timer(node)
     @step(node, :retry(node))
   }

@@ -9,7 +9,7 @@ Moves, in the agreed order
  7      7    1  load.1     FIGS Y3 -> BAY1   CORK JUTE FIGS   166 ms  accepted
  8      8    1  load.2     JUTE Y3 -> BAY1   CORK JUTE        296 ms  accepted
  9      9    1  load.3     CORK Y3 -> BAY2   CORK             317 ms  accepted
-10     10    1  deliver.1  TEA Y1 -> LANE2   WOOL RICE TEA    551 ms  accepted
+10     10    1  deliver.1  TEA Y1 -> LANE2   WOOL RICE TEA    547 ms  accepted
 11     11    1  deliver.2  RICE Y1 -> LANE2  WOOL RICE        582 ms  rejected: no room
 
 Jobs
@@ -33,5 +33,5 @@ gate  LANE2  TEA
 Requests: 10 accepted, 1 rejected, 2 skipped
 Jobs: 3 done, 1 stopped, 1 skipped
 Moves: 11 agreed, 0 stale, 0 overtook an earlier one
-Messages: 237 sent, 5 lost, 0 repeated
+Messages: 244 sent, 5 lost, 0 repeated
 Crashes: 1
