@@ -666,3 +666,34 @@ test "moves go on as soon as a long outage is over" with scenarios {
     }
   })
 }
+
+// A job shifts a row of containers along by one stack, on four nodes that are all down for a second
+// ten hours later.
+fn row_with_power_cut(steps: Int) -> Text {
+  var text = ""
+  for node in 0..4 {
+    text.add("node n{node}\nat 36000000 crash n{node} for 1000\n")
+    for at in node..=steps by 4 {
+      text.add(if at == 0 { "stack s0 max 1\n" } else { "stack s{at} max 1 holds c{at}\n" })
+    }
+  }
+
+  text.add("at 0 job shift\n")
+  for at in 1..=steps { text.add("move c{at} to s{at - 1}\n") }
+  text
+}
+
+test "a replay doesn't hold up a container that has left its nodes" with scenarios {
+  input = "node gate\nstack LANE max 1\nnode truck\nstack TRUCK max 1\n"
+    + row_with_power_cut(2000)
+    + "move c2000 to LANE\nat 36002000 move c2000 to TRUCK by 36007000\n"
+
+  loss = each(0, 20)
+  with_tool(() => {
+    for seed in 1..=4 {
+      report = report_of("--seed {seed} --loss {loss}", input)
+      expect last_move(report, "c2000") is ["c2000", "LANE", "->", "TRUCK", .., "accepted"]
+      expect report.contains("Moves: 2002 agreed, 0 stale")
+    }
+  })
+}
