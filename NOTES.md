@@ -16,6 +16,7 @@
 10. No move is too late unless it has a deadline, and that has passed.
 11. A move that's too late moves nothing, and is never tried again.
 12. Once every node is back and has replayed, no move goes on waiting because an outage was long.
+13. A restarted node never predicts from contents older than those that the stack had reached before any crash.
 
 These hold whatever is delayed, lost or repeated, and whichever nodes crash.
 

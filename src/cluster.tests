@@ -2,7 +2,7 @@ import random
 import ./model
 import ./terminal { Position }
 
-// Runs a cluster, and checks rules 1, 3 and 10 of NOTES.md after every event, and that no step
+// Runs a cluster, and checks rules 1, 3, 10 and 13 of NOTES.md after every event, and that no step
 // begins early. Each event takes a millisecond.
 type Watch {
   cluster: Cluster,
@@ -11,10 +11,12 @@ type Watch {
   agreed: List<Move> = [],
   decided: Set<(Position, Place)> = Set(),
   successes: Set<Size> = Set(),  // The requests whose success both stacks have decided.
+  newest: List<Stack>,           // Each stack after all the moves that it has ever decided.
 }
 
 fn Watch.apply(edit self, event: Event) {
   @now += 1
+  first_sent = @cluster.sent_count
   for decision in @cluster.apply(event, @now) {
     expect @verdicts.get_or_insert(decision.position, decision.verdict) == decision.verdict
     Decision { position, move, place, verdict } = decision
@@ -22,11 +24,24 @@ fn Watch.apply(edit self, event: Event) {
       expect move.order.deadline is some(deadline) and deadline < @now
     }
 
-    @decided.add((position, place))
+    if @decided.add((position, place)) and verdict == :accepted {
+      if place == move.from {
+        @newest[place].pop()
+      } else {
+        @newest[place].push(move.order.container)
+      }
+    }
+
     if verdict is :accepted | :already_there
         and @decided.has((position, move.from))
         and @decided.has((position, move.order.to)) {
       @successes.add(move.order.request)
+    }
+  }
+
+  for id in first_sent..@cluster.sent_count {
+    if event is not :repeat(_) and @cluster.in_flight[id].message is :found(move) {
+      expect move.predicted == @newest[move.from]
     }
   }
 
@@ -58,7 +73,7 @@ test "any schedule of requests, faults and crashes ends as the serial run does" 
   for seed in 0..300 {
     var rng = random.new(seed), requests = List<Order>()
     layout = model.random_layout(edit rng)
-    var watch = Watch { cluster: Cluster(layout) }
+    var watch = Watch { cluster: Cluster(layout), newest: layout.sites.map(site => site.start) }
     for _ in 0..rng.below(800) {
       me = rng.below(layout.node_count)
       event: Event = match (rng.below(100), rng.choice(watch.cluster.in_flight.keys())) {
