@@ -32,7 +32,7 @@ These hold whatever is delayed, lost or repeated, and whichever nodes crash.
 - If several verdicts apply, the first of these is given: too late, stale, already there, buried, no room.
 - A move is too late if either of its stacks first reaches it after its deadline. A stack reaches a move when its node has logged it and the stack has decided all its earlier moves, which after a crash it has to do again. A replay goes by the first time.
 - Nothing happens at a deadline itself. A move that's held up stays open until its turn comes, and is rejected then.
-- A node that's replaying answers searches from its stacks as they are so far, so that prediction may be stale from the start.
+- After a restart, a stack answers no search until it has decided all the moves that were in its node's log. It then answers those that are waiting at once, in the order of their lines in the scenario.
 - A request whose node is down waits, and is handed in when the node restarts. Messages that reach a node while it's down are lost.
 - A message from a node to itself takes no time, and isn't counted or touched by `--loss` or `--repeat`. A repeat counts as sent, and may itself be lost or repeated. The count of lost messages includes those that reached a node while it was down.
 - Outages of one node that overlap count as one crash, so the report may count fewer than `--crashes` asked for. Random crashes begin no later than ten of the longest delays after the last request, and last up to ten. For that alone, a step's time is the later of its job's time and four longest delays after the time of each step that it waits for.

@@ -697,3 +697,48 @@ test "a replay doesn't hold up a container that has left its nodes" with scenari
     }
   })
 }
+
+test "a request waits for the replay of its container's stack, and no longer" with scenarios {
+  lines = """
+    at 0 job unload
+      move WOOL to Y1
+      move RICE to Y1
+      move RICE to Y2
+      move WOOL to LANE
+    at 10 crash port for 28800000
+    at 20 job load after unload
+      move WOOL to BAY1 by 28800010
+      move RICE to BAY1 by 28800009
+    """
+
+  printed = """
+    Moves, in the agreed order
+    #  batch  try  step      move               predicted          done at  outcome
+    1      1    1  unload.1  WOOL BAY1 -> Y1    TEA RICE WOOL         0 ms  accepted
+    2      2    1  unload.2  RICE BAY1 -> Y1    TEA RICE              0 ms  accepted
+    3      3    1  unload.3  RICE Y1 -> Y2      WOOL RICE             0 ms  accepted
+    4      4    1  unload.4  WOOL Y1 -> LANE    WOOL                  0 ms  accepted
+    5      5    1  load.1    WOOL LANE -> BAY1  WOOL           28800010 ms  accepted
+    6      6    1  load.2    RICE Y2 -> BAY1    SALT RICE      28800010 ms  rejected: too late
+
+    Jobs
+    job     steps   outcome
+    unload  4 of 4  done at 0 ms
+    load    1 of 2  stopped at #6
+
+    Final stacks
+    node  stack  bottom to top
+    port  BAY1   TEA WOOL
+    port  Y1     -
+    port  Y2     SALT RICE
+    port  LANE   -
+
+    Requests: 5 accepted, 1 rejected, 0 skipped
+    Jobs: 1 done, 1 stopped, 0 skipped
+    Moves: 6 agreed, 0 stale, 0 overtook an earlier one
+    Messages: 0 sent, 0 lost, 0 repeated
+    Crashes: 1
+    """
+
+  check_report(lines, printed)
+}

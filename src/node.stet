@@ -54,6 +54,9 @@ pub type Node {
   pub readonly waitlist: Waitlist,
   arrivals: Arrivals,
   owed: Map<End, List<NodeId>> = Map(),  // Who has asked for each receipt that isn't ready.
+  sought: Map<Container, Set<Order>> = Map(),  // The searches that are waiting for its replay.
+  recovered: Size,  // How many agreed moves were in its log when it started.
+  replaying: Set<Place> = Set(),  // The stacks that haven't decided all of those yet.
   started_at: Int,
   unaware: Set<NodeId> = Set(),  // The peers that may not have heard of its restart.
 }
@@ -185,6 +188,7 @@ pub fn Node.start(
   }
 
   var node = Node {
+    recovered: disk.log.agreed.size,
     waitlist: Waitlist.recover(disk.waiting, disk.log.agreed),
     desk: Desk.recover(disk.requests, disk.log.proposals),
     sequencer: Sequencer(me, layout.node_count, disk.log),
@@ -198,6 +202,10 @@ pub fn Node.start(
   }
 
   node.catch_up(now, edit output)
+  for place in 0..layout.sites.size {
+    if node.partition.is_behind(place, node.recovered) { node.replaying.add(place) }
+  }
+
   node.ask(node.partition.admitted, edit output)
   node
 }
@@ -317,7 +325,11 @@ pub fn Node.receive(edit self, from: NodeId, message: Message, now: Int, edit ou
   }
 
   match message {
-    :search(order) => if @find(order) is some(move) { @send(from, :found(move), edit output) }
+    :search(order) => if @find(order) is some(move) {
+      @send(from, :found(move), edit output)
+    } else if not @replaying.is_empty() {
+      @sought.get_or_insert(order.container, Set()).add(order)
+    }
     :found(move) => if @desk.adopt(move) { @sequencer.submit(move) }
     :want_part(slot) => if @sequencer.recall(slot.epoch) is some(part) {
       @send(from, :part(part), edit output)
@@ -391,9 +403,11 @@ fn Node.is_working(self) -> Bool {
   not (@desk.is_idle() and @sequencer.is_idle() and @partition.is_idle())
 }
 
-// The prediction takes no lock, so it may be stale by the time that the move runs.
+// The prediction takes no lock, so it may be stale by the time that the move runs. A stack that's
+// replaying gives none, since it may have been further on before the crash.
 fn Node.find(self, order: Order) -> Move? {
   (_, from) = try @arrivals.latest.get(order.container)
+  if @partition.is_behind(from, @recovered) { return none }
   stack = try @partition.stack(from)
   if stack.has(order.container) { Move { order, from, predicted: stack } } else { none }
 }
@@ -484,6 +498,23 @@ fn Node.follow_up(edit self, progress: Progress, edit output: Output) {
     }
 
     output.decisions.push(decision)
+  }
+
+  for decision in progress.decisions { @end_replay(decision.place, edit output) }
+}
+
+// If a stack has just finished its replay, this answers the searches that were waiting for it.
+fn Node.end_replay(edit self, place: Place, edit output: Output) {
+  if not @replaying.has(place) or @partition.is_behind(place, @recovered) { return }
+  @replaying.swap_remove(place)
+  stack = @partition.stack(place) else panic("a node replays its own stacks")
+  var orders = List<Order>()
+  for container in stack {
+    if @sought.swap_remove(container) is some(waiting) { orders.append(waiting.into_list()) }
+  }
+
+  for order in orders.sorted_by(order => order.request) {
+    if @find(order) is some(move) { @send(@owner(order.to), :found(move), edit output) }
   }
 }
 

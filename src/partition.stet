@@ -356,4 +356,9 @@ pub fn Partition.stack(self, place: Place) -> read Stack? {
   @records.get(place)?.stack
 }
 
+// Whether one of its stacks has yet to decide any of the first `count` moves that it was given.
+pub fn Partition.is_behind(self, place: Place, count: Size) -> Bool {
+  @records.get(place)?.turns.first() is some(turn) and turn.position < count
+}
+
 pub fn Partition.is_idle(self) -> Bool { @busy.is_empty() }
