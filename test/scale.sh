@@ -67,6 +67,35 @@ fan() {
   }'
 }
 
+# Each of 20,000 jobs sends a container to one stack at the gate, and then shifts the one below it.
+gate() {
+  awk -v shape="$1" 'BEGIN {
+    for (i = 0; i < 20000; i++) {
+      if (i % 10000 == 0) print "node yard" i
+      print "stack s" i " max 2 holds d" i " c" i "\nstack t" i " max 1"
+    }
+    print "node gate\nstack OUT max 20000"
+    at = shape == "plain" ? "at 0 " : ""
+    for (i = 0; i < 20000; i++) {
+      if (!at) print "at 0 job j" i
+      print at "move c" i " to OUT\n" at "move d" i " to t" i
+    }
+  }'
+}
+
+# 40,000 moves shift a row of containers along by one stack. Later, all four nodes are down at once.
+row() {
+  awk -v shape="$1" 'BEGIN {
+    for (n = 0; n < 4; n++) {
+      print "node n" n "\nat 36000000 crash n" n " for 1000"
+      for (i = n; i <= 40000; i += 4) print "stack s" i " max 1" (i ? " holds c" i : "")
+    }
+    if (shape == "job") print "at 0 job shift"
+    for (i = 1; i <= 40000; i++)
+      print (shape == "job" ? "" : "at " 200 * i " ") "move c" i " to s" i - 1
+  }'
+}
+
 yard 2 200000 80000 1000 | check "many stacks" 80000 || failed=1
 yard 8 100000 60000 0 | check "large batches" 60000 --loss 20 || failed=1
 shuttle 200000 | check "a long replay" 200000 --loss 40 || failed=1
@@ -74,5 +103,10 @@ shuttle 200000 | with_deadlines | check "a long replay of deadlines" 200000 --lo
 tour job | check "a long job" 20000 --loss 20 --repeat 10 || failed=1
 tour chain | check "a chain of jobs" 20000 --loss 20 --repeat 10 || failed=1
 fan | check "many jobs at once" 20002 --loss 20 || failed=1
+for shape in job plain; do
+  gate $shape | check "a shared destination ($shape)" 40000 --loss 20 || failed=1
+  row $shape | check "a power cut ($shape)" 40000 || failed=1
+done
+row job | check "a power cut with loss" 40000 --loss 20 || failed=1
 
 exit $failed
