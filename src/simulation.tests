@@ -363,6 +363,64 @@ test "once every node is back, the moves are soon done, however long the outages
   for time in done.done_at { expect time <= calm_from + delays * max_delay }
 }
 
+fn Script.add_stack(edit self, owner: NodeId, limit: Size, start: [Size]) -> Place {
+  @layout.sites.push(Site { owner, limit, start })
+  @layout.sites.size - 1
+}
+
+fn Script.add_move(edit self, at: Millis, container: Size, to: Place, is_step: Bool = false) {
+  request = @requests.size
+  after: List<Size> = if is_step and request > 0 { [request - 1] } else { [] }
+  @requests.push(Request { at, order: Order { request, container, to, after } })
+}
+
+// Each of `length` moves waits for the one before, as they form a chain or share a destination.
+// Much later some nodes crash together, and while they replay, each container is asked for again.
+// The seed gives the same shape at any length.
+fn long_queue(seed: Int, length: Size) -> Script {
+  var rng = random.new(seed)
+  node_count = 3 + rng.below(3)
+  var script = Script { layout: Layout { node_count, sites: [] }, requests: [] }
+  (is_chain, has_steps, has_crash) = (rng.below(2) == 0, rng.below(2) == 0, rng.below(4) > 0)
+  later = 36_000_000
+  for node in 0..node_count {
+    if has_crash and rng.below(4) > 0 {
+      script.crashes.push(Crash { at: later, node, outage: 1000 - 100 * rng.below(3) })
+    }
+  }
+
+  var head = script.add_stack(0, length, [])
+  for container in 0..length {
+    from = script.add_stack(1 + rng.below(node_count - 1), 1, [container])
+    if is_chain {
+      script.add_move(if has_steps { 0 } else { 500 * container }, container, head, has_steps)
+      head = from
+    } else {
+      script.add_move(0, container, head)
+      if has_steps {
+        other = script.add_stack(rng.below(node_count), 1, [length + container])
+        script.add_move(0, length + container, other, is_step: true)
+      }
+    }
+  }
+
+  if is_chain and rng.below(2) == 0 {
+    for container in 0..length {
+      script.add_move(later + 1000, container, script.add_stack(rng.below(node_count), 1, []))
+    }
+  }
+
+  script
+}
+
+test "four times the queue takes about four times the messages, whatever holds it up" {
+  seed = each(0..40)
+  conditions = Conditions { seed, loss: 20 * (seed % 3), repeats: 20 * (seed % 2) }
+  short = run(long_queue(seed, 250), conditions).counts.sent
+  long = run(long_queue(seed, 1000), conditions).counts.sent
+  expect long <= 5 * short
+}
+
 // Every message that's delivered in a run.
 fn delivered_messages(script: Script, conditions: Conditions) -> List<Message> {
   var simulation = Simulation(script.layout, conditions), messages = List<Message>()
