@@ -1,8 +1,10 @@
 // The rules that each node follows. A step takes one event, changes the node, and lists the
 // messages to send. Its writes to the disk come before any of those leave.
 import ./attempts { are_due, may_begin }
+import ./debts { Debts }
 import ./desk { Desk, is_in_order }
-import ./partition { Decision, Partition, Progress, Reading, Receipt, Topic }
+import ./partition { Decision, Partition, Progress, Reading, Receipt }
+import ./questions { Question }
 import ./sequencer { Log, Part, Proposals, Sequencer, Slot }
 import ./serial { Plan }
 import ./terminal { Container, End, Layout, Move, NodeId, Order, Place, Stamps, are_stamped }
@@ -10,14 +12,12 @@ import ./waitlist { Waitlist, are_distinct }
 
 // There's no vote and no commit. Only a receipt carries a verdict, and no stack ever waits for one.
 pub type Message =
-  | search(Order)  // Where is this order's container?
-  | found(Move)
+  | ask(Question)
+  | found(Move)  // Answers a search.
+  | reading(Reading)
+  | receipt(Receipt)
   | want_part(Slot)
   | part(Part)
-  | want_reading(Topic)
-  | reading(Reading)
-  | want_receipt(End)
-  | receipt(Receipt)
   | restarted
   | welcome(heard_at: Int)  // Answers `restarted`.
 
@@ -53,9 +53,8 @@ pub type Node {
   pub readonly desk: Desk,
   pub readonly waitlist: Waitlist,
   arrivals: Arrivals,
-  owed: Map<End, List<NodeId>> = Map(),  // Who has asked for each receipt that isn't ready.
-  sought: Map<Container, Set<Order>> = Map(),  // The searches that are waiting for its replay.
-  recovered: Size,  // How many agreed moves were in its log when it started.
+  debts: Debts = Debts(),
+  recovered: Size,                // How many agreed moves were in its log when it started.
   replaying: Set<Place> = Set(),  // The stacks that haven't decided all of those yet.
   started_at: Int,
   unaware: Set<NodeId> = Set(),  // The peers that may not have heard of its restart.
@@ -206,7 +205,7 @@ pub fn Node.start(
     if node.partition.is_behind(place, node.recovered) { node.replaying.add(place) }
   }
 
-  node.ask(node.partition.admitted, edit output)
+  node.ask_for_all(node.partition.admitted, edit output)
   node
 }
 
@@ -289,7 +288,7 @@ fn Node.begin(edit self, order: Order, edit output: Output) {
   }
 
   @desk.open(order)
-  @broadcast(:search(order), edit output)
+  @ask(:search(order), edit output)
 }
 
 pub fn Node.receive(edit self, from: NodeId, message: Message, now: Int, edit output: Output) {
@@ -325,28 +324,18 @@ pub fn Node.receive(edit self, from: NodeId, message: Message, now: Int, edit ou
   }
 
   match message {
-    :search(order) => if @find(order) is some(move) {
-      @send(from, :found(move), edit output)
-    } else if not @replaying.is_empty() {
-      @sought.get_or_insert(order.container, Set()).add(order)
+    :ask(question) => if not @answer(from, question, edit output) and @keeps(question) {
+      @debts.add(from, question)
     }
     :found(move) => if @desk.adopt(move) { @sequencer.submit(move) }
     :want_part(slot) => if @sequencer.recall(slot.epoch) is some(part) {
       @send(from, :part(part), edit output)
     }
     :part(part) => @sequencer.receive(part)
-    :want_reading(topic) => if @partition.reading(topic) is some(reading) {
-      @send(from, :reading(reading), edit output)
-    }
     :reading(reading) => {
       var progress = Progress {}
       @partition.receive(reading, now, edit progress)
       @follow_up(progress, edit output)
-    }
-    :want_receipt(end) => if @partition.receipt(end) is some(receipt) {
-      @send(from, :receipt(receipt), edit output)
-    } else {
-      @owed.get_or_insert(end, []).push_unique(from)
     }
     :receipt(receipt) => @take_receipt(receipt, edit output)
     :restarted => @send(from, :welcome(now), edit output)
@@ -355,6 +344,27 @@ pub fn Node.receive(edit self, from: NodeId, message: Message, now: Int, edit ou
 
   if @sequencer.agree() { @catch_up(now, edit output) }
   if @sequencer.propose() is some(part) { @broadcast(:part(part), edit output) }
+}
+
+// Sends the answer and returns true, if it has one.
+fn Node.answer(self, asker: NodeId, question: Question, edit output: Output) -> Bool {
+  message: Message = match question {
+    :search(order) => :found(@find(order) else return false)
+    :reading(topic) => :reading(@partition.reading(topic) else return false)
+    :receipt(end) => :receipt(@partition.receipt(end) else return false)
+  }
+
+  @send(asker, message, edit output)
+  true
+}
+
+// Whether it keeps a question that it can't answer yet.
+fn Node.keeps(self, question: Question) -> Bool {
+  match question {
+    :search(_) => not @replaying.is_empty()
+    :reading(_) => false  // It's sent anyway, as soon as it's taken.
+    :receipt(_) => true
+  }
 }
 
 // Begins the steps that were only waiting for this.
@@ -390,7 +400,7 @@ fn Node.take_receipt(edit self, receipt: Receipt, edit output: Output) {
 }
 
 // Sends again whatever may have been lost. Its timer calls this for as long as it `needs_retry`.
-pub fn Node.retry(self, edit output: Output) { @ask(1, edit output) }
+pub fn Node.retry(self, edit output: Output) { @ask_for_all(1, edit output) }
 
 pub fn Node.needs_retry(self) -> Bool { not @is_idle() or not @unaware.is_empty() }
 
@@ -491,9 +501,9 @@ fn Node.follow_up(edit self, progress: Progress, edit output: Output) {
       @arrivals.note(order.container, decision.position, order.to)
     }
 
-    if @desk.conclude(decision) is some(next) { @broadcast(:search(next), edit output) }
+    if @desk.conclude(decision) is some(next) { @ask(:search(next), edit output) }
     end = End { position: decision.position, place: decision.place }
-    for asker in @owed.swap_remove(end) else [] {
+    for asker in @debts.release(:receipt(end)) {
       @send(asker, :receipt(Receipt { end, verdict: decision.verdict }), edit output)
     }
 
@@ -508,17 +518,13 @@ fn Node.end_replay(edit self, place: Place, edit output: Output) {
   if not @replaying.has(place) or @partition.is_behind(place, @recovered) { return }
   @replaying.swap_remove(place)
   stack = @partition.stack(place) else panic("a node replays its own stacks")
-  var orders = List<Order>()
-  for container in stack {
-    if @sought.swap_remove(container) is some(waiting) { orders.append(waiting.into_list()) }
-  }
-
+  orders = stack.flat_map(container => @debts.searches_for(container))
   for order in orders.sorted_by(order => order.request) {
-    if @find(order) is some(move) { @send(@owner(order.to), :found(move), edit output) }
+    for asker in @debts.release(:search(order)) { _ = @answer(asker, :search(order), edit output) }
   }
 }
 
-fn Node.ask(self, depth: Size, edit output: Output) {
+fn Node.ask_for_all(self, depth: Size, edit output: Output) {
   claim every all: Proposals {
     if (old output).agrees_with(all) { output.agrees_with(all) }
   }
@@ -527,12 +533,9 @@ fn Node.ask(self, depth: Size, edit output: Output) {
     if (old output).follows(@partition.layout, plan) { output.follows(@partition.layout, plan) }
   }
 
-  for order in @desk.searches() { @broadcast(:search(order), edit output) }
+  for order in @desk.searches() { @ask(:search(order), edit output) }
   for slot in @sequencer.missing() { @send(slot.author, :want_part(slot), edit output) }
-  for topic in @partition.missing(depth) {
-    @send(@owner(topic.place), :want_reading(topic), edit output)
-  }
-
+  for topic in @partition.missing(depth) { @ask(:reading(topic), edit output) }
   @ask_for_receipts(@waitlist.missing(), edit output)
   for peer in @unaware { @send(peer, :restarted, edit output) }
 }
@@ -546,7 +549,19 @@ fn Node.ask_for_receipts(self, ends: [End], edit output: Output) {
     if (old output).follows(@partition.layout, plan) { output.follows(@partition.layout, plan) }
   }
 
-  for end in ends { @send(@owner(end.place), :want_receipt(end), edit output) }
+  for end in ends { @ask(:receipt(end), edit output) }
+}
+
+fn Node.ask(self, question: Question, edit output: Output) {
+  claim every all: Proposals {
+    if (old output).agrees_with(all) { output.agrees_with(all) }
+  }
+
+  claim every plan: Plan {
+    if (old output).follows(@partition.layout, plan) { output.follows(@partition.layout, plan) }
+  }
+
+  for peer in question.addressees(@partition.layout) { @send(peer, :ask(question), edit output) }
 }
 
 fn Node.owner(self, place: Place) -> NodeId { @partition.layout.sites[place].owner }

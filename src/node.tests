@@ -72,7 +72,7 @@ test "a container's last arrival counts, in whatever order the stacks replay" {
 test "a receipt that's asked for early is sent once the move is decided, and again if it's asked for" {
   var output = Output {}, nodes = started(edit output), receipts = List<Envelope>()
   end = End { position: 0, place: 0 }
-  for _ in 0..2 { nodes[0].receive(1, :want_receipt(end), 0, edit output) }
+  for _ in 0..2 { nodes[0].receive(1, :ask(:receipt(end)), 0, edit output) }
   expect output.sent == []
 
   nodes[1].request(unload, edit output)
@@ -83,7 +83,7 @@ test "a receipt that's asked for early is sent once the move is decided, and aga
 
   expect receipts
     == [Envelope { from: 0, to: 1, message: :receipt(Receipt { end, verdict: :accepted }) }]
-  nodes[0].receive(1, :want_receipt(end), 0, edit output)
+  nodes[0].receive(1, :ask(:receipt(end)), 0, edit output)
   expect output.sent == receipts
 }
 
