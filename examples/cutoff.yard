@@ -16,8 +16,8 @@ at 160 move SALT to LANE2 by 300
 
 # The loading is held up too, and its last step misses the cut-off.
 at 200 job load
-  move WOOL to BAY1 by 420
-  move RICE to BAY1 by 420
-  move TEA to BAY1 by 420
+  move WOOL to BAY1 by 450
+  move RICE to BAY1 by 450
+  move TEA to BAY1 by 450
 at 200 job tidy after load
   move SALT to Y1

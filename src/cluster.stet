@@ -239,7 +239,7 @@ pub fn Cluster.apply(edit self, event: Event, now: Int) -> List<Decision> {
     }
     :lose(id) => _ = take_message(edit @in_flight, id)
     :repeat(id) => output.sent.push(@in_flight[id])
-    :retry(me) => @nodes[me].retry(edit output)
+    :retry(me) => @nodes[me].retry(now, edit output)
     :restart(me) => @nodes[me] = Node.start(@layout, me, @nodes[me].disk(), now, edit output)
   }
 

@@ -59,11 +59,13 @@ fn Watch.apply(edit self, event: Event) {
 fn Watch.settle(edit self, edit rng: random.Rng) {
   for _ in 0..100 {
     while rng.choice(@cluster.in_flight.keys()) is some(id) { @apply(:deliver(id)) }
-    if @cluster.nodes.all(node => node.is_idle()) { break }
-    for me in 0..@cluster.nodes.size { @apply(:retry(me)) }
+    if not @cluster.nodes.any(node => node.needs_retry()) { break }
+    for me in 0..@cluster.nodes.size {
+      if @cluster.nodes[me].needs_retry() { @apply(:retry(me)) }
+    }
   }
 
-  expect @cluster.is_settled()
+  expect @cluster.is_settled() and not @cluster.nodes.any(node => node.needs_retry())
 }
 
 test "any schedule of requests, faults and crashes ends as the serial run does" {

@@ -99,7 +99,7 @@ pub fn Desk.adopt(edit self, move: Move) -> Bool {
   }
 
   order = move.order
-  if @current.get(order.request) != order or not @locating.has(order.request) { return false }
+  if not @is_locating(order) { return false }
   @locating.swap_remove(order.request)
   @adopted = proof_only(@adopted + [move])
   true
@@ -131,6 +131,10 @@ pub fn Desk.conclude(edit self, decision: Decision) -> Order? {
   @current[order.request] = next
   @locating.add(order.request)
   next
+}
+
+pub fn Desk.is_locating(self, order: Order) -> Bool {
+  @current.get(order.request) == order and @locating.has(order.request)
 }
 
 // The orders whose containers haven't been found yet, by number.

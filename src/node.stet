@@ -4,7 +4,7 @@ import ./attempts { are_due, may_begin }
 import ./debts { Debts }
 import ./desk { Desk, is_in_order }
 import ./partition { Decision, Partition, Progress, Reading, Receipt }
-import ./questions { Question }
+import ./questions { Question, Questions }
 import ./sequencer { Log, Part, Proposals, Sequencer, Slot }
 import ./serial { Plan }
 import ./terminal { Container, End, Layout, Move, NodeId, Order, Place, Stamps, are_stamped }
@@ -16,6 +16,10 @@ pub type Message =
   | found(Move)  // Answers a search.
   | reading(Reading)
   | receipt(Receipt)
+  | insist(Question)  // Asks for an answer, or else a promise of one.
+  | promise(Question, made_at: Int)
+  | check(Question)  // Has the promised answer come?
+  | thanks(Question, sent_at: Int)
   | want_part(Slot)
   | part(Part)
   | restarted
@@ -53,6 +57,7 @@ pub type Node {
   pub readonly desk: Desk,
   pub readonly waitlist: Waitlist,
   arrivals: Arrivals,
+  questions: Questions = Questions(),
   debts: Debts = Debts(),
   recovered: Size,                // How many agreed moves were in its log when it started.
   replaying: Set<Place> = Set(),  // The stacks that haven't decided all of those yet.
@@ -205,7 +210,7 @@ pub fn Node.start(
     if node.partition.is_behind(place, node.recovered) { node.replaying.add(place) }
   }
 
-  node.ask_for_all(node.partition.admitted, edit output)
+  node.ask_for_all(edit output)
   node
 }
 
@@ -327,6 +332,15 @@ pub fn Node.receive(edit self, from: NodeId, message: Message, now: Int, edit ou
     :ask(question) => if not @answer(from, question, edit output) and @keeps(question) {
       @debts.add(from, question)
     }
+    :insist(question) => if not @answer(from, question, edit output) {
+      @debts.add(from, question, is_promised: true)
+      @send(from, :promise(question, now), edit output)
+    }
+    :promise(question, made_at) => @questions.take_promise(from, question, made_at)
+    :check(question) => if not is_open(question, @desk, @partition, @waitlist) {
+      @send(from, :thanks(question, now), edit output)
+    }
+    :thanks(question, sent_at) => @debts.take_thanks(from, question, sent_at)
     :found(move) => if @desk.adopt(move) { @sequencer.submit(move) }
     :want_part(slot) => if @sequencer.recall(slot.epoch) is some(part) {
       @send(from, :part(part), edit output)
@@ -335,10 +349,13 @@ pub fn Node.receive(edit self, from: NodeId, message: Message, now: Int, edit ou
     :reading(reading) => {
       var progress = Progress {}
       @partition.receive(reading, now, edit progress)
-      @follow_up(progress, edit output)
+      @follow_up(progress, now, edit output)
     }
     :receipt(receipt) => @take_receipt(receipt, edit output)
-    :restarted => @send(from, :welcome(now), edit output)
+    :restarted => {
+      @questions.void_promises(from, now)
+      @send(from, :welcome(now), edit output)
+    }
     :welcome(heard_at) => if heard_at > @started_at { @unaware.swap_remove(from) }
   }
 
@@ -400,9 +417,42 @@ fn Node.take_receipt(edit self, receipt: Receipt, edit output: Output) {
 }
 
 // Sends again whatever may have been lost. Its timer calls this for as long as it `needs_retry`.
-pub fn Node.retry(self, edit output: Output) { @ask_for_all(1, edit output) }
+pub fn Node.retry(edit self, now: Int, edit output: Output) {
+  round = @questions.retry(@partition.layout, now, question => {
+    is_open(question, @desk, @partition, @waitlist)
+  })
 
-pub fn Node.needs_retry(self) -> Bool { not @is_idle() or not @unaware.is_empty() }
+  for question in round.asks { @send_question(question, edit output) }
+  for (peer, question) in round.insists { @send(peer, :insist(question), edit output) }
+  for (peer, question) in @debts.retry() {
+    if @answer(peer, question, edit output) {
+      @send(peer, :check(question), edit output)
+    } else {
+      @debts.put_off(peer, question)
+    }
+  }
+
+  for slot in @sequencer.missing() { @send(slot.author, :want_part(slot), edit output) }
+  for peer in @unaware { @send(peer, :restarted, edit output) }
+}
+
+pub fn Node.needs_retry(self) -> Bool {
+  @is_asking() or @debts.needs_retry() or not @unaware.is_empty()
+}
+
+// A node that has been promised all that it lacks asks for nothing, though it isn't idle.
+pub fn Node.is_asking(self) -> Bool {
+  not @sequencer.is_idle() or (@questions.needs_retry() and not @is_idle())
+}
+
+// Whether the node is being held up for want of an answer.
+fn is_open(question: Question, desk: Desk, partition: Partition, waitlist: Waitlist) -> Bool {
+  match question {
+    :search(order) => desk.is_locating(order)
+    :reading(topic) => partition.awaits(topic)
+    :receipt(end) => waitlist.awaits(end)
+  }
+}
 
 pub fn Node.is_idle(self) -> Bool { not @is_working() and @waitlist.is_idle() }
 
@@ -449,16 +499,17 @@ fn Node.catch_up(edit self, now: Int, edit output: Output) {
     }
 
     @partition.admit(move, now, edit progress)
+    @debts.forget(move.order)
   }
 
-  @follow_up(progress, edit output)
+  @follow_up(progress, now, edit output)
 
   var wanted = List<End>()
   @waitlist.catch_up(@sequencer.log.agreed, edit wanted)
   @ask_for_receipts(wanted, edit output)
 }
 
-fn Node.follow_up(edit self, progress: Progress, edit output: Output) {
+fn Node.follow_up(edit self, progress: Progress, now: Int, edit output: Output) {
   claim @desk.requests == old @desk.requests and identical(@waitlist, old @waitlist)
   claim identical(@sequencer, old @sequencer) and identical(@partition, old @partition)
   claim every all: Proposals {
@@ -486,6 +537,8 @@ fn Node.follow_up(edit self, progress: Progress, edit output: Output) {
     }
 
     @send(@owner(reading.topic.partner), :reading(reading), edit output)
+    _ = @debts.release(:reading(reading.topic), now)
+    @questions.add(:reading(reading.topic.counterpart()))
   }
 
   for decision in progress.decisions {
@@ -503,28 +556,37 @@ fn Node.follow_up(edit self, progress: Progress, edit output: Output) {
 
     if @desk.conclude(decision) is some(next) { @ask(:search(next), edit output) }
     end = End { position: decision.position, place: decision.place }
-    for asker in @debts.release(:receipt(end)) {
+    for asker in @debts.release(:receipt(end), now) {
       @send(asker, :receipt(Receipt { end, verdict: decision.verdict }), edit output)
     }
 
     output.decisions.push(decision)
   }
 
-  for decision in progress.decisions { @end_replay(decision.place, edit output) }
+  for decision in progress.decisions { @answer_searches(decision, now, edit output) }
 }
 
-// If a stack has just finished its replay, this answers the searches that were waiting for it.
-fn Node.end_replay(edit self, place: Place, edit output: Output) {
-  if not @replaying.has(place) or @partition.is_behind(place, @recovered) { return }
-  @replaying.swap_remove(place)
-  stack = @partition.stack(place) else panic("a node replays its own stacks")
-  orders = stack.flat_map(container => @debts.searches_for(container))
+// Answers the searches for a container that has just arrived, or for all those in a stack that has
+// just finished its replay.
+fn Node.answer_searches(edit self, decision: Decision, now: Int, edit output: Output) {
+  if @partition.is_behind(decision.place, @recovered) { return }
+  orders = if @replaying.swap_remove(decision.place) {
+    stack = @partition.stack(decision.place) else panic("a node replays its own stacks")
+    stack.flat_map(container => @debts.searches_for(container))
+  } else if decision.verdict == :accepted and decision.place == decision.move.order.to {
+    @debts.searches_for(decision.move.order.container)
+  } else {
+    return
+  }
+
   for order in orders.sorted_by(order => order.request) {
-    for asker in @debts.release(:search(order)) { _ = @answer(asker, :search(order), edit output) }
+    move = @find(order) else continue
+    for asker in @debts.release(:search(order), now) { @send(asker, :found(move), edit output) }
   }
 }
 
-fn Node.ask_for_all(self, depth: Size, edit output: Output) {
+// Sends all that a node has to as it starts.
+fn Node.ask_for_all(edit self, edit output: Output) {
   claim every all: Proposals {
     if (old output).agrees_with(all) { output.agrees_with(all) }
   }
@@ -535,12 +597,14 @@ fn Node.ask_for_all(self, depth: Size, edit output: Output) {
 
   for order in @desk.searches() { @ask(:search(order), edit output) }
   for slot in @sequencer.missing() { @send(slot.author, :want_part(slot), edit output) }
-  for topic in @partition.missing(depth) { @ask(:reading(topic), edit output) }
+
+  // A reading only becomes an open question when its turn comes.
+  for topic in @partition.missing() { @send_question(:reading(topic), edit output) }
   @ask_for_receipts(@waitlist.missing(), edit output)
   for peer in @unaware { @send(peer, :restarted, edit output) }
 }
 
-fn Node.ask_for_receipts(self, ends: [End], edit output: Output) {
+fn Node.ask_for_receipts(edit self, ends: [End], edit output: Output) {
   claim every all: Proposals {
     if (old output).agrees_with(all) { output.agrees_with(all) }
   }
@@ -552,7 +616,20 @@ fn Node.ask_for_receipts(self, ends: [End], edit output: Output) {
   for end in ends { @ask(:receipt(end), edit output) }
 }
 
-fn Node.ask(self, question: Question, edit output: Output) {
+fn Node.ask(edit self, take question: Question, edit output: Output) {
+  claim every all: Proposals {
+    if (old output).agrees_with(all) { output.agrees_with(all) }
+  }
+
+  claim every plan: Plan {
+    if (old output).follows(@partition.layout, plan) { output.follows(@partition.layout, plan) }
+  }
+
+  @send_question(question, edit output)
+  @questions.add(question)
+}
+
+fn Node.send_question(self, question: Question, edit output: Output) {
   claim every all: Proposals {
     if (old output).agrees_with(all) { output.agrees_with(all) }
   }

@@ -26,7 +26,7 @@ test "a request is found, agreed and carried out, and then the nodes fall silent
   expect nodes[0].partition.stack(0) == [0] and nodes[1].partition.stack(1) == [1]
   expect output.decisions.map(decision => decision.verdict) == [:accepted, :accepted]
 
-  for node in nodes { node.retry(edit output) }
+  for edit node in nodes { node.retry(0, edit output) }
   expect nodes.all(node => node.is_idle()) and output.sent == []
 }
 
@@ -98,9 +98,55 @@ test "a node tells its peer of a restart until it's answered, and an earlier one
 
   output = Output {}
   nodes[0].receive(1, :welcome(15), 21, edit output)
-  nodes[0].retry(edit output)
+  nodes[0].retry(21, edit output)
   expect output.sent == [notice] and nodes[0].needs_retry()
 
   deliver_all(edit nodes, edit output, now: 22)
+  expect not nodes[0].needs_retry()
+}
+
+// Node 1's search has reached nobody, and it has begun to insist.
+fn insisting(edit output: Output) -> List<Node> {
+  var nodes = started(edit output)
+  nodes[1].request(unload, edit output)
+  for now in [21, 42] {
+    output = Output {}
+    nodes[1].retry(now, edit output)
+  }
+
+  expect output.sent.map(envelope => envelope.message) == List.filled(2, :insist(:search(unload)))
+  nodes
+}
+
+test "a node stops asking a peer that has promised, unless that peer may have forgotten" {
+  var output = Output {}, nodes = insisting(edit output)
+  promise: Message = :promise(:search(unload), 45)
+  (messages, asks_again) = each(
+    ([promise][..], false),
+    ([promise, :restarted][..], true),
+    ([Message.restarted, promise][..], true),
+    ([Message.promise(:search(unload), 42)][..], true),  // It's from before the node insisted.
+  )
+
+  for message in messages { nodes[1].receive(0, message, 50, edit output) }
+  output = Output {}
+  nodes[1].retry(63, edit output)
+  expect output.sent.any(envelope => envelope.to == 0) == asks_again
+}
+
+test "a promised answer is sent again until the asker has it" {
+  var output = Output {}, nodes = started(edit output)
+  question: Question = :receipt(End { position: 0, place: 0 })
+  nodes[0].receive(1, :insist(question), 5, edit output)
+  expect output.sent == [Envelope { from: 0, to: 1, message: :promise(question, 5) }]
+  expect not nodes[0].needs_retry()
+
+  nodes[1].request(unload, edit output)
+  deliver_all(edit nodes, edit output, now: 10)
+  nodes[0].receive(1, :thanks(question, 9), 11, edit output)  // This is too early to count.
+  nodes[0].retry(31, edit output)
+  expect output.sent.map(envelope => envelope.message) is [:receipt(_), :check(_)]
+
+  deliver_all(edit nodes, edit output, now: 32)
   expect not nodes[0].needs_retry()
 }

@@ -16,6 +16,11 @@ import ./terminal {
 // `partner`.
 pub data Topic { position: Position, place: Place, partner: Place }
 
+// The same move's reading of its other stack.
+pub fn Topic.counterpart(self) -> Topic {
+  Topic { position: @position, place: @partner, partner: @place }
+}
+
 // A move needs its source's contents, but only its destination's height.
 pub type View = contents(Stack) | height(Size)
 
@@ -329,14 +334,17 @@ pub fn Partition.receipt(self, end: End) -> Receipt? {
   Receipt { end, verdict: try @verdicts.get(end.position) }
 }
 
-// The readings that the first `depth` turns of each stack are waiting for. That includes any of its
-// own, since it's the message that wakes the other stack.
-pub fn Partition.missing(self, depth: Size) -> List<Topic> {
+// Whether a stack's first turn is waiting for this reading. It may be one of this node's own, since
+// it's the message that wakes the other stack.
+pub fn Partition.awaits(self, topic: Topic) -> Bool {
+  @records.get(topic.partner)?.turns.first()?.position == topic.position
+}
+
+// The readings that all its turns need.
+pub fn Partition.missing(self) -> List<Topic> {
   var topics = List<Topic>()
   for place in @busy.keys().sorted() {
-    record = @records[place]
-    for at in 0..min(depth, record.turns.size) {
-      turn = record.turns[at]
+    for turn in @records[place].turns {
       other = partner_of(turn.move, place)
       topics.push(Topic { position: turn.position, place: other, partner: place })
     }

@@ -30,7 +30,7 @@ test "two nodes swap readings, and each does its half" {
   var from_ship = Progress {}, from_yard = Progress {}
   ship.admit(move_of(1, 0, 2, [0, 1]), 0, edit from_ship)
   expect from_ship == Progress { readings: [reading_of(0, 0, 2, :contents([0, 1]))] }
-  expect ship.missing(1) == [Topic { position: 0, place: 2, partner: 0 }]
+  expect ship.missing() == [Topic { position: 0, place: 2, partner: 0 }]
 
   // The yard gets the ship's reading before it has the move.
   yard.receive(from_ship.readings[0], 0, edit from_yard)
@@ -50,7 +50,7 @@ test "an unrelated move overtakes one that waits, but a move on the same stack d
   ship.admit(move_of(1, 0, 2, [0, 1]), 0, edit progress)
   ship.admit(move_of(0, 0, 3, [0, 1]), 0, edit progress)
   ship.admit(move_of(2, 1, 3, [2]), 0, edit progress)
-  expect ship.missing(1).size == 2 and ship.missing(3).size == 3
+  expect ship.missing().map(topic => ship.awaits(topic)) == [true, false, true]
 
   ship.receive(reading_of(1, 3, 0, :height(0)), 0, edit progress)
   ship.receive(reading_of(2, 3, 1, :height(0)), 0, edit progress)
@@ -71,7 +71,8 @@ test "a move to the same stack is decided once, with no help" {
 test "a stack asks again for a reading from its own node, in case that message was lost" {
   var ship = Partition(two_nodes, 0), progress = Progress {}
   ship.admit(move_of(1, 0, 1, [0, 1]), 0, edit progress)
-  expect ship.missing(1) == [Topic { position: 0, place: 1, partner: 0 }]
+  topic = Topic { position: 0, place: 1, partner: 0 }
+  expect ship.missing() == [topic] and ship.awaits(topic)
 
   ship.receive(reading_of(0, 1, 0, :height(1)), 0, edit progress)
   expect ship.is_idle() and ship.stack(0) == [0] and ship.stack(1) == [2, 1]

@@ -210,7 +210,7 @@ fn Simulation.hand_in(edit self, order: Order) {
 fn Simulation.step(edit self, node: NodeId, event: Event) {
   epoch = @epoch(node)
   begun = @begun(node).size
-  was_idle = @cluster.nodes[node].is_idle()
+  was_asking = @cluster.nodes[node].is_asking()
   was_only_waiting = @cluster.nodes[node].is_only_waiting()
   decisions = @cluster.apply(event, @now)
   for at in begun..@begun(node).size { @record(node, :requested(@begun(node)[at])) }
@@ -228,8 +228,8 @@ fn Simulation.step(edit self, node: NodeId, event: Event) {
     @note_progress(node)
   }
 
-  // An idle node's timer may still be running, for a peer that hasn't answered.
-  if was_idle and not @cluster.nodes[node].is_idle() { @note_progress(node) }
+  // A node that had nothing to ask wasn't stuck, though its timer may have been running for a peer.
+  if not was_asking and @cluster.nodes[node].is_asking() { @note_progress(node) }
 
   // The time that a step has spent waiting mustn't slow its own retries, or those of other work.
   has_released_step = event is :deliver(_) and @begun(node).size > begun

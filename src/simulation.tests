@@ -287,7 +287,7 @@ test "a step that has long been stuck doesn't slow another request's retries" {
   expect done.done_at.size == 3 and done.done_at.all(time => time <= day + 200)
 }
 
-// When a node last got somewhere or had nothing to do, and when it last did that or asked again.
+// When a node last got somewhere or had nothing to ask, and when it last did that or asked again.
 data Patience { stuck_since: Int = 0, quiet_since: Int = 0 }
 
 // Up to ten outages and bursts of requests, each of which may come just as the last outage ends.
@@ -325,7 +325,7 @@ test "a node never waits to ask again for longer than it has been stuck, or a ro
   while simulation.agenda.pop(is_sooner) is some(due) {
     afresh = Patience { stuck_since: due.at, quiet_since: due.at }
     for node, edit patience in watched {
-      if not simulation.is_up(node) or simulation.cluster.nodes[node].is_idle() {
+      if not simulation.is_up(node) or not simulation.cluster.nodes[node].is_asking() {
         patience = afresh
       }
 
@@ -382,6 +382,7 @@ fn long_queue(seed: Int, length: Size) -> Script {
   node_count = 3 + rng.below(3)
   var script = Script { layout: Layout { node_count, sites: [] }, requests: [] }
   (is_chain, has_steps, has_crash) = (rng.below(2) == 0, rng.below(2) == 0, rng.below(4) > 0)
+  asks_again = rng.below(2) == 0
   later = 36_000_000
   for node in 0..node_count {
     if has_crash and rng.below(4) > 0 {
@@ -404,7 +405,7 @@ fn long_queue(seed: Int, length: Size) -> Script {
     }
   }
 
-  if is_chain and rng.below(2) == 0 {
+  if is_chain and asks_again {
     for container in 0..length {
       script.add_move(later + 1000, container, script.add_stack(rng.below(node_count), 1, []))
     }

@@ -295,6 +295,10 @@ fn Waitlist.cross_off(edit self, request: Size, waiter: Size) -> Order? {
   if step.lacks.is_empty() { @steps.swap_remove(waiter)?.order } else { none }
 }
 
+pub fn Waitlist.awaits(self, end: End) -> Bool {
+  @inquiries.get(end.position) is some(inquiry) and inquiry.unheard.has(end.place)
+}
+
 // The receipts that it has asked for, and hasn't had.
 pub fn Waitlist.missing(self) -> List<End> {
   var ends = List<End>()

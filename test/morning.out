@@ -7,7 +7,7 @@ Moves, in the agreed order
 5      4    2  RICE BAY1 -> Y2   TEA RICE         75 ms  accepted
 6      5    1  TIN BAY2 -> Y3    TIN             128 ms  rejected: no room
 7      5    1  CORK Y3 -> LANE2  CORK JUTE       137 ms  rejected: buried
-8      6    1  JUTE Y3 -> LANE2  CORK JUTE       317 ms  accepted
+8      6    1  JUTE Y3 -> LANE2  CORK JUTE       322 ms  accepted
 
 Final stacks
 node  stack  bottom to top
@@ -22,5 +22,5 @@ gate  LANE2  JUTE
 
 Requests: 5 accepted, 2 rejected
 Moves: 8 agreed, 1 stale, 1 overtook an earlier one
-Messages: 128 sent, 3 lost, 0 repeated
+Messages: 134 sent, 3 lost, 0 repeated
 Crashes: 1
