@@ -374,40 +374,45 @@ fn Script.add_move(edit self, at: Millis, container: Size, to: Place, is_step: B
   @requests.push(Request { at, order: Order { request, container, to, after } })
 }
 
+const power_cut_at = 36_000_000
+
+// `idle_node_down_at` is when a node that has no part in the queue goes down for ten hours.
+data Queue { seed: Int, is_chain: Bool, has_steps: Bool, idle_node_down_at: Millis? }
+
 // Each of `length` moves waits for the one before, as they form a chain or share a destination.
-// Much later some nodes crash together, and while they replay, each container is asked for again.
-// The seed gives the same shape at any length.
-fn long_queue(seed: Int, length: Size) -> Script {
-  var rng = random.new(seed)
-  node_count = 3 + rng.below(3)
-  var script = Script { layout: Layout { node_count, sites: [] }, requests: [] }
-  (is_chain, has_steps, has_crash) = (rng.below(2) == 0, rng.below(2) == 0, rng.below(4) > 0)
-  asks_again = rng.below(2) == 0
-  later = 36_000_000
-  for node in 0..node_count {
-    if has_crash and rng.below(4) > 0 {
-      script.crashes.push(Crash { at: later, node, outage: 1000 - 100 * rng.below(3) })
-    }
+// Much later the nodes crash together, and while they replay a chain, each of its containers is
+// asked for again.
+fn Queue.script(self, length: Size) -> Script {
+  var rng = random.new(@seed)
+  busy_nodes = 3 + rng.below(3)
+  var script = Script { layout: Layout { node_count: busy_nodes + 1, sites: [] }, requests: [] }
+  for node in rng.below(2)..busy_nodes {
+    script.crashes.push(Crash { at: power_cut_at, node, outage: 1000 - 100 * rng.below(3) })
+  }
+
+  if @idle_node_down_at is some(at) {
+    script.crashes.push(Crash { at, node: busy_nodes, outage: 36_000_000 })
   }
 
   var head = script.add_stack(0, length, [])
   for container in 0..length {
-    from = script.add_stack(1 + rng.below(node_count - 1), 1, [container])
-    if is_chain {
-      script.add_move(if has_steps { 0 } else { 500 * container }, container, head, has_steps)
+    from = script.add_stack(1 + rng.below(busy_nodes - 1), 1, [container])
+    if @is_chain {
+      script.add_move(if @has_steps { 0 } else { 1000 * container }, container, head, @has_steps)
       head = from
     } else {
       script.add_move(0, container, head)
-      if has_steps {
-        other = script.add_stack(rng.below(node_count), 1, [length + container])
+      if @has_steps {
+        other = script.add_stack(rng.below(busy_nodes), 1, [length + container])
         script.add_move(0, length + container, other, is_step: true)
       }
     }
   }
 
-  if is_chain and asks_again {
+  if @is_chain {
     for container in 0..length {
-      script.add_move(later + 1000, container, script.add_stack(rng.below(node_count), 1, []))
+      to = script.add_stack(rng.below(busy_nodes + 1), 1, [])
+      script.add_move(power_cut_at + 1000, container, to)
     }
   }
 
@@ -415,10 +420,16 @@ fn long_queue(seed: Int, length: Size) -> Script {
 }
 
 test "four times the queue takes about four times the messages, whatever holds it up" {
-  seed = each(0..40)
-  conditions = Conditions { seed, loss: 20 * (seed % 3), repeats: 20 * (seed % 2) }
-  short = run(long_queue(seed, 250), conditions).counts.sent
-  long = run(long_queue(seed, 1000), conditions).counts.sent
+  queue = Queue {
+    seed: each(0..3),
+    is_chain: each(false, true),
+    has_steps: each(false, true),
+    idle_node_down_at: each(none, 200, power_cut_at + 900, power_cut_at + 1200),
+  }
+
+  conditions = Conditions { seed: queue.seed, loss: 20 * queue.seed, repeats: 10 * queue.seed }
+  short = run(queue.script(250), conditions).counts.sent
+  long = run(queue.script(1000), conditions).counts.sent
   expect long <= 5 * short
 }
 
