@@ -36,7 +36,7 @@ These hold whatever is delayed, lost or repeated, and whichever nodes crash.
 - A request whose node is down waits, and is handed in when the node restarts. Messages that reach a node while it's down are lost.
 - A message from a node to itself takes no time, and isn't counted or touched by `--loss` or `--repeat`. A repeat counts as sent, and may itself be lost or repeated. The count of lost messages includes those that reached a node while it was down.
 - Outages of one node that overlap count as one crash, so the report may count fewer than `--crashes` asked for. Random crashes begin no later than ten of the longest delays after the last request, and last up to ten. For that alone, a step's time is the later of its job's time and four longest delays after the time of each step that it waits for.
-- A node asks again for what it lacks once every longest round trip, until it's answered or promised an answer. A peer that has promised sends the answer when it has one, and again at its own retries until it's thanked. A restart cancels the node's promises.
+- A node asks again for what it lacks once every longest round trip, until it's answered or promised an answer. A peer that has promised sends the answer when it has one, and again at its own retries until it's thanked. A restart cancels the node's promises. If a peer has been silent through n retries, a node only repeats 500/n of its questions to it, rounded up, and as many answers.
 - Retries slow down. A node waits longer, up to an hour, the longer it has been stuck. It stops being stuck when it logs a batch, decides a move, begins a step that was waiting, restarts or hears that a peer has, or when it gets other work while it had nothing to ask or only its waiting steps were stuck. It asks nothing for a waiting step until a move that the step waits for is agreed.
 - A node that restarts tells every other node so, again and again until each has answered.
 - A move's two stacks act at different moments, so a container can briefly be seen in both or neither. No other move can run on the stack that's behind.

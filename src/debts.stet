@@ -55,13 +55,15 @@ fn Debts.remove(edit self, question: Question) -> List<Asker> {
 }
 
 // The answers to send again at this retry, and to whom.
-pub fn Debts.retry(self) -> List<(NodeId, Question)> { @unconfirmed.round() }
+pub fn Debts.retry(edit self) -> List<(NodeId, Question)> { @unconfirmed.round() }
 
 // A search's container has left again, so its promise is kept for when that comes back.
 pub fn Debts.put_off(edit self, node: NodeId, question: Question) {
   @unconfirmed.remove(node, question)
   @add(node, question, is_promised: true)
 }
+
+pub fn Debts.hear_from(edit self, node: NodeId) { @unconfirmed.hear_from(node) }
 
 pub fn Debts.take_thanks(edit self, node: NodeId, question: Question, sent_at: Int) {
   _ = @unconfirmed.take_reply(node, question, sent_at)

@@ -328,6 +328,8 @@ pub fn Node.receive(edit self, from: NodeId, message: Message, now: Int, edit ou
     }
   }
 
+  @questions.hear_from(from)
+  @debts.hear_from(from)
   match message {
     :ask(question) => if not @answer(from, question, edit output) and @keeps(question) {
       @debts.add(from, question)

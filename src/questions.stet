@@ -62,6 +62,8 @@ pub fn Questions.retry(
   round
 }
 
+pub fn Questions.hear_from(edit self, peer: NodeId) { @insisted.hear_from(peer) }
+
 pub fn Questions.take_promise(edit self, peer: NodeId, question: Question, made_at: Int) {
   if @insisted.take_reply(peer, question, made_at) {
     @promised.get_or_insert(peer, []).push(question)
