@@ -26,6 +26,40 @@ test "every valid scenario is read as it was written" (seed: Int) {
   expect parse(samples.text_of(given)) == given
 }
 
+// Ends each line in one of the three ways, though the last may have no ending.
+fn with_any_endings(edit rng: random.Rng, lines: [Text]) -> Text {
+  var text = ""
+  for at, line in lines {
+    text.add(line)
+    endings = if text.ends_with("\r") { 2 } else { 3 }  // A line feed would make that a CR LF.
+    if at + 1 < lines.size or rng.below(2) == 0 {
+      text.add(["\r", "\r\n", "\n"][rng.below(endings)])
+    }
+  }
+
+  text
+}
+
+test "a scenario has the lines that an editor shows, or is refused where editors disagree" (
+  seed: Int,
+) {
+  var rng = random.new(seed), lines = List<Text>()
+  given = samples.random_scenario(edit rng, has_jobs: true, has_deadlines: true)
+  for line in samples.text_of(given).lines() {
+    for _ in 0..rng.below(3) { lines.push(["", " ", "# node x"][rng.below(3)]) }
+    lines.push(if rng.below(2) == 0 { line } else { "{line} # Why." })
+  }
+
+  expect parse(with_any_endings(edit rng, lines)) == given
+
+  wrong = rng.below(lines.size)
+  lines[wrong].insert(rng.below(lines[wrong].size + 1), each("\u{85}", "\u{2028}", "\u{2029}"))
+  expect parse(with_any_endings(edit rng, lines)) fails Mistake {
+    line: wrong + 1,
+    message: "editors disagree on whether U+0085, U+2028 or U+2029 ends a line, so none is allowed",
+  }
+}
+
 // What's wrong with a fifth line.
 fn complaint(line: Str) -> Text {
   _ = parse(terminal_text + line) catch mistake {
