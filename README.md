@@ -23,6 +23,8 @@ The first run begins like this ([test/morning.out](test/morning.out) has all of 
 ## Scenarios
 A scenario comes from a file or from standard input. Names are single words, declared before they're used, and times are in milliseconds. A word that begins with `#` starts a comment. A name can't have a `#` in it, and a container can't be called `-`, which is how the report shows an empty stack.
 
+A line ends at a line feed, a carriage return or the two together (CRLF), and so does its comment. Mistakes are numbered by those lines. Editors disagree about whether U+0085, U+2028 and U+2029 end a line, so each is a mistake, even in a comment.
+
     node ship
       stack BAY1 max 4 holds TEA RICE   # bottom to top, on the node above
     node yard

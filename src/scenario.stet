@@ -123,7 +123,7 @@ pub fn parse(text: Str) -> Scenario {
   }
 
   var reader = Reader {}
-  for index, line in text.trim_prefix("\u{feff}").lines() {
+  for index, line in lines_of(text.trim_prefix("\u{feff}")) {
     invariant reader.is_valid()
 
     reader.read(words_of(line), index + 1) catch problem {
@@ -153,9 +153,20 @@ pub fn parse(text: Str) -> Scenario {
   }
 }
 
+// A line ends at LF, CR LF or a lone CR.
+fn lines_of(text: Str) -> List<Str> { text.lines().flat_map(line => line.split('\r').list()) }
+
+const unclear_endings = ["\u{85}", "\u{2028}", "\u{2029}"]
+
 // A # inside a word could be part of a name or begin a comment, and a wrong guess would lose or
 // invent containers.
 fn words_of(line: Str) -> List<Str> {
+  if unclear_endings.any(ending => line.contains(ending)) {
+    fail Problem {
+      message: "editors disagree on whether U+0085, U+2028 or U+2029 ends a line, so none is allowed",
+    }
+  }
+
   (statement, comment) = line.cut('#')
   words = unicode.words(statement)
   if comment is not none and words.last() is some(last) and statement.ends_with(last) {
