@@ -243,6 +243,13 @@ pub fn Cluster.apply(edit self, event: Event, now: Int) -> List<Decision> {
     :restart(me) => @nodes[me] = Node.start(@layout, me, @nodes[me].disk(), now, edit output)
   }
 
+  // The nodes that fit a plan now did so before, so the event's own claims apply.
+  prove every plan: Plan {
+    if every node in @nodes { node.fits(plan) } {
+      every node in old @nodes { node.fits(plan) }
+    }
+  }
+
   post(edit @in_flight, edit @sent_count, output.sent)
   output.decisions
 }

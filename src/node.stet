@@ -6,7 +6,7 @@ import ./desk { Desk, is_in_order }
 import ./partition { Decision, Partition, Progress, Reading, Receipt }
 import ./questions { Question, Questions }
 import ./sequencer { Log, Part, Proposals, Sequencer, Slot }
-import ./serial { Plan }
+import ./serial { Plan, stack_after }
 import ./terminal { Container, End, Layout, Move, NodeId, Order, Place, Stamps, are_stamped }
 import ./waitlist { Waitlist, are_distinct }
 
@@ -67,7 +67,7 @@ pub type Node {
   // It proposes the moves that its desk adopts, and no others.
   claim @sequencer.submitted() == @desk.adopted
 
-  claim @waitlist.scanned <= @sequencer.log.agreed.size
+  claim @waitlist.scanned <= @sequencer.log.agreed.size and @recovered <= @sequencer.log.agreed.size
 
   // No step is both waiting and begun.
   claim every order: Order {
@@ -174,6 +174,7 @@ pub fn Node.start(
   claim result.desk.requests == old disk.requests
   claim every order: Order { result.holds(order) == (old disk).holds(order) }
   claim result.is_ready(layout, me) and result.sequencer.log == old disk.log
+  claim result.recovered == (old disk.log.agreed).size
   claim every all: Proposals {
     if (old disk.log).follows(all, layout.node_count) { result.sequencer.follows(all) }
   }
@@ -420,6 +421,17 @@ fn Node.take_receipt(edit self, receipt: Receipt, edit output: Output) {
 
 // Sends again whatever may have been lost. Its timer calls this for as long as it `needs_retry`.
 pub fn Node.retry(edit self, now: Int, edit output: Output) {
+  claim identical(@sequencer, old @sequencer) and identical(@partition, old @partition)
+  claim every all: Proposals {
+    if (old output).agrees_with(all) { output.agrees_with(all) }
+  }
+
+  claim every plan: Plan {
+    if (old output).follows(@partition.layout, plan) and (old self).follows(plan) {
+      output.follows(@partition.layout, plan) and @follows(plan)
+    }
+  }
+
   round = @questions.retry(@partition.layout, now, question => {
     is_open(question, @desk, @partition, @waitlist)
   })
@@ -468,6 +480,18 @@ fn Node.is_working(self) -> Bool {
 // The prediction takes no lock, so it may be stale by the time that the move runs. A stack that's
 // replaying gives none, since it may have been further on before the crash.
 fn Node.find(self, order: Order) -> Move? {
+  // A prediction is the stack as it is after all the moves that were in the log at the restart, or
+  // after more.
+  claim every plan: Plan {
+    if @partition.follows(plan)
+        and @recovered <= @partition.admitted <= plan.moves.size
+        and result is some(move) {
+      any count in @recovered..=plan.moves.size {
+        move.predicted == stack_after(@partition.layout, plan, count, move.from)
+      }
+    }
+  }
+
   (_, from) = try @arrivals.latest.get(order.container)
   if @partition.is_behind(from, @recovered) { return none }
   stack = try @partition.stack(from)
