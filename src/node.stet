@@ -554,6 +554,7 @@ fn Node.follow_up(edit self, progress: Progress, now: Int, edit output: Output) 
     }
   }
 
+  // The prover can find these two invariants, but only by a long search.
   for reading in progress.readings {
     invariant every plan: Plan {
       if (old output).follows(@partition.layout, plan)

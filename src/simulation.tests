@@ -433,6 +433,15 @@ test "four times the queue takes about four times the messages, whatever holds i
   expect long <= 5 * short
 }
 
+// A message takes half of the longest delay, on average, and each one that's lost costs a retry.
+test "with a fifth of the messages lost, a queue takes little more than a longest delay a move" {
+  seed = each(0..3)
+  (is_chain, from, each_move) = each((false, 0, 10), (true, power_cut_at + 1000, 15))
+  script = Queue { seed, is_chain, has_steps: true, idle_node_down_at: none }.script(1000)
+  done = run(script, Conditions { seed, loss: 20 })
+  expect done.done_at.max() is some(time) and time - from <= 1000 * each_move
+}
+
 // Every message that's delivered in a run.
 fn delivered_messages(script: Script, conditions: Conditions) -> List<Message> {
   var simulation = Simulation(script.layout, conditions), messages = List<Message>()
