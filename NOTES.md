@@ -1,7 +1,7 @@
 # Notes
 
 ## Open questions about the spec
-- **May a move whose turn came in time be done after its deadline?** We take it that it may. Its turn has come once both its stacks have reached it in the agreed order. They then swap readings, and a delay, a loss or a crash can put that off for any length of time. Neither stack can give up at that point, since the other may have acted already (rules 3 and 5), and asking it first would be a vote.
+None.
 
 ## Rules that must always hold
 1. Every node has the same moves in the same order.
@@ -31,14 +31,16 @@ These hold whatever is delayed, lost or repeated, and whichever nodes crash.
 - Any statement but a `move` ends a job. If the job has no steps by then, that's the mistake that's reported.
 - If several verdicts apply, the first of these is given: too late, stale, already there, buried, no room.
 - A move is too late if either of its stacks first reaches it after its deadline. A stack reaches a move when its node has logged it and the stack has decided all its earlier moves, which after a crash it has to do again. A replay goes by the first time.
+- A move whose turn came in time may be done after its deadline, however long after. Neither stack can give up by then, since the other may have acted already (rules 3 and 5), and asking it first would be a vote.
 - Nothing happens at a deadline itself. A move that's held up stays open until its turn comes, and is rejected then.
 - After a restart, a stack answers no search until it has decided all the moves that were in its node's log. It then answers those that are waiting at once, in the order of their lines in the scenario.
 - A request whose node is down waits, and is handed in when the node restarts. Messages that reach a node while it's down are lost.
 - A message from a node to itself takes no time, and isn't counted or touched by `--loss` or `--repeat`. A repeat counts as sent, and may itself be lost or repeated. The count of lost messages includes those that reached a node while it was down.
 - Outages of one node that overlap count as one crash, so the report may count fewer than `--crashes` asked for. Random crashes begin no later than ten of the longest delays after the last request, and last up to ten. For that alone, a step's time is the later of its job's time and four longest delays after the time of each step that it waits for.
 - A node asks again for what it lacks once every longest round trip, until it's answered or promised an answer. A peer that has promised sends the answer when it has one, and again at its own retries until it's thanked. A restart cancels the node's promises. If a peer has been silent through n retries, a node only repeats 500/n of its questions to it, rounded up, and as many answers.
-- Retries slow down. A node waits longer, up to an hour, the longer it has been stuck. It stops being stuck when it logs a batch, decides a move, begins a step that was waiting, restarts or hears that a peer has, or when it gets other work while it had nothing to ask or only its waiting steps were stuck. It asks nothing for a waiting step until a move that the step waits for is agreed.
+- Retries slow down. A node waits longer, up to an hour, the longer it has been stuck. It stops being stuck when it logs a batch, decides a move, begins a step that was waiting, restarts or hears that a peer has, or when it gets other work while it had nothing to ask or only its waiting steps were stuck.
+- A node asks nothing for a waiting step until a move that the step waits for is agreed.
 - A node that restarts tells every other node so, again and again until each has answered.
-- A move's two stacks act at different moments, so a container can briefly be seen in both or neither. No other move can run on the stack that's behind.
+- A move's two stacks act at different moments, so a container can be seen in both or neither until the second has. No other move can run on the stack that's behind.
 - A move's "done at" is when both its stacks had first decided it. Replays don't change that.
 - A scenario's times are at most 10^12 ms, which keeps the simulated clock in range.

@@ -76,11 +76,13 @@ In [examples/cutoff.yard](examples/cutoff.yard), an outage costs a truck its slo
 1. **Predict** (src/desk.stet). A request goes to the node that holds its destination. That asks where the container is, and takes the answer's stack as the move's prediction.
 2. **Agree** (src/sequencer.stet). Each node logs its part of the next batch, and sends it to the others. The batch is all the parts, in node order.
 3. **Execute** (src/partition.stet). Each stack serves its moves in the agreed order. The source sends its contents to the destination, which sends its height to the source. Both apply the same rule (src/terminal.stet). If the source isn't as predicted, the request goes back to step 1.
-4. **Replay** (src/node.stet). A crash leaves only the logs of requests and batches, and the stamps described below. The node runs its batches again from the first stacks, and asks its peers for the values that they had sent.
+4. **Replay** (src/node.stet). A crash leaves only the logs of requests and batches, and the stamps described below. The node runs its batches again from the first stacks, and asks its peers for the values that they had sent. It tells them that it's back, so that they don't go on waiting. A stack answers no search until its own replay is over, so only a request for one of its containers waits for that.
 
 A job's step waits at its destination's node before it's predicted (src/waitlist.stet). When that node logs a move that the step is waiting for, it asks both of the move's stacks for a receipt, which each sends once it has decided. That's no vote, since no stack waits for a receipt. The waiting steps are on the node's disk, and after a crash it asks for their receipts again.
 
 When a stack first reaches a move that has a deadline, its node stamps the time on its disk. The stack sends that stamp with its contents or its height, and both stacks compare the later of the two with the deadline. So they agree with no extra message, and a replay gives the same verdict however late it runs.
+
+A node asks again for what it lacks, in case a message was lost (src/questions.stet). A peer that can't answer yet promises to, and from then on it's the peer that repeats the answer until it has come (src/debts.stet). So a move that's far back in a queue sends nothing while it waits. A restart cancels a node's promises, and its peers ask again.
 
 src/cluster.stet holds the nodes and the messages in flight, and src/simulation.stet chooses what happens to them next.
 
@@ -96,6 +98,7 @@ At every moment:
 - Every agreed move has the container, the destination and the deadline of a request that was handed in.
 - A request is only tried again after a stale move. So none is carried out twice, or tried again after it was rejected.
 - In the agreed order, a step only comes after all the steps that it waits for have succeeded.
+- When a node looks for a container, any prediction that it makes is that stack after all the moves that were in its log when it last started, or after more (`Node.find`). That every answer to a search is made this way is only tested.
 
 Once the nodes have settled, which means that they have the same batches and nothing left to do:
 - The source's node and the destination's node have both decided every move.
@@ -125,11 +128,13 @@ If one of these failed, the command would panic and print no report.
 
 ## What's only tested
 - That every run settles, and doesn't panic.
-- That a move's prediction is something that its stack has really held, and that a request's tries are numbered 1, 2, 3 and so on.
+- That every answer to a search has the newest contents that its stack has ever had, whatever crashes, and that a request's tries are numbered 1, 2, 3 and so on.
+- That the moves are soon done once every node is back, however long the outages were, and that every promise of an answer is kept or cancelled.
 - That unrelated moves and jobs overlap, and that a waiting step holds up nobody else.
 - That a step begins once, no sooner than its job's time, and only when both stacks have decided what it waits for. So without crashes, a job that has its stacks to itself never goes stale.
 - That a stack stamps a move just as it first reaches it, by the clock that the trace shows. src/report.tests works out each move's turn from the trace, and checks that deadlines which are met change nothing that's printed.
 - That a valid scenario is accepted and read as it was written, and the messages for one that isn't.
 - The simulated clock and network. src/simulation.tests follows each message of generated runs, to check its delay, the counts and the waits between retries, and src/main.tests checks each option against what `--help` says.
-- That a message costs no more in a large run, such as one of 20,000 steps (test/scale.sh), and that a destination sends only its height.
+- That a message costs no more in a large run, such as one of 40,000 steps (test/scale.sh), and that a destination sends only its height.
+- That the messages grow no faster than a queue of moves does, even with losses, a power cut or a node that stays down.
 - The printed report, including how it says that each job ended. src/report.tests checks the trace, the tables and the summary of generated runs against the scenario and each other. test/large.sh checks the outcomes and stacks of 50,000 requests against a serial run of its own, though of a move that's too late it only checks that its deadline had passed.
