@@ -2,8 +2,8 @@ import random
 import ./model
 import ./terminal { Position }
 
-// Runs a cluster, and checks rules 1, 3, 10 and 13 of NOTES.md after every event, and that no step
-// begins early. Each event takes a millisecond.
+// Runs a cluster, and checks rules 1, 3 and 12 of NOTES.md after every event, along with what rule
+// 7 says of deadlines, and that no step begins early. Each event takes a millisecond.
 type Watch {
   cluster: Cluster,
   now: Int = 0,

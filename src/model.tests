@@ -40,7 +40,7 @@ fn came_too_late(layout: Layout, outcome: Outcome, position: Position) -> Bool {
   })
 }
 
-// Checks rules 2, 4, 5, 6, 8, 9 and 11 of NOTES.md.
+// Checks rules 2, 4, 5, 6, 8, 9 and 10 of NOTES.md.
 pub fn check_outcome(layout: Layout, requests: [Order], outcome: Outcome) {
   var stacks: List<Stack> = layout.sites.map(site => site.start), verdicts = List<Verdict>()
   var held = Set<(Place, Stack)>()
