@@ -1,36 +1,89 @@
 # Yard moves without a vote
 
-A simulated container terminal, whose ship, yard and gate stacks are held on different nodes. The nodes agree on batches of moves in advance, swap the values that each move needs, and reach the same verdict separately, with no commit vote. The command puts them through delays, lost and repeated messages and crashes, and prints the outcomes and the final stacks.
+This program simulates a container terminal whose ship, yard and gate stacks are recorded on different computers, called nodes. It shows that the nodes can move containers between their stacks without voting on whether to commit each move. They agree on the order of the moves in advance, swap the values that each move needs, and reach the same verdict separately.
+
+You describe a terminal and its moves in a scenario. The command puts the nodes through that scenario, with delays, lost and repeated messages and crashes, and prints each move's outcome and the final stacks.
+
+## A first run
+This scenario is [examples/first.yard](examples/first.yard). It asks for three containers to be taken from a ship to a stack in the yard that has room for two.
+
+    # Times are in milliseconds, and a stack's containers are listed from the bottom to the top.
+    node ship
+      stack BAY max 3 holds TEA RICE WOOL
+    node yard
+      stack Y1 max 2
+
+    at 0 move WOOL to Y1
+    at 5 move RICE to Y1
+    at 100 move TEA to Y1
+
+Each `move` line is a **request**, and the nodes handle it in three stages.
+
+1. They find the container, and **predict** that the stack it's in, the move's source, will hold the same when the move runs.
+2. They agree on a **batch**, which is the next few moves in order.
+3. The source and the destination each decide the move when its turn comes. If the source is no longer as predicted, the move is **stale**. It then moves nothing, and the request is resubmitted for another try.
+
+Build the program and run the scenario from the project's top folder:
 
     stet build
-    tmp/main examples/morning.yard
-    tmp/main examples/morning.yard --trace --seed 7 --loss 20 --repeat 10 --crashes 2
-    tmp/main examples/call.yard
-    tmp/main examples/cutoff.yard
+    tmp/main examples/first.yard
 
-The first run begins like this ([test/morning.out](test/morning.out) has all of it). Move 3 is done before move 2, and move 4 has to be resubmitted.
+It prints this report:
 
     Moves, in the agreed order
-    #  batch  try  move              predicted      done at  outcome
-    1      1    1  OAK BAY2 -> BAY3  TIN OAK          10 ms  accepted
-    2      2    1  WOOL BAY1 -> Y1   TEA RICE WOOL    37 ms  accepted
-    3      2    1  FIGS LANE1 -> Y2  FIGS             35 ms  accepted
-    4      3    1  RICE BAY1 -> Y2   TEA RICE WOOL    49 ms  stale, resubmitted
-    5      4    2  RICE BAY1 -> Y2   TEA RICE         75 ms  accepted
+    #  batch  try  move            predicted      done at  outcome
+    1      1    1  WOOL BAY -> Y1  TEA RICE WOOL    34 ms  accepted
+    2      2    1  RICE BAY -> Y1  TEA RICE WOOL    40 ms  stale, resubmitted
+    3      3    2  RICE BAY -> Y1  TEA RICE         69 ms  accepted
+    4      4    1  TEA BAY -> Y1   TEA             132 ms  rejected: no room
 
-`--help` lists the options. The same scenario and options always give the same run. The exit code is 0 after a run, even if moves were rejected, 1 for a mistake in the scenario, 2 for a bad option or a file that can't be read, and 3 if the report couldn't be written.
+    Final stacks
+    node  stack  bottom to top
+    ship  BAY    TEA
+    yard  Y1     WOOL RICE
+
+    Requests: 2 accepted, 1 rejected
+    Moves: 4 agreed, 1 stale, 0 overtook an earlier one
+    Messages: 36 sent, 0 lost, 0 repeated
+    Crashes: 0
+
+RICE was first seen with WOOL on top of it. WOOL had left by the time its turn came, so move 2 was stale, and the second try was accepted. That filled Y1, so there was no room for TEA. The column "done at" says when both of a move's stacks had decided it. Unrelated moves may overlap, so one can overtake another that's ahead of it in the agreed order.
+
+A move's outcome is the first of these that applies.
+
+| Outcome | What it means |
+|-|-|
+| rejected: too late | The move has a deadline, and its turn came after that. |
+| stale, resubmitted | The source isn't as predicted. A change at the destination doesn't make a move stale. |
+| rejected: already there | The container is already in the destination. |
+| rejected: buried | The container is under another. Nothing is dug out unless you ask for it. |
+| rejected: no room | The destination is full. |
+| accepted | The container is now on top of the destination. |
+
+A request that's rejected is never tried again.
+
+## Options and exit codes
+A seed chooses every delay and fault, so the same scenario and options always give the same run. This command takes another seed, loses 20% of the messages, repeats 10% and adds two crashes. It also prints a trace of what each node did, and when. `--help` lists all the options.
+
+    tmp/main examples/first.yard --trace --seed 7 --loss 20 --repeat 10 --crashes 2
+
+The exit code is 0 after a run, even if moves were rejected. It's 1 for a mistake in the scenario, 2 for a bad option or a file that can't be read, and 3 if the report couldn't be written.
 
 ## Scenarios
-A scenario comes from a file or from standard input. Names are single words, declared before they're used, and times are in milliseconds. A word that begins with `#` starts a comment. A name can't have a `#` in it, and a container can't be called `-`, which is how the report shows an empty stack.
+A scenario comes from a file or from standard input, and has one statement on each line.
+
+| Statement | What it does |
+|-|-|
+| `node ship` | Declares a node. |
+| `stack BAY max 4 holds TEA RICE` | Declares a stack on the node above, with its containers from the bottom to the top. An empty stack has no `holds`. |
+| `at 0 move RICE to Y1` | Makes a plain request, which is one that's not part of a job. |
+| `at 15 crash yard for 80` | Takes a node down for that long. It forgets its stacks, and rebuilds them by replaying the agreed moves. |
+
+[examples/morning.yard](examples/morning.yard) uses all of these on three nodes, and [test/morning.out](test/morning.out) is its report.
+
+Names are single words, declared before they're used. Times are in milliseconds, up to 10^12. A word that begins with `#` starts a comment. A name can't have a `#` in it, and a container can't be called `-`, which is how the report shows an empty stack.
 
 A line ends at a line feed, a carriage return or the two together (CRLF), and so does its comment. Mistakes are numbered by those lines. Editors disagree about whether U+0085, U+2028 and U+2029 end a line, so each is a mistake, even in a comment.
-
-    node ship
-      stack BAY1 max 4 holds TEA RICE   # bottom to top, on the node above
-    node yard
-      stack Y1 max 3
-    at 0 move RICE to Y1
-    at 15 crash yard for 80
 
 ## Jobs
 Plain requests keep no order. A job is a list of moves that run in the order they were planned.
@@ -41,7 +94,7 @@ Plain requests keep no order. A job is a list of moves that run in the order the
     at 0 job load after unload
       move FIGS to BAY1
 
-A job's steps are the `move` lines that follow it, with only blank lines and comments between, and it needs at least one. `after` lists one or more jobs that are declared above.
+A job's steps are the `move` lines that follow it, with only blank lines and comments between. Any other statement ends the job, which needs at least one step. `after` lists one or more jobs that are declared above.
 
 - A job begins once its time has come and every job that it's after is done.
 - Each step is a request like any other. It succeeds if it's accepted or already there, though the latter still prints and counts as rejected. The next step begins once both stacks have decided that success.
@@ -78,7 +131,7 @@ In [examples/cutoff.yard](examples/cutoff.yard), an outage costs a truck its slo
 3. **Execute** (src/partition.stet). Each stack serves its moves in the agreed order. The source sends its contents to the destination, which sends its height to the source. Both apply the same rule (src/terminal.stet). If the source isn't as predicted, the request goes back to step 1.
 4. **Replay** (src/node.stet). A crash leaves only the logs of requests and batches, and the stamps described below. The node runs its batches again from the first stacks, and asks its peers for the values that they had sent. It tells them that it's back, so that they don't go on waiting. A stack answers no search until its own replay is over, so only a request for one of its containers waits for that.
 
-A job's step waits at its destination's node before it's predicted (src/waitlist.stet). When that node logs a move that the step is waiting for, it asks both of the move's stacks for a receipt, which each sends once it has decided. That's no vote, since no stack waits for a receipt. The waiting steps are on the node's disk, and after a crash it asks for their receipts again.
+A job's step waits at its destination's node before it's predicted (src/waitlist.stet). That node asks nothing until it logs a move that the step is waiting for. It then asks both of the move's stacks for a receipt, which each sends once it has decided. That's no vote, since no stack waits for a receipt. The waiting steps are on the node's disk, and after a crash it asks for their receipts again.
 
 When a stack first reaches a move that has a deadline, its node stamps the time on its disk. The stack sends that stamp with its contents or its height, and both stacks compare the later of the two with the deadline. So they agree with no extra message, and a replay gives the same verdict however late it runs.
 
@@ -89,7 +142,7 @@ src/cluster.stet holds the nodes and the messages in flight, and src/simulation.
 ## What's proved
 These are proved of the nodes' own code, for any number of nodes and any order of deliveries, losses, repeats and crashes (src/cluster.stet and src/serial.stet).
 
-At every moment:
+These hold at every moment:
 - The nodes have the same moves, in the same order and the same batches, though some may be behind. No crash takes back an agreed move.
 - Any two nodes that have decided a move have the same verdict on it. Every decision, even in a replay, is the one that running the agreed moves one at a time gives.
 - A move is only accepted if its container is on top, and it changes only the tops of stacks.
@@ -100,7 +153,7 @@ At every moment:
 - In the agreed order, a step only comes after all the steps that it waits for have succeeded.
 - When a node looks for a container, any prediction that it makes is that stack after all the moves that were in its log when it last started, or after more (`Node.find`). That every answer to a search is made this way is only tested.
 
-Once the nodes have settled, which means that they have the same batches and nothing left to do:
+These hold once the nodes have settled, which means that they have the same batches and nothing left to do:
 - The source's node and the destination's node have both decided every move.
 - Every request that was handed in has exactly one outcome. It's only skipped if it waits for a step that didn't succeed.
 - The outcomes and the stacks are those of running the agreed moves one at a time.

@@ -3,7 +3,7 @@
 set -eu
 here=$(dirname "$0")
 
-for example in morning call cutoff; do
+for example in first morning call cutoff; do
   "$PROGRAM" "$here/../examples/$example.yard" > out
   diff "$here/$example.out" out
 done
