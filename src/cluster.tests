@@ -1,6 +1,5 @@
 import random
 import ./model
-import ./terminal { Position }
 
 // Runs a cluster, and checks rules 1, 3 and 12 of NOTES.md after every event, along with what rule
 // 7 says of deadlines, and that no step begins early. Each event takes a millisecond.
@@ -9,7 +8,7 @@ type Watch {
   now: Int = 0,
   verdicts: Map<Position, Verdict> = Map(),
   agreed: List<Move> = [],
-  decided: Set<(Position, Place)> = Set(),
+  decided: Set<End> = Set(),
   successes: Set<Size> = Set(),  // The requests whose success both stacks have decided.
   newest: List<Stack>,           // Each stack after all the moves that it has ever decided.
 }
@@ -18,23 +17,23 @@ fn Watch.apply(edit self, event: Event) {
   @now += 1
   first_sent = @cluster.sent_count
   for decision in @cluster.apply(event, @now) {
-    expect @verdicts.get_or_insert(decision.position, decision.verdict) == decision.verdict
-    Decision { position, move, place, verdict } = decision
+    Decision { end, move, verdict } = decision
+    expect @verdicts.get_or_insert(end.position, verdict) == verdict
     if verdict == :too_late {
       expect move.order.deadline is some(deadline) and deadline < @now
     }
 
-    if @decided.add((position, place)) and verdict == :accepted {
-      if place == move.from {
-        @newest[place].pop()
+    if @decided.add(end) and verdict == :accepted {
+      if end.place == move.from {
+        @newest[end.place].pop()
       } else {
-        @newest[place].push(move.order.container)
+        @newest[end.place].push(move.order.container)
       }
     }
 
     if verdict is :accepted | :already_there
-        and @decided.has((position, move.from))
-        and @decided.has((position, move.order.to)) {
+        and @decided.has(End { ..end, place: move.from })
+        and @decided.has(End { ..end, place: move.order.to }) {
       @successes.add(move.order.request)
     }
   }

@@ -1,4 +1,4 @@
-import ./terminal { Verdict }
+import ./terminal { End, Verdict }
 
 fn attempt(number: Size) -> Move {
   Move {
@@ -9,7 +9,7 @@ fn attempt(number: Size) -> Move {
 }
 
 fn decision_on(number: Size, verdict: Verdict) -> Decision {
-  Decision { position: 0, move: attempt(number), place: 1, verdict }
+  Decision { end: End { position: 0, place: 1 }, move: attempt(number), verdict }
 }
 
 test "a stale move is resubmitted once, and any other verdict ends the request" {

@@ -577,14 +577,13 @@ fn Node.follow_up(edit self, progress: Progress, now: Int, edit output: Output) 
     }
 
     order = decision.move.order
-    if decision.verdict == :accepted and decision.place == order.to {
-      @arrivals.note(order.container, decision.position, order.to)
+    if decision.verdict == :accepted and decision.end.place == order.to {
+      @arrivals.note(order.container, decision.end.position, order.to)
     }
 
     if @desk.conclude(decision) is some(next) { @ask(:search(next), edit output) }
-    end = End { position: decision.position, place: decision.place }
-    for asker in @debts.release(:receipt(end), now) {
-      @send(asker, :receipt(Receipt { end, verdict: decision.verdict }), edit output)
+    for asker in @debts.release(:receipt(decision.end), now) {
+      @send(asker, :receipt(Receipt { end: decision.end, verdict: decision.verdict }), edit output)
     }
 
     output.decisions.push(decision)
@@ -596,11 +595,11 @@ fn Node.follow_up(edit self, progress: Progress, now: Int, edit output: Output) 
 // Answers the searches for a container that has just arrived, or for all those in a stack that has
 // just finished its replay.
 fn Node.answer_searches(edit self, decision: Decision, now: Int, edit output: Output) {
-  if @partition.is_behind(decision.place, @recovered) { return }
-  orders = if @replaying.swap_remove(decision.place) {
-    stack = @partition.stack(decision.place) else panic("a node replays its own stacks")
+  if @partition.is_behind(decision.end.place, @recovered) { return }
+  orders = if @replaying.swap_remove(decision.end.place) {
+    stack = @partition.stack(decision.end.place) else panic("a node replays its own stacks")
     stack.flat_map(container => @debts.searches_for(container))
-  } else if decision.verdict == :accepted and decision.place == decision.move.order.to {
+  } else if decision.verdict == :accepted and decision.end.place == decision.move.order.to {
     @debts.searches_for(decision.move.order.container)
   } else {
     return

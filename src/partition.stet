@@ -12,13 +12,12 @@ import ./terminal {
   carry_out, judge,
 }
 
-// Names a reading: what `place` holds just before the move at `position`, whose other stack is
-// `partner`.
-pub data Topic { position: Position, place: Place, partner: Place }
+// Names a reading: what one of a move's stacks holds just before it. `partner` is the other stack.
+pub data Topic { end: End, partner: Place }
 
 // The same move's reading of its other stack.
 pub fn Topic.counterpart(self) -> Topic {
-  Topic { position: @position, place: @partner, partner: @place }
+  Topic { end: End { ..@end, place: @partner }, partner: @end.place }
 }
 
 // A move needs its source's contents, but only its destination's height.
@@ -29,7 +28,7 @@ pub data Sample { view: View, at: Int }
 pub data Reading { topic: Topic, sample: Sample }
 
 // The verdict that one of a move's stacks has reached, and acted on.
-pub data Decision { position: Position, move: Move, place: Place, verdict: Verdict }
+pub data Decision { end: End, move: Move, verdict: Verdict }
 
 // Says that a stack has acted on a move. It plays no part in deciding that move.
 pub data Receipt { end: End, verdict: Verdict }
@@ -38,6 +37,12 @@ pub data Receipt { end: End, verdict: Verdict }
 pub data Progress { readings: List<Reading> = [], decisions: List<Decision> = [] }
 
 data Turn { position: Position, move: Move }
+
+fn Turn.end(self, place: Place) -> End { End { position: @position, place } }
+
+fn Turn.topic(self, place: Place) -> Topic {
+  Topic { end: @end(place), partner: if place == @move.from { @move.order.to } else { @move.from } }
+}
 
 // The first turn holds the stack's lock, and the others wait for it.
 data Record { stack: Stack, turns: Deque<Turn> = Deque() }
@@ -51,7 +56,7 @@ pub type Partition {
   records: Map<Place, Record>,
   busy: Set<Place> = Set(),  // The stacks that have a turn. In a large terminal, few do.
   // Its own readings are never dropped, since a peer that crashes will ask for them again.
-  readings: Map<(Position, Place), Sample> = Map(),
+  readings: Map<End, Sample> = Map(),
 }
   claim every place, site in @layout.sites {
     if site.owner == @me { @records.has(place) }
@@ -70,13 +75,13 @@ pub type Partition {
 pub spec fn Partition.fits(self, plan: Plan) -> Bool { plan.has_stamps(@me, @stamps) }
 
 pub spec fn Reading.is_true(self, layout: Layout, plan: Plan) -> Bool {
-  @sample.is_true(layout, plan, @topic.position, @topic.place)
+  @sample.is_true(layout, plan, @topic.end)
 }
 
-spec fn Sample.is_true(self, layout: Layout, plan: Plan, position: Position, place: Place) -> Bool {
-  @view.shows(stack_after(layout, plan, position, place))
-    and if plan.moves.get(position) is some(move) and move.order.deadline is not none {
-      reached_at(layout, plan, End { position, place }) == @at
+spec fn Sample.is_true(self, layout: Layout, plan: Plan, end: End) -> Bool {
+  @view.shows(stack_after(layout, plan, end.position, end.place))
+    and if plan.moves.get(end.position) is some(move) and move.order.deadline is not none {
+      reached_at(layout, plan, end) == @at
     }
 }
 
@@ -88,7 +93,7 @@ spec fn View.shows(self, stack: [Container]) -> Bool {
 }
 
 pub spec fn Decision.is_true(self, layout: Layout, plan: Plan) -> Bool {
-  plan.moves.get(@position) == @move and @verdict == verdict_at(layout, plan, @position)
+  plan.moves.get(@end.position) == @move and @verdict == verdict_at(layout, plan, @end.position)
 }
 
 pub spec fn Receipt.is_true(self, layout: Layout, plan: Plan) -> Bool {
@@ -122,7 +127,7 @@ spec fn Record.follows(self, layout: Layout, plan: Plan, place: Int, admitted: I
 
 pub spec fn Partition.follows(self, plan: Plan) -> Bool {
   (every place, record in @records { record.follows(@layout, plan, place, @admitted) })
-    and (every key, sample in @readings { sample.is_true(@layout, plan, key.0, key.1) })
+    and (every end, sample in @readings { sample.is_true(@layout, plan, end) })
     and (every position, verdict in @verdicts {
       verdict == verdict_at(@layout, plan, position) and is_timed(@layout, plan, position)
     })
@@ -174,10 +179,6 @@ pub fn Partition.new(layout: Layout, me: NodeId, take stamps: Stamps = Map()) ->
   Partition { layout, me, stamps, records }
 }
 
-fn partner_of(move: Move, place: Place) -> Place {
-  if place == move.from { move.order.to } else { move.from }
-}
-
 // Takes the next move in the agreed order. Every move is given, even one that's not for this node.
 pub fn Partition.admit(edit self, move: Move, now: Int, edit progress: Progress) {
   require move.from < @layout.sites.size and move.order.to < @layout.sites.size
@@ -226,7 +227,7 @@ pub fn Partition.receive(edit self, reading: Reading, now: Int, edit progress: P
     }
   }
 
-  @readings[(reading.topic.position, reading.topic.place)] = reading.sample
+  @readings[reading.topic.end] = reading.sample
   @advance(reading.topic.partner, now, edit progress)
 }
 
@@ -244,7 +245,7 @@ fn Partition.advance(edit self, place: Place, now: Int, edit progress: Progress)
     @read_stack(place, turn, now, edit progress)
     verdict = @verdict_for(turn) else return
     @finish(place, turn, verdict)
-    progress.decisions.push(Decision { position: turn.position, move: turn.move, place, verdict })
+    progress.decisions.push(Decision { end: turn.end(place), move: turn.move, verdict })
   }
 }
 
@@ -259,17 +260,16 @@ fn Partition.read_stack(edit self, place: Place, turn: Turn, now: Int, edit prog
     }
   }
 
-  if @readings.has((turn.position, place)) { return }
+  if @readings.has(turn.end(place)) { return }
   stack = @records[place].stack
   view: View = if place == turn.move.from { :contents(stack) } else { :height(stack.size) }
   var sample = Sample { view, at: now }
   if turn.move.order.deadline is not none {
-    sample.at = @stamps.get_or_insert(End { position: turn.position, place }, now)
+    sample.at = @stamps.get_or_insert(turn.end(place), now)
   }
 
-  @readings[(turn.position, place)] = sample
-  topic = Topic { position: turn.position, place, partner: partner_of(turn.move, place) }
-  progress.readings.push(Reading { topic, sample })
+  @readings[turn.end(place)] = sample
+  progress.readings.push(Reading { topic: turn.topic(place), sample })
 }
 
 // This is none until both stacks have been read.
@@ -283,8 +283,8 @@ fn Partition.verdict_for(self, turn: Turn) -> Verdict? {
     }
   }
 
-  source = try @readings.get((turn.position, turn.move.from))
-  target = try @readings.get((turn.position, turn.move.order.to))
+  source = try @readings.get(turn.end(turn.move.from))
+  target = try @readings.get(turn.end(turn.move.order.to))
   :contents(contents) = source.view else panic("a source's reading has its contents")
   height = match target.view {
     :height(size) => size
@@ -319,7 +319,7 @@ pub fn Partition.reading(self, topic: Topic) -> Reading? {
     if @follows(plan) and result is some(reading) { reading.is_true(@layout, plan) }
   }
 
-  Reading { topic, sample: try @readings.get((topic.position, topic.place)) }
+  Reading { topic, sample: try @readings.get(topic.end) }
 }
 
 // This is none until that stack has decided the move, even if the move's other stack is here too
@@ -337,17 +337,14 @@ pub fn Partition.receipt(self, end: End) -> Receipt? {
 // Whether a stack's first turn is waiting for this reading. It may be one of this node's own, since
 // it's the message that wakes the other stack.
 pub fn Partition.awaits(self, topic: Topic) -> Bool {
-  @records.get(topic.partner)?.turns.first()?.position == topic.position
+  @records.get(topic.partner)?.turns.first()?.position == topic.end.position
 }
 
 // The readings that all its turns need.
 pub fn Partition.missing(self) -> List<Topic> {
   var topics = List<Topic>()
   for place in @busy.keys().sorted() {
-    for turn in @records[place].turns {
-      other = partner_of(turn.move, place)
-      topics.push(Topic { position: turn.position, place: other, partner: place })
-    }
+    for turn in @records[place].turns { topics.push(turn.topic(place).counterpart()) }
   }
 
   topics

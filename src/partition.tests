@@ -22,7 +22,7 @@ fn reading_of(
   view: View,
   at: Int = 0,
 ) -> Reading {
-  Reading { topic: Topic { position, place, partner }, sample: Sample { view, at } }
+  Reading { topic: Topic { end: End { position, place }, partner }, sample: Sample { view, at } }
 }
 
 test "two nodes swap readings, and each does its half" {
@@ -30,7 +30,7 @@ test "two nodes swap readings, and each does its half" {
   var from_ship = Progress {}, from_yard = Progress {}
   ship.admit(move_of(1, 0, 2, [0, 1]), 0, edit from_ship)
   expect from_ship == Progress { readings: [reading_of(0, 0, 2, :contents([0, 1]))] }
-  expect ship.missing() == [Topic { position: 0, place: 2, partner: 0 }]
+  expect ship.missing() == [Topic { end: End { position: 0, place: 2 }, partner: 0 }]
 
   // The yard gets the ship's reading before it has the move.
   yard.receive(from_ship.readings[0], 0, edit from_yard)
@@ -41,7 +41,7 @@ test "two nodes swap readings, and each does its half" {
   expect from_ship.decisions.map(decision => decision.verdict) == [:accepted]
   expect ship.stack(0) == [0] and yard.stack(2) == [1] and ship.stack(2) is none
   expect ship.is_idle() and yard.is_idle()
-  expect ship.reading(Topic { position: 0, place: 0, partner: 2 })
+  expect ship.reading(Topic { end: End { position: 0, place: 0 }, partner: 2 })
     == reading_of(0, 0, 2, :contents([0, 1]))
 }
 
@@ -55,7 +55,7 @@ test "an unrelated move overtakes one that waits, but a move on the same stack d
   ship.receive(reading_of(1, 3, 0, :height(0)), 0, edit progress)
   ship.receive(reading_of(2, 3, 1, :height(0)), 0, edit progress)
   expect ship.verdicts.keys() == [2]
-  expect ship.reading(Topic { position: 1, place: 0, partner: 3 }) is none
+  expect ship.reading(Topic { end: End { position: 1, place: 0 }, partner: 3 }) is none
 
   ship.receive(reading_of(0, 2, 0, :height(0)), 0, edit progress)
   expect ship.verdicts == Map.of_pairs([(0, :accepted), (1, :stale), (2, :accepted)])
@@ -71,7 +71,7 @@ test "a move to the same stack is decided once, with no help" {
 test "a stack asks again for a reading from its own node, in case that message was lost" {
   var ship = Partition(two_nodes, 0), progress = Progress {}
   ship.admit(move_of(1, 0, 1, [0, 1]), 0, edit progress)
-  topic = Topic { position: 0, place: 1, partner: 0 }
+  topic = Topic { end: End { position: 0, place: 1 }, partner: 0 }
   expect ship.missing() == [topic] and ship.awaits(topic)
 
   ship.receive(reading_of(0, 1, 0, :height(1)), 0, edit progress)

@@ -17,7 +17,7 @@ pub type Question =
 pub fn Question.addressees(self, layout: Layout) -> List<NodeId> {
   match self {
     :search(_) => List.filled_by(layout.node_count, node => NodeId(node))
-    :reading(topic) => [layout.sites[topic.place].owner]
+    :reading(topic) => [layout.sites[topic.end.place].owner]
     :receipt(end) => [layout.sites[end.place].owner]
   }
 }

@@ -37,8 +37,8 @@ fn route(scenario: Scenario, move: Move) -> Text {
 }
 
 fn decision_words(scenario: Scenario, decision: Decision) -> Text {
-  "#{decision.position + 1} ({route(scenario, decision.move)}) "
-    + "at {scenario.places[decision.place]}: {verdict_words(decision.verdict)}"
+  "#{decision.end.position + 1} ({route(scenario, decision.move)}) "
+    + "at {scenario.places[decision.end.place]}: {verdict_words(decision.verdict)}"
 }
 
 fn happening_words(scenario: Scenario, what: Happening) -> Text {

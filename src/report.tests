@@ -4,7 +4,7 @@ import random
 import ./jobs { Job }
 import ./samples
 import ./simulation { Conditions, Request }
-import ./terminal { NodeId, Place, Position }
+import ./terminal { End, NodeId, Place, Position }
 
 data Outage { node: NodeId, from: Int, until: Int }
 
@@ -23,8 +23,8 @@ data Reader {
   asked: List<Text> = [],
   begun: List<Size> = [],
   outages: List<Outage> = [],
-  reached_at: Map<(Position, Place), Int> = Map(),
-  decided_at: Map<(Position, Place), Int> = Map(),
+  reached_at: Map<End, Int> = Map(),
+  decided_at: Map<End, Int> = Map(),
 }
 
 // The lines of each section, with single spaces between their words.
@@ -165,7 +165,7 @@ fn Reader.note_turns(edit self, node: NodeId) {
   for place in 0..@given.places.size {
     position = @next_move(place) else continue
     if @owner(place) == node and @batch(position) <= @stories[node].batches {
-      _ = @reached_at.get_or_insert((position, place), @now)
+      _ = @reached_at.get_or_insert(End { position, place }, @now)
     }
   }
 }
@@ -174,7 +174,10 @@ fn Reader.note_turns(edit self, node: NodeId) {
 fn Reader.check_deadlines(self) {
   for position, move in @run.outcome.moves {
     deadline = @given.script.requests[move.order.request].order.deadline
-    turn_at = max(@reached_at[(position, move.from)], @reached_at[(position, move.order.to)])
+    turn_at = max(
+      @reached_at[End { position, place: move.from }],
+      @reached_at[End { position, place: move.order.to }],
+    )
     expect (@verdict(position) == "rejected: too late")
       == (deadline is some(time) and turn_at > time)
   }
@@ -183,7 +186,7 @@ fn Reader.check_deadlines(self) {
 fn Reader.read_decision(edit self, node: NodeId, words: [Str]) {
   position: Position = number(words[1].trim_prefix("#")) - 1
   place = position_of(words[7].trim_suffix(":"), @given.places)
-  verb = if @decided_at.has((position, place)) { "replays" } else { "decides" }
+  verb = if @decided_at.has(End { position, place }) { "replays" } else { "decides" }
   expect words.join(" ")
     == "{verb} #{position + 1} ({@route(position)}) at {@given.places[place]}: {@verdict(position)}"
 
@@ -192,7 +195,7 @@ fn Reader.read_decision(edit self, node: NodeId, words: [Str]) {
   expect @owner(place) == node and @batch(position) <= @stories[node].batches
   expect @next_move(place) == position
   @stories[node].latest[place] = position
-  _ = @decided_at.get_or_insert((position, place), @now)
+  _ = @decided_at.get_or_insert(End { position, place }, @now)
 }
 
 fn Reader.next_move(self, place: Place) -> Position? {
@@ -247,7 +250,10 @@ fn Reader.check_outages(self, has_random_crashes: Bool) {
 
 fn Reader.done_at(self, position: Position) -> Int {
   move = @run.outcome.moves[position]
-  max(@decided_at[(position, move.from)], @decided_at[(position, move.order.to)])
+  max(
+    @decided_at[End { position, place: move.from }],
+    @decided_at[End { position, place: move.order.to }],
+  )
 }
 
 fn Reader.if_jobs(self, words: Str) -> Text {

@@ -3,7 +3,7 @@
 import random
 import ./cluster { Cluster, Event, MessageId, Outcome }
 import ./partition { Decision }
-import ./terminal { Layout, Millis, NodeId, Order, Place, Position }
+import ./terminal { End, Layout, Millis, NodeId, Order }
 
 pub type Delay = Int where 1 <= it <= 1_000_000_000
 pub type Percent = Int where 0 <= it <= 99  // At 100, nothing would ever arrive.
@@ -71,7 +71,7 @@ type Simulation {
   scheduled: Size = 0,
   now: Int = 0,
   routed: MessageId = 0,
-  decided_at: Map<(Position, Place), Int> = Map(),
+  decided_at: Map<End, Int> = Map(),
   counts: Counts = Counts {},
   trace: List<Entry> = [],
 }
@@ -112,8 +112,8 @@ pub fn run(script: Script, conditions: Conditions) -> Run {
   done_at = List.filled_by(outcome.moves.size, position => {
     move = outcome.moves[position]
     max(
-      simulation.decided_at[(position, move.from)],
-      simulation.decided_at[(position, move.order.to)],
+      simulation.decided_at[End { position, place: move.from }],
+      simulation.decided_at[End { position, place: move.order.to }],
     )
   })
 
@@ -216,10 +216,10 @@ fn Simulation.step(edit self, node: NodeId, event: Event) {
   for at in begun..@begun(node).size { @record(node, :requested(@begun(node)[at])) }
   if @epoch(node) > epoch { @record(node, :agreed(epoch)) }
   for decision in decisions {
-    if @decided_at.has((decision.position, decision.place)) {
+    if @decided_at.has(decision.end) {
       @record(node, :replayed(decision))
     } else {
-      @decided_at[(decision.position, decision.place)] = @now
+      @decided_at[decision.end] = @now
       @record(node, :decided(decision))
     }
   }

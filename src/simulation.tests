@@ -1,7 +1,7 @@
 import ./model
 import ./node { Envelope, Message }
 import ./samples
-import ./terminal { Site, Verdict }
+import ./terminal { Place, Site, Verdict }
 
 // Node 0 holds container 0, and each of the other two has an empty stack.
 const three_nodes = Layout {
