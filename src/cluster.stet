@@ -12,7 +12,8 @@ import ./serial {
   stacks_after, verdict_at,
 }
 import ./terminal {
-  Container, End, Layout, Move, NodeId, Order, Place, Position, Stack, Stamps, Verdict, are_stamped,
+  Container, End, Layout, Move, NodeId, Order, Place, Position, RequestId, Stack, Stamps, Verdict,
+  are_stamped,
 }
 import ./waitlist { idle_holds_only_skipped }
 
@@ -22,7 +23,7 @@ pub type MessageId = Size
 pub type Cluster {
   pub readonly layout: Layout,
   pub readonly nodes: List<Node>,
-  pub readonly requests: Map<Size, Order> = Map(),  // All that have been handed in, by number.
+  pub readonly requests: Map<RequestId, Order> = Map(),  // All that have been handed in, by number.
   pub readonly in_flight: Map<MessageId, Envelope> = Map(),
   pub readonly sent_count: Size = 0,
   pub readonly now: Int = 0,  // The time of the last event.
@@ -200,7 +201,7 @@ pub fn Cluster.apply(edit self, event: Event, now: Int) -> List<Decision> {
   claim @layout == old @layout and @now == now
 
   // `requests` has those that were handed in, and no others.
-  claim every number: Size {
+  claim every number: RequestId {
     @requests.get(number)
       == if event is :request(order) and order.request == number {
         order
@@ -571,7 +572,7 @@ pub proof fn steps_wait_their_turn(cluster: Cluster, leader: NodeId, position: P
 
 // Once the nodes have settled, a request has been accepted or rejected, unless it's after one that
 // didn't succeed.
-proof fn only_failures_skip(cluster: Cluster, number: Size) {
+proof fn only_failures_skip(cluster: Cluster, number: RequestId) {
   spec plan = cluster.plan(0)
 
   require cluster.nodes.size > 0 and cluster.is_settled() and cluster.requests.has(number)

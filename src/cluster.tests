@@ -9,8 +9,8 @@ type Watch {
   verdicts: Map<Position, Verdict> = Map(),
   agreed: List<Move> = [],
   decided: Set<End> = Set(),
-  successes: Set<Size> = Set(),  // The requests whose success both stacks have decided.
-  newest: List<Stack>,           // Each stack after all the moves that it has ever decided.
+  successes: Set<RequestId> = Set(),  // The requests whose success both stacks have decided.
+  newest: List<Stack>,                // Each stack after all the moves that it has ever decided.
 }
 
 fn Watch.apply(edit self, event: Event) {

@@ -6,12 +6,12 @@ import ./attempts {
 }
 import ./partition { Decision }
 import ./serial { Plan }
-import ./terminal { Layout, Move, Order }
+import ./terminal { Layout, Move, Order, RequestId }
 
 pub type Desk {
   pub readonly requests: List<Order> = [],  // All that it has been handed.
-  current: Map<Size, Order> = Map(),        // Each open request's latest attempt, by number.
-  locating: Set<Size> = Set(),              // Those that are still waiting to be proposed.
+  current: Map<RequestId, Order> = Map(),   // Each open request's latest attempt, by number.
+  locating: Set<RequestId> = Set(),         // Those that are still waiting to be proposed.
   // The moves that it has passed on to be proposed, apart from those that a crash lost.
   pub readonly adopted: ProofOnly<List<Move>> = proof_only([]),
 }
@@ -58,7 +58,7 @@ pub fn Desk.recover(take requests: List<Order>, proposals: [List<Move>]) -> Desk
     }
   }
 
-  var current = Map<Size, Order>(), locating = Set<Size>()
+  var current = Map<RequestId, Order>(), locating = Set<RequestId>()
   for order in requests {
     current[order.request] = order
     locating.add(order.request)

@@ -4,10 +4,13 @@ part proofs/chains
 
 import ./cluster { Outcome }
 import ./simulation { Request, answers }
-import ./terminal { Position }
+import ./terminal { Position, RequestId }
 
-// Its steps are the requests from `first` to `last`. `after` has the numbers of earlier jobs.
-pub data Job { name: Text, after: List<Size>, first: Size, last: Size }
+// A job's position in the scenario's list. It's distinct so that it can't be taken for a request's.
+pub type JobId = distinct Int
+
+// Its steps are the requests from `first` to `last`.
+pub data Job { name: Text, after: List<JobId>, first: RequestId, last: RequestId }
 
 pub fn Job.step_count(self) -> Int { @last - @first + 1 }
 
@@ -36,7 +39,8 @@ pub spec fn skipped_fairly(jobs: [Job], request_count: Int, outcome: Outcome) ->
 // All that was planned to come before this step has succeeded within the first `count` moves.
 spec fn is_clear(jobs: [Job], job: Job, step: Int, outcome: Outcome, count: Int) -> Bool {
   have_succeeded(job.first, step, outcome, count) and every number in job.after {
-    jobs.get(number) is some(other) and have_succeeded(other.first, other.last + 1, outcome, count)
+    jobs.get(Int(number)) is some(other)
+      and have_succeeded(other.first, other.last + 1, outcome, count)
   }
 }
 
@@ -58,8 +62,9 @@ pub spec fn Job.is_linked(self, jobs: [Job], requests: [Request]) -> Bool {
     and every step in requests[@first].order.after { step < @first }
 }
 
-pub spec fn are_last_steps(steps: [Size], numbers: [Size], jobs: [Job]) -> Bool {
-  steps.size == numbers.size and every at, number in numbers { jobs.get(number)?.last == steps[at] }
+pub spec fn are_last_steps(steps: [RequestId], numbers: [JobId], jobs: [Job]) -> Bool {
+  steps.size == numbers.size
+    and every at, number in numbers { jobs.get(Int(number))?.last == steps[at] }
 }
 
 // Each of these requests but the first is after just the one before.
@@ -78,17 +83,17 @@ pub spec fn only_steps_wait(jobs: [Job], requests: [Request], count: Int) -> Boo
 pub type Ending =
   | done(last_move: Position)
   | stopped(rejected_move: Position)
-  | skipped(after: Size)
+  | skipped(after: JobId)
 
 // `successes` counts its steps that succeeded.
 pub data Result { successes: Size, ending: Ending }
 
 // How each job ended.
 pub fn results(jobs: [Job], outcome: Outcome) -> List<Result> {
-  var last_moves = Map<Size, Position>(), found = List<Result>()
+  var last_moves = Map<RequestId, Position>(), found = List<Result>()
   for position, move in outcome.moves { last_moves[move.order.request] = position }
   for job in jobs {
-    if job.after.first_where(other => found[other].ending is not :done(_)) is some(other) {
+    if job.after.first_where(other => found[Int(other)].ending is not :done(_)) is some(other) {
       found.push(Result { successes: 0, ending: :skipped(other) })
     } else {
       found.push(job.result_once_begun(outcome, last_moves))
@@ -98,7 +103,7 @@ pub fn results(jobs: [Job], outcome: Outcome) -> List<Result> {
   found
 }
 
-fn Job.result_once_begun(self, outcome: Outcome, last_moves: Map<Size, Position>) -> Result {
+fn Job.result_once_begun(self, outcome: Outcome, last_moves: Map<RequestId, Position>) -> Result {
   for step in @first..@last + 1 {
     position = last_moves.get(step) else panic("a step is only skipped after one that failed")
     if not outcome.verdicts[position].is_success() {
@@ -110,7 +115,7 @@ fn Job.result_once_begun(self, outcome: Outcome, last_moves: Map<Size, Position>
 }
 
 // A step's name, such as unload.2. A plain request has none.
-pub fn step_name(jobs: [Job], request: Size) -> Text? {
+pub fn step_name(jobs: [Job], request: RequestId) -> Text? {
   job = try jobs.get(jobs.partition_point(other => other.last < request))
   if job.first <= request { "{job.name}.{request - job.first + 1}" } else { none }
 }

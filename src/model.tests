@@ -1,7 +1,7 @@
 // A plain terminal on one machine, to compare runs with. It calls none of the nodes' code.
 import random
 import ./cluster { Outcome }
-import ./terminal { End, Layout, Move, Order, Place, Position, Site, Stack, Verdict }
+import ./terminal { End, Layout, Move, Order, Place, Position, RequestId, Site, Stack, Verdict }
 
 // A few short stacks on up to four nodes, so that moves often meet. Some nodes may have none.
 pub fn random_layout(edit rng: random.Rng) -> Layout {
@@ -22,12 +22,12 @@ pub fn random_layout(edit rng: random.Rng) -> Layout {
 pub fn random_order(
   edit rng: random.Rng,
   layout: Layout,
-  request: Size,
+  request: RequestId,
   may_be_step: Bool = false,
 ) -> Order {
   container = rng.below(layout.sites.sum(site => site.start.size))
   count = if may_be_step { rng.below(min(request, 2) + 1) } else { 0 }
-  after = List.filled_by(count, _ => Size(request - 1 - rng.below(min(request, 4))))
+  after = List.filled_by(count, _ => RequestId(request - 1 - rng.below(min(request, 4))))
   Order { request, container, to: rng.below(layout.sites.size), after }
 }
 
@@ -74,7 +74,7 @@ pub fn check_outcome(layout: Layout, requests: [Order], outcome: Outcome) {
     == layout.sites.flat_map(site => site.start).sorted()
 
   // Each request is tried until it isn't stale, and then never again.
-  var open = Map.of(requests, order => (order.request, order)), successes = Set<Size>()
+  var open = Map.of(requests, order => (order.request, order)), successes = Set<RequestId>()
   for position, move in outcome.moves {
     expect open.swap_remove(move.order.request) == move.order
     expect move.order.after.all(request => successes.has(request))

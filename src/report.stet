@@ -99,7 +99,7 @@ fn jobs_table(scenario: Scenario, run: Run, results: [Result]) -> Text {
     ending: Text = match results[number].ending {
       :done(position) => "done at {run.done_at[position]} ms"
       :stopped(position) => "stopped at #{position + 1}"
-      :skipped(other) => "skipped after {scenario.jobs[other].name}"
+      :skipped(other) => "skipped after {scenario.jobs[Int(other)].name}"
     }
 
     rows.push([job.name, "{results[number].successes} of {job.step_count()}", ending])

@@ -4,7 +4,7 @@ import random
 import ./jobs { Job }
 import ./samples
 import ./simulation { Conditions, Request }
-import ./terminal { End, NodeId, Place, Position }
+import ./terminal { End, NodeId, Place, Position, RequestId }
 
 data Outage { node: NodeId, from: Int, until: Int }
 
@@ -21,7 +21,7 @@ data Reader {
   stories: List<Story>,
   now: Int = 0,
   asked: List<Text> = [],
-  begun: List<Size> = [],
+  begun: List<RequestId> = [],
   outages: List<Outage> = [],
   reached_at: Map<End, Int> = Map(),
   decided_at: Map<End, Int> = Map(),
@@ -66,20 +66,20 @@ fn Reader.contents(self, stack: [Container]) -> Text {
   if names == "" { "-" } else { names }
 }
 
-fn Reader.job_of(self, request: Size) -> Job? {
+fn Reader.job_of(self, request: RequestId) -> Job? {
   @given.jobs.first_where(job => job.first <= request <= job.last)
 }
 
-fn Reader.step(self, request: Size) -> Text {
+fn Reader.step(self, request: RequestId) -> Text {
   job = @job_of(request) else return "-"
   "{job.name}.{1 + request - job.first}"
 }
 
-fn Reader.last_move(self, request: Size) -> Position? {
+fn Reader.last_move(self, request: RequestId) -> Position? {
   @run.outcome.moves.find_last_where(move => move.order.request == request)
 }
 
-fn Reader.has_succeeded(self, request: Size) -> Bool {
+fn Reader.has_succeeded(self, request: RequestId) -> Bool {
   @last_move(request) is some(position)
     and @verdict(position) is "accepted" | "rejected: already there"
 }
@@ -89,7 +89,7 @@ fn Reader.successes(self, job: Job) -> Int {
 }
 
 fn Reader.ending(self, job: Job) -> Text {
-  for other in job.after.map(earlier => @given.jobs[earlier]) {
+  for other in job.after.map(earlier => @given.jobs[Int(earlier)]) {
     if other.first + @successes(other) <= other.last { return "skipped after {other.name}" }
   }
 
@@ -113,10 +113,10 @@ fn Reader.read_beginning(edit self, node: NodeId, words: [Str]) {
     == "({@given.containers[order.container]} to {@given.places[order.to]})"
   expect @owner(order.to) == node and @now >= at
 
-  var awaited = List<Size>()
+  var awaited = List<RequestId>()
   for step in job.first..order.request { awaited.push(step) }
   for other in job.after {
-    for step in @given.jobs[other].first..=@given.jobs[other].last { awaited.push(step) }
+    for step in @given.jobs[Int(other)].first..=@given.jobs[Int(other)].last { awaited.push(step) }
   }
 
   for step in awaited {

@@ -1,6 +1,6 @@
 // Random scenarios, and the text that a user would write for them.
 import random
-import ./jobs { Job }
+import ./jobs { Job, JobId }
 import ./model
 import ./scenario { Scenario }
 import ./simulation { Crash, Request, Script }
@@ -58,8 +58,8 @@ fn add_job(
 ) {
   at = 10 * rng.below(20)
   first = requests.size
-  earlier = List.filled_by(rng.below(min(jobs.size, 2) + 1), _ => Size(rng.below(jobs.size)))
-  var after = earlier.map(job => jobs[job].last)
+  earlier = List.filled_by(rng.below(min(jobs.size, 2) + 1), _ => JobId(rng.below(jobs.size)))
+  var after = earlier.map(job => jobs[Int(job)].last)
   for _ in 0..=rng.below(4) {
     order = Order { ..model.random_order(edit rng, layout, requests.size), after }
     after = [order.request]
@@ -85,7 +85,7 @@ pub fn text_of(given: Scenario) -> Text {
     match given.jobs.first_where(job => job.first <= order.request <= job.last) {
       none => text.add("at {at} ")
       some(job) => if order.request == job.first {
-        names = job.after.map(other => given.jobs[other].name).join(" ")
+        names = job.after.map(other => given.jobs[Int(other)].name).join(" ")
         text.add("at {at} job {job.name}")
         text.add(if names == "" { "\n" } else { " after {names}\n" })
       }

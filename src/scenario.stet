@@ -1,8 +1,8 @@
 // Reads a scenario: the terminal, and the moves, jobs and crashes to put it through.
 import unicode
-import ./jobs { Job, are_last_steps, are_linked, is_chain, only_steps_wait }
+import ./jobs { Job, JobId, are_last_steps, are_linked, is_chain, only_steps_wait }
 import ./simulation { Crash, Request, Script }
-import ./terminal { Container, Layout, Millis, Order, Site, Stack }
+import ./terminal { Container, Layout, Millis, Order, RequestId, Site, Stack }
 
 // Each list of names is indexed by the number that the script uses.
 pub data Scenario {
@@ -73,7 +73,7 @@ fn Names.find(self, name: Str) -> Size {
 }
 
 // The job whose steps are being read. They're the requests from `first` on.
-data Draft { line: Int, at: Millis, name: Text, after: List<Size>, first: Size }
+data Draft { line: Int, at: Millis, name: Text, after: List<JobId>, first: RequestId }
 
 type Reader {
   nodes: Names = Names { kind: "node" },
@@ -106,7 +106,7 @@ spec fn Reader.is_linked(self) -> Bool {
 
 spec fn Draft.is_linked(self, above: [Job], requests: [Request]) -> Bool {
   @first <= requests.size
-    and (every number in @after { above.get(number) is some(job) and job.last < @first })
+    and (every number in @after { above.get(Int(number)) is some(job) and job.last < @first })
     and only_steps_wait(above, requests, @first)
     and is_chain(requests, @first, requests.size)
     and if requests.get(@first) is some(step) { are_last_steps(step.order.after, @after, above) }
@@ -214,7 +214,7 @@ table expected_form(first_word: Str) -> Str {
   else    => "a line that begins with node, stack, at or move"
 }
 
-fn Reader.next_order(self, container: Str, place: Str, take after: List<Size>) -> Order {
+fn Reader.next_order(self, container: Str, place: Str, take after: List<RequestId>) -> Order {
   Order {
     request: @requests.size,
     container: @containers.find(container),
@@ -234,7 +234,7 @@ fn Reader.begin_job(edit self, line: Int, time: Str, name: Str, earlier: [Str]) 
   at = parse_millis(time)
 
   // These are looked up first, so that a job can't be after itself.
-  after = earlier.map(other => @job_names.find(other))
+  after = earlier.map(other => JobId(@job_names.find(other)))
   _ = @job_names.declare(name)
   @draft = Draft { line, at, name, after, first: @requests.size }
 }
@@ -243,8 +243,8 @@ fn Reader.add_step(edit self, container: Str, place: Str, ending: [Str]) {
   claim if succeeds and (old self).is_valid() { @is_valid() }
 
   draft = @draft else fail Problem { message: "a move outside a job needs 'at TIME' before it" }
-  after: List<Size> = if @requests.size == draft.first {
-    draft.after.map(job => @jobs[job].last)
+  after: List<RequestId> = if @requests.size == draft.first {
+    draft.after.map(job => @jobs[Int(job)].last)
   } else {
     [@requests.size - 1]
   }

@@ -1,6 +1,6 @@
-import ./terminal { Order }
+import ./terminal { Order, RequestId }
 
-fn move_of(request: Size) -> Move {
+fn move_of(request: RequestId) -> Move {
   Move { order: Order { request, container: 0, to: 0 }, from: 0, predicted: [0] }
 }
 

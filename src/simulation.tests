@@ -1,7 +1,7 @@
 import ./model
 import ./node { Envelope, Message }
 import ./samples
-import ./terminal { Place, Site, Verdict }
+import ./terminal { Place, RequestId, Site, Verdict }
 
 // Node 0 holds container 0, and each of the other two has an empty stack.
 const three_nodes = Layout {
@@ -13,7 +13,7 @@ const three_nodes = Layout {
   ],
 }
 
-fn request_for(request: Size, to: Place, at: Millis) -> Request {
+fn request_for(request: RequestId, to: Place, at: Millis) -> Request {
   Request { at, order: Order { request, container: 0, to } }
 }
 
@@ -208,7 +208,7 @@ test "a long outage that's over doesn't slow the recovery from a short one" {
   expect done.done_at.last() is some(time) and time <= day + 2200
 }
 
-fn step_for(request: Size, to: Place, at: Millis, after: Size) -> Request {
+fn step_for(request: RequestId, to: Place, at: Millis, after: RequestId) -> Request {
   Request { at, order: Order { request, container: 0, to, after: [after] } }
 }
 
@@ -229,7 +229,7 @@ test "a discharge of 50 and its reloading run in order, and only a crash makes a
       (request - 50, 0)
     }
 
-    after: List<Size> = if request == 0 { [] } else { [request - 1] }
+    after: List<RequestId> = if request == 0 { [] } else { [request - 1] }
     Request { at: 0, order: Order { request, container, to, after } }
   })
 
@@ -370,7 +370,7 @@ fn Script.add_stack(edit self, owner: NodeId, limit: Size, start: [Size]) -> Pla
 
 fn Script.add_move(edit self, at: Millis, container: Size, to: Place, is_step: Bool = false) {
   request = @requests.size
-  after: List<Size> = if is_step and request > 0 { [request - 1] } else { [] }
+  after: List<RequestId> = if is_step and request > 0 { [request - 1] } else { [] }
   @requests.push(Request { at, order: Order { request, container, to, after } })
 }
 

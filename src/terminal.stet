@@ -5,6 +5,9 @@ pub type Container = Size
 pub type Place = Size
 pub type NodeId = Size
 
+// Requests, including jobs' steps, are numbered from 0 in the order of their lines.
+pub type RequestId = Size
+
 // A move's position in the agreed order, counted from 0 across all the batches.
 pub type Position = Size
 
@@ -22,11 +25,11 @@ pub data Layout { node_count: Size, sites: List<Site> }
 
 // One attempt, counted from 1, at a request to take a container to a place.
 pub data Order {
-  request: Size,
+  request: RequestId,
   attempt: Size = 1,
   container: Container,
   to: Place,
-  after: List<Size> = [],  // For a job's step, the requests that have to succeed before it begins.
+  after: List<RequestId> = [],  // For a job's step, those that have to succeed before it begins.
   deadline: Millis? = none,
 }
 

@@ -6,29 +6,33 @@
 import ./attempts { has_succeeded, is_move_for, may_begin, succeeds_at }
 import ./partition { Receipt }
 import ./serial { Plan }
-import ./terminal { End, Layout, Move, Order, Place, Position }
+import ./terminal { End, Layout, Move, Order, Place, Position, RequestId }
 
 // `lacks` has the requests that it's still waiting for.
-data Step { order: Order, lacks: Set<Size> }
+data Step { order: Order, lacks: Set<RequestId> }
 
 // A move for this request, and those of its stacks that haven't sent a receipt.
-data Inquiry { request: Size, unheard: List<Place> }
+data Inquiry { request: RequestId, unheard: List<Place> }
 
 pub type Waitlist {
-  steps: Map<Size, Step> = Map(),
-  waiters: Map<Size, List<Size>> = Map(),  // The steps that lack each request.
-  pub readonly scanned: Size = 0,          // How many of the agreed moves it has looked at.
-  latest: Map<Size, Position> = Map(),     // Each request's last move among those.
+  steps: Map<RequestId, Step> = Map(),
+  waiters: Map<RequestId, List<RequestId>> = Map(),  // The steps that lack each request.
+  pub readonly scanned: Size = 0,  // How many of the agreed moves it has looked at.
+  latest: Map<RequestId, Position> = Map(),  // Each request's last move among those.
   inquiries: Map<Position, Inquiry> = Map(),
 }
   claim every number, step in @steps { step.is_listed(number, @waiters) }
 
-spec fn will_tell(waiters: Map<Size, List<Size>>, request: Size, waiter: Size) -> Bool {
+spec fn will_tell(
+  waiters: Map<RequestId, List<RequestId>>,
+  request: RequestId,
+  waiter: RequestId,
+) -> Bool {
   waiters.get(request) is some(numbers) and numbers.has(waiter)
 }
 
 // It still lacks something, and will be told when any such request succeeds.
-spec fn Step.is_listed(self, number: Size, waiters: Map<Size, List<Size>>) -> Bool {
+spec fn Step.is_listed(self, number: RequestId, waiters: Map<RequestId, List<RequestId>>) -> Bool {
   @order.request == number and not @lacks.is_empty() and every request in @lacks {
     @order.after.has(request) and will_tell(waiters, request, number)
   }
@@ -137,7 +141,13 @@ pub fn Waitlist.add(edit self, order: Order, agreed: [Move], edit wanted: List<E
   @steps[order.request] = Step { order, lacks: Set.of(order.after) }
 }
 
-fn Waitlist.watch(edit self, request: Size, waiter: Size, agreed: [Move], edit wanted: List<End>) {
+fn Waitlist.watch(
+  edit self,
+  request: RequestId,
+  waiter: RequestId,
+  agreed: [Move],
+  edit wanted: List<End>,
+) {
   claim every layout: Layout {
     every plan: Plan {
       if (old self).follows(layout, plan) and agreed.is_prefix_of(plan.moves) {
@@ -223,7 +233,7 @@ pub fn Waitlist.receive(edit self, receipt: Receipt) -> List<Order> {
   released
 }
 
-fn Waitlist.release(edit self, request: Size) -> List<Order> {
+fn Waitlist.release(edit self, request: RequestId) -> List<Order> {
   claim not @waiters.has(request)
   claim @scanned == old @scanned and are_distinct(result)
   claim every order in result { (old self).holds(order) }
@@ -269,7 +279,7 @@ fn Waitlist.release(edit self, request: Size) -> List<Order> {
 }
 
 // Returns the waiter's order, if that request was the last that it lacked.
-fn Waitlist.cross_off(edit self, request: Size, waiter: Size) -> Order? {
+fn Waitlist.cross_off(edit self, request: RequestId, waiter: RequestId) -> Order? {
   claim if result is some(order) { (old self).holds(order) }
   claim every order: Order {
     @holds(order) == ((old self).holds(order) and result != order)

@@ -1,8 +1,10 @@
 import ./terminal { Verdict }
 
-fn step_of(request: Size, after: [Size]) -> Order { Order { request, container: 0, to: 1, after } }
+fn step_of(request: RequestId, after: [RequestId]) -> Order {
+  Order { request, container: 0, to: 1, after }
+}
 
-fn move_of(request: Size, from: Place = 0) -> Move {
+fn move_of(request: RequestId, from: Place = 0) -> Move {
   Move { order: step_of(request, []), from, predicted: [0] }
 }
 

@@ -48,9 +48,14 @@ proof fn step_was_clear(
   spec awaited = requests[job.first].order.after
 
   prove every at in 0..job.after.size {
-    have_succeeded(jobs[job.after[at]].first, jobs[job.after[at]].last + 1, outcome, position)
+    have_succeeded(
+      jobs[Int(job.after[at])].first,
+      jobs[Int(job.after[at])].last + 1,
+      outcome,
+      position,
+    )
   } by {
-    success_reaches_back(outcome, requests, jobs[job.after[at]].first, awaited[at], position)
+    success_reaches_back(outcome, requests, jobs[Int(job.after[at])].first, awaited[at], position)
   }
 }
 
