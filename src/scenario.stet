@@ -2,7 +2,7 @@
 import unicode
 import ./jobs { Job, JobId, are_last_steps, are_linked, is_chain, only_steps_wait }
 import ./simulation { Crash, Request, Script }
-import ./terminal { Container, Layout, Millis, Order, RequestId, Site, Stack }
+import ./terminal { Container, Layout, Millis, Order, Place, RequestId, Site, Stack }
 
 // Each list of names is indexed by the number that the script uses.
 pub data Scenario {
@@ -43,10 +43,9 @@ pub spec fn Scenario.is_valid(self) -> Bool {
     and every crash in @script.crashes { crash.node < @nodes.size }
 }
 
-pub data Mistake { line: Int?, message: Text }
-
-// `line` is for a mistake that's above the line being read.
-type Problem { message: Text, line: Int? = none }
+// `parse` fills in the line that it was reading, unless the mistake is above that and has its own.
+// A mistake in the scenario as a whole has none.
+pub data Mistake { line: Int? = none, message: Text }
 
 // Numbers the names of one kind, in the order that they're declared.
 type Names { kind: Text, numbers: Map<Text, Size> = Map() }
@@ -56,11 +55,11 @@ fn Names.declare(edit self, name: Str) -> Size {
   claim if succeeds { result == old @numbers.size and @numbers.size == result + 1 }
 
   if name.chars.any(char => char.is_unsafe_to_print()) {
-    fail Problem { message: "the name of a {@kind} has a control character" }
+    fail Mistake { message: "the name of a {@kind} has a control character" }
   }
 
   if @numbers.has(name) {
-    fail Problem { message: "there's already a {@kind} called {name}" }
+    fail Mistake { message: "there's already a {@kind} called {name}" }
   }
 
   number = @numbers.size
@@ -69,7 +68,7 @@ fn Names.declare(edit self, name: Str) -> Size {
 }
 
 fn Names.find(self, name: Str) -> Size {
-  @numbers.get(name) else fail Problem { message: "no {@kind} called {name} has been declared" }
+  @numbers.get(name) else fail Mistake { message: "no {@kind} called {name} has been declared" }
 }
 
 // The job whose steps are being read. They're the requests from `first` on.
@@ -126,18 +125,15 @@ pub fn parse(text: Str) -> Scenario {
   for index, line in lines_of(text.trim_prefix("\u{feff}")) {
     invariant reader.is_valid()
 
-    reader.read(words_of(line), index + 1) catch problem {
-      fail Mistake { line: problem.line else (index + 1), message: problem.message }
+    reader.read(words_of(line), index + 1) catch mistake {
+      fail Mistake { line: mistake.line else (index + 1), message: mistake.message }
     }
   }
 
-  reader.end_job() catch problem {
-    fail Mistake { line: problem.line, message: problem.message }
-  }
-
+  reader.end_job()
   node_count = reader.nodes.numbers.size
   if node_count == 0 {
-    fail Mistake { line: none, message: "a scenario needs at least one node" }
+    fail Mistake { message: "a scenario needs at least one node" }
   }
 
   Scenario {
@@ -162,7 +158,7 @@ const unclear_endings = ["\u{85}", "\u{2028}", "\u{2029}"]
 // invent containers.
 fn words_of(line: Str) -> List<Str> {
   if unclear_endings.any(ending => line.contains(ending)) {
-    fail Problem {
+    fail Mistake {
       message: "editors disagree on whether U+0085, U+2028 or U+2029 ends a line, so none is allowed",
     }
   }
@@ -170,7 +166,7 @@ fn words_of(line: Str) -> List<Str> {
   (statement, comment) = line.cut('#')
   words = unicode.words(statement)
   if comment is not none and words.last() is some(last) and statement.ends_with(last) {
-    fail Problem { message: "a name can't have a #, and a comment needs a space before it" }
+    fail Mistake { message: "a name can't have a #, and a comment needs a space before it" }
   }
 
   words
@@ -186,13 +182,15 @@ fn Reader.read(edit self, words: [Str], line: Int) {
     ["stack", name, "max", limit] => @add_stack(name, limit, [])
     ["stack", name, "max", limit, "holds", ..] => @add_stack(name, limit, words[5..])
     ["at", time, "move", container, "to", place]
-        | ["at", time, "move", container, "to", place, "by", ..] => {
-      order = @next_order(container, place, [])
-      @add_request(parse_millis(time), order, words[6..])
-    }
+      | ["at", time, "move", container, "to", place, "by", ..] => @add_request(
+        @containers.find(container),
+        @places.find(place),
+        parse_millis(time),
+        words[6..],
+      )
     ["at", time, "job", name] => @begin_job(line, time, name, [])
     ["at", time, "job", name, "after", _, ..] => @begin_job(line, time, name, words[5..])
-    ["at", _, "job", ..] => fail Problem {
+    ["at", _, "job", ..] => fail Mistake {
       message: "expected 'at TIME job NAME' or 'at TIME job NAME after JOB...'",
     }
     ["move", container, "to", place] | ["move", container, "to", place, "by", ..] =>
@@ -202,7 +200,7 @@ fn Reader.read(edit self, words: [Str], line: Int) {
       node: @nodes.find(node),
       outage: parse_millis(outage),
     })
-    [first, ..] => fail Problem { message: "expected {expected_form(first)}" }
+    [first, ..] => fail Mistake { message: "expected {expected_form(first)}" }
   }
 }
 
@@ -214,18 +212,17 @@ table expected_form(first_word: Str) -> Str {
   else    => "a line that begins with node, stack, at or move"
 }
 
-fn Reader.next_order(self, container: Str, place: Str, take after: List<RequestId>) -> Order {
-  Order {
-    request: @requests.size,
-    container: @containers.find(container),
-    to: @places.find(place),
-    after,
-  }
-}
-
-// `ending` is the words that follow the move's stack.
-fn Reader.add_request(edit self, at: Millis, take order: Order, ending: [Str]) {
-  @requests.push(Request { at, order: Order { ..order, deadline: parse_deadline(ending, at) } })
+fn Reader.add_request(
+  edit self,
+  container: Container,
+  to: Place,
+  at: Millis,
+  by_clause: [Str],
+  take after: List<RequestId> = [],
+) {
+  deadline = parse_deadline(by_clause, at)
+  order = Order { request: @requests.size, container, to, after, deadline }
+  @requests.push(Request { at, order })
 }
 
 fn Reader.begin_job(edit self, line: Int, time: Str, name: Str, earlier: [Str]) {
@@ -239,17 +236,17 @@ fn Reader.begin_job(edit self, line: Int, time: Str, name: Str, earlier: [Str]) 
   @draft = Draft { line, at, name, after, first: @requests.size }
 }
 
-fn Reader.add_step(edit self, container: Str, place: Str, ending: [Str]) {
+fn Reader.add_step(edit self, container: Str, place: Str, by_clause: [Str]) {
   claim if succeeds and (old self).is_valid() { @is_valid() }
 
-  draft = @draft else fail Problem { message: "a move outside a job needs 'at TIME' before it" }
+  draft = @draft else fail Mistake { message: "a move outside a job needs 'at TIME' before it" }
   after: List<RequestId> = if @requests.size == draft.first {
     draft.after.map(job => @jobs[Int(job)].last)
   } else {
     [@requests.size - 1]
   }
 
-  @add_request(draft.at, @next_order(container, place, after), ending)
+  @add_request(@containers.find(container), @places.find(place), draft.at, by_clause, after)
 }
 
 fn Reader.end_job(edit self) {
@@ -258,7 +255,7 @@ fn Reader.end_job(edit self) {
 
   Draft { line, name, after, first, .. } = @draft.take() else return
   if @requests.size == first {
-    fail Problem { line, message: "the job {name} has no steps" }
+    fail Mistake { line, message: "the job {name} has no steps" }
   }
 
   @jobs.push(Job { name, after, first, last: @requests.size - 1 })
@@ -269,14 +266,14 @@ fn Reader.add_stack(edit self, name: Str, height: Str, contents: [Str]) {
   claim if succeeds and (old self).is_valid() { @is_valid() }
 
   owner = Size.of(@nodes.numbers.size - 1)
-    else fail Problem { message: "a stack has to come after its node" }
-  limit = parse_height(height) else fail Problem { message: "{height} isn't a stack's height" }
+    else fail Mistake { message: "a stack has to come after its node" }
+  limit = parse_height(height) else fail Mistake { message: "{height} isn't a stack's height" }
   if contents.size > limit {
-    fail Problem { message: "{name} holds more than its max of {limit}" }
+    fail Mistake { message: "{name} holds more than its max of {limit}" }
   }
 
   if contents.has("-") {
-    fail Problem { message: "a container can't be called -, which is how an empty stack is shown" }
+    fail Mistake { message: "a container can't be called -, which is how an empty stack is shown" }
   }
 
   _ = @places.declare(name)
@@ -296,12 +293,13 @@ fn Reader.add_stack(edit self, name: Str, height: Str, contents: [Str]) {
 
 fn parse_height(word: Str) -> Size? { Size.of(try word.parse_digits(10)) }
 
-fn parse_deadline(words: [Str], at: Millis) -> Millis? {
-  if words.is_empty() { return none }
-  ["by", time] = words else fail Problem { message: "expected 'by TIME' to end the line" }
+// `by_clause` is the words that follow a move's stack, if there are any.
+fn parse_deadline(by_clause: [Str], at: Millis) -> Millis? {
+  if by_clause.is_empty() { return none }
+  ["by", time] = by_clause else fail Mistake { message: "expected 'by TIME' to end the line" }
   deadline = parse_millis(time)
   if deadline < at {
-    fail Problem { message: "the deadline {deadline} is earlier than the move's time of {at}" }
+    fail Mistake { message: "the deadline {deadline} is earlier than the move's time of {at}" }
   }
 
   deadline
@@ -309,5 +307,5 @@ fn parse_deadline(words: [Str], at: Millis) -> Millis? {
 
 fn parse_millis(word: Str) -> Millis {
   if word.parse_digits(10) is some(number) and Millis.of(number) is some(millis) { return millis }
-  fail Problem { message: "{word} isn't a number of milliseconds from 0 to 1000000000000" }
+  fail Mistake { message: "{word} isn't a number of milliseconds from 0 to 1000000000000" }
 }

@@ -183,7 +183,7 @@ test "a plain move or a step may end with a deadline, which its job's other step
 }
 
 test "a deadline is one time, no earlier than its move's or its job's" {
-  (ending, message) = each(
+  (by_clause, message) = each(
     ("by", "expected 'by TIME' to end the line"),
     ("by 9 9", "expected 'by TIME' to end the line"),
     ("by 9 by 9", "expected 'by TIME' to end the line"),
@@ -191,8 +191,14 @@ test "a deadline is one time, no earlier than its move's or its job's" {
     ("by 4", "the deadline 4 is earlier than the move's time of 5"),
   )
 
-  expect mistake_in("at 5 job b\nmove A to Y\n{each("at 5 ", "")}move A to Y {ending}")
+  expect mistake_in("at 5 job b\nmove A to Y\n{each("at 5 ", "")}move A to Y {by_clause}")
     == "9: {message}"
+}
+
+test "a move's names are checked before its time, and its time before its deadline" {
+  expect complaint("at x move C to Z by y") == "no container called C has been declared"
+  expect complaint("at x move A to Z by y") == "no stack called Z has been declared"
+  expect complaint("at x move A to Y by y").starts_with("x isn't a number")
 }
 
 test "a container or a stack can still be called by" {
