@@ -1,6 +1,6 @@
 // All the nodes, and the messages between them. A caller chooses what happens next, in any order,
 // but can't forge a message or reach into a node.
-import ./attempts { are_due, attempts_rise, has_ended, has_succeeded, may_begin, went_stale }
+import ./attempts { attempts_rise, has_ended, may_begin, went_stale }
 import ./node { Disk, Envelope, Node, Output }
 import ./partition { Decision, idle_has_decided }
 import ./sequencer {
@@ -8,8 +8,7 @@ import ./sequencer {
   order_only_grows, proposed_by,
 }
 import ./serial {
-  Plan, containers_are_kept, copies, is_timed, limits_are_kept, reached_at, stack_after,
-  stacks_after, verdict_at,
+  Plan, containers_are_kept, copies, is_timed, limits_are_kept, reached_at, stack_after, verdict_at,
 }
 import ./terminal {
   Container, End, Layout, Move, NodeId, Order, Place, Position, RequestId, Stack, Stamps, Verdict,

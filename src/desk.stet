@@ -1,9 +1,7 @@
 // Sees a node's requests through: it finds each container, proposes the move, and starts again if
 // the move turns out to be stale. A request goes to the node that holds its destination, which is
 // sure to work out the verdict for itself.
-import ./attempts {
-  are_due, attempts_rise, has_ended, is_due, is_requested, went_stale, may_precede,
-}
+import ./attempts { are_due, attempts_rise, has_ended, is_due, is_requested, may_precede }
 import ./partition { Decision }
 import ./serial { Plan }
 import ./terminal { Layout, Move, Order, RequestId }

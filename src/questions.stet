@@ -1,7 +1,7 @@
 // What one node asks another, and when it asks again.
 //
 // A question may wait for as long as a whole queue of moves takes, and so may thousands of others.
-// So it's only repeated once as it is. After that the node insists, at every retry, until each
+// So it's only asked twice as it is. After that the node insists, at every retry, until each
 // addressee has answered or promised to. Then it's up to them (src/debts.stet), unless they
 // restart.
 import ./partition { Topic }
@@ -24,8 +24,8 @@ pub fn Question.addressees(self, layout: Layout) -> List<NodeId> {
 
 // Any of these may have been answered since. A retry finds that out, and drops it.
 pub type Questions {
-  new: List<Question> = [],       // First asked since the last retry.
-  repeated: List<Question> = [],  // Asked again at the last retry.
+  asked_once: List<Question> = [],   // First asked since the last retry.
+  asked_twice: List<Question> = [],  // Asked again at the last retry.
   insisted: Rota = Rota(),
   promised: Map<NodeId, List<Question>> = Map(),
 }
@@ -35,7 +35,7 @@ pub data Round { asks: List<Question>, insists: List<(NodeId, Question)> }
 
 pub fn Questions.new() -> Questions { Questions {} }
 
-pub fn Questions.add(edit self, take question: Question) { @new.push(question) }
+pub fn Questions.add(edit self, take question: Question) { @asked_once.push(question) }
 
 pub fn Questions.retry(
   edit self,
@@ -43,14 +43,14 @@ pub fn Questions.retry(
   now: Int,
   is_open: fn(Question) -> Bool,
 ) -> Round {
-  for question in @repeated {
+  for question in @asked_twice {
     if not is_open(question) { continue }
     for peer in question.addressees(layout) { @insisted.add(peer, question, now) }
   }
 
-  @repeated = replace(edit @new, [])
-  @repeated.retain(is_open)
-  var round = Round { asks: @repeated, insists: [] }
+  @asked_twice = replace(edit @asked_once, [])
+  @asked_twice.retain(is_open)
+  var round = Round { asks: @asked_twice, insists: [] }
   for (peer, question) in @insisted.round() {
     if is_open(question) {
       round.insists.push((peer, question))
@@ -77,5 +77,5 @@ pub fn Questions.void_promises(edit self, peer: NodeId, now: Int) {
 }
 
 pub fn Questions.needs_retry(self) -> Bool {
-  not (@new.is_empty() and @repeated.is_empty() and @insisted.is_empty())
+  not (@asked_once.is_empty() and @asked_twice.is_empty() and @insisted.is_empty())
 }
