@@ -1,7 +1,9 @@
 // All the nodes, and the messages between them. A caller chooses what happens next, in any order,
 // but can't forge a message or reach into a node.
 import ./attempts { attempts_rise, has_ended, may_begin, went_stale }
-import ./node { Disk, Envelope, Node, Output }
+import ./disk { Disk }
+import ./messages { Envelope, Output }
+import ./node { Node }
 import ./partition { Decision, idle_has_decided }
 import ./sequencer {
   Proposals, can_be_merged, comes_from_its_batch, order_of, order_merges_proposals,

@@ -1,55 +1,16 @@
 // The rules that each node follows. A step takes one event, changes the node, and lists the
 // messages to send. Its writes to the disk come before any of those leave.
-import ./attempts { are_due, may_begin }
+import ./attempts { may_begin }
 import ./debts { Debts }
-import ./desk { Desk, is_in_order }
-import ./partition { Decision, Partition, Progress, Reading, Receipt }
+import ./desk { Desk }
+import ./disk { Disk, began_in_turn, is_new }
+import ./messages { Envelope, Message, Output }
+import ./partition { Decision, Partition, Progress, Receipt }
 import ./questions { Question, Questions }
-import ./sequencer { Log, Part, Proposals, Sequencer, Slot }
+import ./sequencer { Proposals, Sequencer }
 import ./serial { Plan, stack_after }
-import ./terminal { Container, End, Layout, Move, NodeId, Order, Place, Stamps, are_stamped }
-import ./waitlist { Waitlist, are_distinct }
-
-// There's no vote and no commit. Only a receipt carries a verdict, and no stack ever waits for one.
-pub type Message =
-  | ask(Question)
-  | found(Move)  // Answers a search.
-  | reading(Reading)
-  | receipt(Receipt)
-  | insist(Question)  // Asks for an answer, or else a promise of one.
-  | promise(Question, made_at: Int)
-  | check(Question)  // Has the promised answer come?
-  | thanks(Question, sent_at: Int)
-  | want_part(Slot)
-  | part(Part)
-  | restarted
-  | welcome(heard_at: Int)  // Answers `restarted`.
-
-// A node also sends messages to itself, so its own stacks and parts are no special case.
-pub data Envelope { from: NodeId, to: NodeId, message: Message }
-
-pub data Output { sent: List<Envelope> = [], decisions: List<Decision> = [] }
-
-// All that survives a crash. It has only inputs, and no stacks, readings or verdicts. A step goes
-// from `waiting` to `requests` as it begins.
-pub data Disk {
-  waiting: List<Order> = [],
-  requests: List<Order> = [],
-  log: Log = Log {},
-  stamps: Stamps = Map(),
-  is_from_crash: Bool = false,
-}
-
-spec fn Disk.is_sound(self) -> Bool {
-  (every order in @requests { order.attempt == 1 })
-    and is_in_order(@log.proposals.flat_map(moves => moves), @requests)
-    and are_distinct(@waiting)
-    and every order in @waiting { not order.after.is_empty() and is_new(order, @requests) }
-}
-
-spec fn is_new(order: Order, begun: [Order]) -> Bool {
-  order.attempt == 1 and every other in begun { other.request != order.request }
-}
+import ./terminal { Container, End, Layout, Move, NodeId, Order, Place, are_stamped }
+import ./waitlist { Waitlist }
 
 pub type Node {
   pub readonly sequencer: Sequencer,
@@ -79,32 +40,6 @@ pub spec fn Node.holds(self, order: Order) -> Bool {
   @desk.requests.has(order) or @waitlist.holds(order)
 }
 
-spec fn Disk.holds(self, order: Order) -> Bool { @requests.has(order) or @waiting.has(order) }
-
-// The claims make two promises. If a node is only told of parts that were really proposed, then
-// those are all that it logs and sends. And if it's only told of readings and receipts that the
-// serial run of a plan has, then the same goes for those, and for its decisions.
-pub spec fn Message.agrees_with(self, all: Proposals) -> Bool {
-  if self is :part(part) { part.is_true(all) } else { true }
-}
-
-pub spec fn Message.follows(self, layout: Layout, plan: Plan) -> Bool {
-  match self {
-    :reading(reading) => reading.is_true(layout, plan)
-    :receipt(receipt) => receipt.is_true(layout, plan)
-    else => true
-  }
-}
-
-pub spec fn Output.agrees_with(self, all: Proposals) -> Bool {
-  every envelope in @sent { envelope.message.agrees_with(all) }
-}
-
-pub spec fn Output.follows(self, layout: Layout, plan: Plan) -> Bool {
-  (every envelope in @sent { envelope.message.follows(layout, plan) })
-    and (every decision in @decisions { decision.is_true(layout, plan) })
-}
-
 // The plan has the moves that it has logged and the stamps that it has made so far.
 pub spec fn Node.fits(self, plan: Plan) -> Bool {
   @sequencer.log.agreed.is_prefix_of(plan.moves) and @partition.fits(plan)
@@ -115,18 +50,6 @@ pub spec fn Node.follows(self, plan: Plan) -> Bool {
     and @desk.follows(@partition.layout, plan)
     and @waitlist.follows(@partition.layout, plan)
     and began_in_turn(@partition.layout, plan, @desk.requests, @sequencer.log)
-}
-
-// No step has begun, or been proposed, before all that it's after had succeeded in this log.
-spec fn began_in_turn(layout: Layout, plan: Plan, begun: [Order], log: Log) -> Bool {
-  log.keeps_order(layout, plan)
-    and every order in begun { may_begin(layout, plan, order, log.agreed.size) }
-}
-
-spec fn Disk.follows(self, layout: Layout, plan: Plan) -> Bool {
-  @log.agreed.is_prefix_of(plan.moves)
-    and are_due(layout, plan, @log.proposals.flat_map(moves => moves))
-    and began_in_turn(layout, plan, @requests, @log)
 }
 
 // It's this node of this terminal, and its partition and waitlist have been given every agreed

@@ -1,5 +1,5 @@
 import ./model
-import ./node { Envelope, Message }
+import ./messages { Envelope, Message }
 import ./samples
 import ./terminal { Place, RequestId, Site, Verdict }
 
