@@ -48,3 +48,20 @@ pub spec fn Output.follows(self, layout: Layout, plan: Plan) -> Bool {
   (every envelope in @sent { envelope.message.follows(layout, plan) })
     and (every decision in @decisions { decision.is_true(layout, plan) })
 }
+
+// It agrees with any proposals that it agreed with before.
+pub spec fn Output.still_agrees(self, before: Output) -> Bool {
+  every all: Proposals {
+    if before.agrees_with(all) { @agrees_with(all) }
+  }
+}
+
+// It still agrees, and it also follows any plan that it followed before. That's so if all that was
+// added is messages that state no facts, such as questions.
+pub spec fn Output.stays_true(self, before: Output) -> Bool {
+  @still_agrees(before) and every layout: Layout {
+    every plan: Plan {
+      if before.follows(layout, plan) { @follows(layout, plan) }
+    }
+  }
+}

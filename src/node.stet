@@ -102,10 +102,7 @@ pub fn Node.start(
     if (old disk.log).follows(all, layout.node_count) { result.sequencer.follows(all) }
   }
 
-  claim every all: Proposals {
-    if (old output).agrees_with(all) { output.agrees_with(all) }
-  }
-
+  claim output.still_agrees(old output)
   claim are_stamped(old disk.stamps, result.partition.stamps, now)
   claim every plan: Plan {
     if result.partition.fits(plan)
@@ -170,14 +167,7 @@ pub fn Node.request(edit self, order: Order, edit output: Output) {
   }
 
   claim identical(@sequencer, old @sequencer) and identical(@partition, old @partition)
-  claim every all: Proposals {
-    if (old output).agrees_with(all) { output.agrees_with(all) }
-  }
-
-  claim every plan: Plan {
-    if (old output).follows(@partition.layout, plan) { output.follows(@partition.layout, plan) }
-  }
-
+  claim output.stays_true(old output)
   claim every plan: Plan {
     if (old self).follows(plan) and @sequencer.log.agreed.is_prefix_of(plan.moves) {
       @follows(plan)
@@ -201,14 +191,7 @@ fn Node.begin(edit self, order: Order, edit output: Output) {
 
   claim @desk.requests == old @desk.requests + [order] and identical(@waitlist, old @waitlist)
   claim identical(@sequencer, old @sequencer) and identical(@partition, old @partition)
-  claim every all: Proposals {
-    if (old output).agrees_with(all) { output.agrees_with(all) }
-  }
-
-  claim every plan: Plan {
-    if (old output).follows(@partition.layout, plan) { output.follows(@partition.layout, plan) }
-  }
-
+  claim output.stays_true(old output)
   claim every plan: Plan {
     if (old self).follows(plan)
         and may_begin(@partition.layout, plan, order, @sequencer.log.agreed.size) {
@@ -319,14 +302,7 @@ fn Node.take_receipt(edit self, receipt: Receipt, edit output: Output) {
   }
 
   claim identical(@sequencer, old @sequencer) and identical(@partition, old @partition)
-  claim every all: Proposals {
-    if (old output).agrees_with(all) { output.agrees_with(all) }
-  }
-
-  claim every plan: Plan {
-    if (old output).follows(@partition.layout, plan) { output.follows(@partition.layout, plan) }
-  }
-
+  claim output.stays_true(old output)
   claim every plan: Plan {
     if (old self).follows(plan) and receipt.is_true(@partition.layout, plan) { @follows(plan) }
   }
@@ -345,10 +321,7 @@ fn Node.take_receipt(edit self, receipt: Receipt, edit output: Output) {
 // Sends again whatever may have been lost. Its timer calls this for as long as it `needs_retry`.
 pub fn Node.retry(edit self, now: Int, edit output: Output) {
   claim identical(@sequencer, old @sequencer) and identical(@partition, old @partition)
-  claim every all: Proposals {
-    if (old output).agrees_with(all) { output.agrees_with(all) }
-  }
-
+  claim output.still_agrees(old output)
   claim every plan: Plan {
     if (old output).follows(@partition.layout, plan) and (old self).follows(plan) {
       output.follows(@partition.layout, plan) and @follows(plan)
@@ -428,10 +401,7 @@ fn Node.catch_up(edit self, now: Int, edit output: Output) {
   claim @waitlist.is_current(@sequencer.log.agreed.size)
   claim every order: Order { @waitlist.holds(order) == (old @waitlist).holds(order) }
   claim @partition.admitted == max(old @partition.admitted, @sequencer.log.agreed.size)
-  claim every all: Proposals {
-    if (old output).agrees_with(all) { output.agrees_with(all) }
-  }
-
+  claim output.still_agrees(old output)
   claim are_stamped(old @partition.stamps, @partition.stamps, now)
   claim every plan: Plan {
     if (old output).follows(@partition.layout, plan) and @fits(plan) and (old self).follows(plan) {
@@ -461,10 +431,7 @@ fn Node.catch_up(edit self, now: Int, edit output: Output) {
 fn Node.follow_up(edit self, progress: Progress, now: Int, edit output: Output) {
   claim @desk.requests == old @desk.requests and identical(@waitlist, old @waitlist)
   claim identical(@sequencer, old @sequencer) and identical(@partition, old @partition)
-  claim every all: Proposals {
-    if (old output).agrees_with(all) { output.agrees_with(all) }
-  }
-
+  claim output.still_agrees(old output)
   claim every plan: Plan {
     if (old output).follows(@partition.layout, plan) and progress.is_true(@partition.layout, plan) {
       output.follows(@partition.layout, plan)
@@ -536,13 +503,7 @@ fn Node.answer_searches(edit self, decision: Decision, now: Int, edit output: Ou
 
 // Sends all that a node has to as it starts.
 fn Node.ask_for_all(edit self, edit output: Output) {
-  claim every all: Proposals {
-    if (old output).agrees_with(all) { output.agrees_with(all) }
-  }
-
-  claim every plan: Plan {
-    if (old output).follows(@partition.layout, plan) { output.follows(@partition.layout, plan) }
-  }
+  claim output.stays_true(old output)
 
   for order in @desk.searches() { @ask(:search(order), edit output) }
   for slot in @sequencer.missing() { @send(slot.author, :want_part(slot), edit output) }
@@ -554,38 +515,20 @@ fn Node.ask_for_all(edit self, edit output: Output) {
 }
 
 fn Node.ask_for_receipts(edit self, ends: [End], edit output: Output) {
-  claim every all: Proposals {
-    if (old output).agrees_with(all) { output.agrees_with(all) }
-  }
-
-  claim every plan: Plan {
-    if (old output).follows(@partition.layout, plan) { output.follows(@partition.layout, plan) }
-  }
+  claim output.stays_true(old output)
 
   for end in ends { @ask(:receipt(end), edit output) }
 }
 
 fn Node.ask(edit self, take question: Question, edit output: Output) {
-  claim every all: Proposals {
-    if (old output).agrees_with(all) { output.agrees_with(all) }
-  }
-
-  claim every plan: Plan {
-    if (old output).follows(@partition.layout, plan) { output.follows(@partition.layout, plan) }
-  }
+  claim output.stays_true(old output)
 
   @send_question(question, edit output)
   @questions.add(question)
 }
 
 fn Node.send_question(self, question: Question, edit output: Output) {
-  claim every all: Proposals {
-    if (old output).agrees_with(all) { output.agrees_with(all) }
-  }
-
-  claim every plan: Plan {
-    if (old output).follows(@partition.layout, plan) { output.follows(@partition.layout, plan) }
-  }
+  claim output.stays_true(old output)
 
   for peer in question.addressees(@partition.layout) { @send(peer, :ask(question), edit output) }
 }
