@@ -11,6 +11,7 @@ import ./sequencer { Proposals, Sequencer }
 import ./serial { Plan, stack_after }
 import ./terminal { Container, End, Layout, Move, NodeId, Order, Place, are_stamped }
 import ./waitlist { Waitlist }
+import ./notices
 
 pub type Node {
   pub readonly sequencer: Sequencer,
@@ -22,8 +23,7 @@ pub type Node {
   debts: Debts = Debts(),
   recovered: Size,                // How many agreed moves were in its log when it started.
   replaying: Set<Place> = Set(),  // The stacks that haven't decided all of those yet.
-  started_at: Int,
-  unaware: Set<NodeId> = Set(),  // The peers that may not have heard of its restart.
+  notices: notices.Notices = notices.Notices(),
 }
   // It proposes the moves that its desk adopts, and no others.
   claim @sequencer.submitted() == @desk.adopted
@@ -85,7 +85,7 @@ fn Arrivals.at_start(layout: Layout, me: NodeId) -> Arrivals {
 
 // Starts a node, with an empty disk or the one that a crash left. It replays the logged batches on
 // the first stacks, and asks at once for all the readings that those need. After a crash it tells
-// its peers that it's back, since they may have all but stopped asking.
+// its peers that it's back.
 pub fn Node.start(
   layout: Layout,
   me: NodeId,
@@ -119,13 +119,9 @@ pub fn Node.start(
     sequencer: Sequencer(me, layout.node_count, disk.log),
     partition: Partition(layout, me, disk.stamps),
     arrivals: Arrivals.at_start(layout, me),
-    started_at: now,
   }
 
-  for peer in 0..layout.node_count {
-    if disk.is_from_crash and peer != me { node.unaware.add(peer) }
-  }
-
+  if disk.is_from_crash { node.notices.note_restart(me, layout.node_count, now) }
   node.catch_up(now, edit output)
   for place in 0..layout.sites.size {
     if node.partition.is_behind(place, node.recovered) { node.replaying.add(place) }
@@ -265,7 +261,7 @@ pub fn Node.receive(edit self, from: NodeId, message: Message, now: Int, edit ou
       @questions.void_promises(from, now)
       @send(from, :welcome(now), edit output)
     }
-    :welcome(heard_at) => if heard_at > @started_at { @unaware.swap_remove(from) }
+    :welcome(heard_at) => @notices.take_welcome(from, heard_at)
   }
 
   if @sequencer.agree() { @catch_up(now, edit output) }
@@ -342,12 +338,12 @@ pub fn Node.retry(edit self, now: Int, edit output: Output) {
     }
   }
 
-  for slot in @sequencer.missing() { @send(slot.author, :want_part(slot), edit output) }
-  for peer in @unaware { @send(peer, :restarted, edit output) }
+  @ask_for_parts(edit output)
+  @send_notices(edit output)
 }
 
 pub fn Node.needs_retry(self) -> Bool {
-  @is_asking() or @debts.needs_retry() or not @unaware.is_empty()
+  @is_asking() or @debts.needs_retry() or @notices.needs_retry()
 }
 
 // A node that has been promised all that it lacks asks for nothing, though it isn't idle.
@@ -506,12 +502,20 @@ fn Node.ask_for_all(edit self, edit output: Output) {
   claim output.stays_true(old output)
 
   for order in @desk.searches() { @ask(:search(order), edit output) }
-  for slot in @sequencer.missing() { @send(slot.author, :want_part(slot), edit output) }
+  @ask_for_parts(edit output)
 
   // A reading only becomes an open question when its turn comes.
   for topic in @partition.missing() { @send_question(:reading(topic), edit output) }
   @ask_for_receipts(@waitlist.missing(), edit output)
-  for peer in @unaware { @send(peer, :restarted, edit output) }
+  @send_notices(edit output)
+}
+
+fn Node.send_notices(self, edit output: Output) {
+  for peer in @notices.unaware { @send(peer, :restarted, edit output) }
+}
+
+fn Node.ask_for_parts(self, edit output: Output) {
+  for slot in @sequencer.missing() { @send(slot.author, :want_part(slot), edit output) }
 }
 
 fn Node.ask_for_receipts(edit self, ends: [End], edit output: Output) {
