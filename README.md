@@ -126,10 +126,10 @@ A plain move or a job's step may end with a deadline. That's a time on the scena
 In [examples/cutoff.yard](examples/cutoff.yard), an outage costs a truck its slot, and a ship its last container ([the report](test/cutoff.out)).
 
 ## How it works
-1. **Predict** (src/desk.stet). A request goes to the node that holds its destination. That asks where the container is, and takes the answer's stack as the move's prediction.
+1. **Predict** (src/desk.stet and src/finder.stet). A request goes to the node that holds its destination. That asks where the container is, and takes the answer's stack as the move's prediction.
 2. **Agree** (src/sequencer.stet). Each node logs its part of the next batch, and sends it to the others. The batch is all the parts, in node order.
 3. **Execute** (src/partition.stet). Each stack serves its moves in the agreed order. The source sends its contents to the destination, which sends its height to the source. Both apply the same rule (src/terminal.stet). If the source isn't as predicted, the request goes back to step 1.
-4. **Replay** (src/node.stet). A crash leaves only the logs of requests and batches, and the stamps described below. The node runs its batches again from the first stacks, and asks its peers for the values that they had sent. It tells them that it's back, so that they don't go on waiting. A stack answers no search until its own replay is over, so only a request for one of its containers waits for that.
+4. **Replay** (src/node.stet). A crash leaves only the logs of requests and batches, and the stamps described below (src/disk.stet). The node runs its batches again from the first stacks, and asks its peers for the values that they had sent. It tells them that it's back, so that they don't go on waiting (src/notices.stet). A stack answers no search until its own replay is over, so only a request for one of its containers waits for that.
 
 A job's step waits at its destination's node before it's predicted (src/waitlist.stet). That node asks nothing until it logs a move that the step is waiting for. It then asks both of the move's stacks for a receipt, which each sends once it has decided. That's no vote, since no stack waits for a receipt. The waiting steps are on the node's disk, and after a crash it asks for their receipts again.
 
@@ -137,7 +137,7 @@ When a stack first reaches a move that has a deadline, its node stamps the time 
 
 A node asks again for what it lacks, in case a message was lost (src/questions.stet). A peer that can't answer yet promises to, and from then on it's the peer that repeats the answer until it has come (src/debts.stet). So a move that's far back in a queue sends nothing while it waits. A restart cancels a node's promises, and its peers ask again.
 
-src/cluster.stet holds the nodes and the messages in flight, and src/simulation.stet chooses what happens to them next.
+src/messages.stet lists all that the nodes say to each other, src/cluster.stet holds the nodes and the messages in flight, and src/simulation.stet chooses what happens to them next.
 
 ## What's proved
 These are proved of the nodes' own code, for any number of nodes and any order of deliveries, losses, repeats and crashes (src/cluster.stet and src/serial.stet).
@@ -151,7 +151,7 @@ These hold at every moment:
 - Every agreed move has the container, the destination and the deadline of a request that was handed in.
 - A request is only tried again after a stale move. So none is carried out twice, or tried again after it was rejected.
 - In the agreed order, a step only comes after all the steps that it waits for have succeeded.
-- When a node looks for a container, any prediction that it makes is that stack after all the moves that were in its log when it last started, or after more (`Node.find`). That every answer to a search is made this way is only tested.
+- When a node looks for a container, any prediction that it makes is that stack after all the moves that were in its log when it last started, or after more (`Finder.find`). That every answer to a search is made this way is only tested.
 
 These hold once the nodes have settled, which means that they have the same batches and nothing left to do:
 - The source's node and the destination's node have both decided every move.

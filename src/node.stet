@@ -4,31 +4,31 @@ import ./attempts { may_begin }
 import ./debts { Debts }
 import ./desk { Desk }
 import ./disk { Disk, began_in_turn, is_new }
+import ./finder { Finder }
 import ./messages { Envelope, Message, Output }
 import ./partition { Decision, Partition, Progress, Receipt }
 import ./questions { Question, Questions }
 import ./sequencer { Proposals, Sequencer }
-import ./serial { Plan, stack_after }
-import ./terminal { Container, End, Layout, Move, NodeId, Order, Place, are_stamped }
+import ./serial { Plan }
+import ./terminal { End, Layout, NodeId, Order, Place, are_stamped }
 import ./waitlist { Waitlist }
-import ./notices
+import ./notices { Notices }
 
 pub type Node {
   pub readonly sequencer: Sequencer,
   pub readonly partition: Partition,
   pub readonly desk: Desk,
   pub readonly waitlist: Waitlist,
-  arrivals: Arrivals,
+  finder: Finder,
   questions: Questions = Questions(),
   debts: Debts = Debts(),
-  recovered: Size,                // How many agreed moves were in its log when it started.
-  replaying: Set<Place> = Set(),  // The stacks that haven't decided all of those yet.
-  notices: notices.Notices = notices.Notices(),
+  notices: Notices = Notices(),
 }
   // It proposes the moves that its desk adopts, and no others.
   claim @sequencer.submitted() == @desk.adopted
 
-  claim @waitlist.scanned <= @sequencer.log.agreed.size and @recovered <= @sequencer.log.agreed.size
+  claim @waitlist.scanned <= @sequencer.log.agreed.size
+    and @finder.recovered <= @sequencer.log.agreed.size
 
   // No step is both waiting and begun.
   claim every order: Order {
@@ -63,26 +63,6 @@ pub spec fn Node.is_ready(self, layout: Layout, me: Int) -> Bool {
     and @waitlist.is_current(@sequencer.log.agreed.size)
 }
 
-// The position of the move that last brought each container to this node, and the place. This saves
-// searching every stack. A container that started here has the position -1.
-type Arrivals { latest: Map<Container, (Int, Place)> = Map() }
-
-// Stacks replay at their own pace, so an earlier arrival can be noted after a later one.
-fn Arrivals.note(edit self, container: Container, position: Int, place: Place) {
-  edit latest = @latest.get_or_insert(container, (position, place))
-  if position > latest.0 { latest = (position, place) }
-}
-
-fn Arrivals.at_start(layout: Layout, me: NodeId) -> Arrivals {
-  var arrivals = Arrivals {}
-  for place, site in layout.sites {
-    if site.owner != me { continue }
-    for container in site.start { arrivals.note(container, -1, place) }
-  }
-
-  arrivals
-}
-
 // Starts a node, with an empty disk or the one that a crash left. It replays the logged batches on
 // the first stacks, and asks at once for all the readings that those need. After a crash it tells
 // its peers that it's back.
@@ -97,7 +77,7 @@ pub fn Node.start(
   claim result.desk.requests == old disk.requests
   claim every order: Order { result.holds(order) == (old disk).holds(order) }
   claim result.is_ready(layout, me) and result.sequencer.log == old disk.log
-  claim result.recovered == (old disk.log.agreed).size
+  claim result.finder.recovered == (old disk.log.agreed).size
   claim every all: Proposals {
     if (old disk.log).follows(all, layout.node_count) { result.sequencer.follows(all) }
   }
@@ -113,20 +93,16 @@ pub fn Node.start(
   }
 
   var node = Node {
-    recovered: disk.log.agreed.size,
+    finder: Finder(layout, me, recovered: disk.log.agreed.size),
     waitlist: Waitlist.recover(disk.waiting, disk.log.agreed),
     desk: Desk.recover(disk.requests, disk.log.proposals),
     sequencer: Sequencer(me, layout.node_count, disk.log),
     partition: Partition(layout, me, disk.stamps),
-    arrivals: Arrivals.at_start(layout, me),
   }
 
   if disk.is_from_crash { node.notices.note_restart(me, layout.node_count, now) }
   node.catch_up(now, edit output)
-  for place in 0..layout.sites.size {
-    if node.partition.is_behind(place, node.recovered) { node.replaying.add(place) }
-  }
-
+  node.finder.open_backlogs(node.partition)
   node.ask_for_all(edit output)
   node
 }
@@ -271,7 +247,7 @@ pub fn Node.receive(edit self, from: NodeId, message: Message, now: Int, edit ou
 // Sends the answer and returns true, if it has one.
 fn Node.answer(self, asker: NodeId, question: Question, edit output: Output) -> Bool {
   message: Message = match question {
-    :search(order) => :found(@find(order) else return false)
+    :search(order) => :found(@finder.find(order, @partition) else return false)
     :reading(topic) => :reading(@partition.reading(topic) else return false)
     :receipt(end) => :receipt(@partition.receipt(end) else return false)
   }
@@ -283,7 +259,7 @@ fn Node.answer(self, asker: NodeId, question: Question, edit output: Output) -> 
 // Whether it keeps a question that it can't answer yet.
 fn Node.keeps(self, question: Question) -> Bool {
   match question {
-    :search(_) => not @replaying.is_empty()
+    :search(_) => @finder.has_backlog()
     :reading(_) => false  // It's sent anyway, as soon as it's taken.
     :receipt(_) => true
   }
@@ -369,27 +345,6 @@ fn Node.is_working(self) -> Bool {
   not (@desk.is_idle() and @sequencer.is_idle() and @partition.is_idle())
 }
 
-// The prediction takes no lock, so it may be stale by the time that the move runs. A stack that's
-// replaying gives none, since it may have been further on before the crash.
-fn Node.find(self, order: Order) -> Move? {
-  // A prediction is the stack as it is after all the moves that were in the log at the restart, or
-  // after more.
-  claim every plan: Plan {
-    if @partition.follows(plan)
-        and @recovered <= @partition.admitted <= plan.moves.size
-        and result is some(move) {
-      any count in @recovered..=plan.moves.size {
-        move.predicted == stack_after(@partition.layout, plan, count, move.from)
-      }
-    }
-  }
-
-  (_, from) = try @arrivals.latest.get(order.container)
-  if @partition.is_behind(from, @recovered) { return none }
-  stack = try @partition.stack(from)
-  if stack.has(order.container) { Move { order, from, predicted: stack } } else { none }
-}
-
 // Gives the partition and the waitlist the agreed moves that they haven't had.
 fn Node.catch_up(edit self, now: Int, edit output: Output) {
   claim @desk.requests == old @desk.requests
@@ -462,11 +417,7 @@ fn Node.follow_up(edit self, progress: Progress, now: Int, edit output: Output) 
       }
     }
 
-    order = decision.move.order
-    if decision.verdict == :accepted and decision.end.place == order.to {
-      @arrivals.note(order.container, decision.end.position, order.to)
-    }
-
+    @finder.note(decision)
     if @desk.conclude(decision) is some(next) { @ask(:search(next), edit output) }
     for asker in @debts.release(:receipt(decision.end), now) {
       @send(asker, :receipt(Receipt { end: decision.end, verdict: decision.verdict }), edit output)
@@ -478,21 +429,10 @@ fn Node.follow_up(edit self, progress: Progress, now: Int, edit output: Output) 
   for decision in progress.decisions { @answer_searches(decision, now, edit output) }
 }
 
-// Answers the searches for a container that has just arrived, or for all those in a stack that has
-// just finished its replay.
 fn Node.answer_searches(edit self, decision: Decision, now: Int, edit output: Output) {
-  if @partition.is_behind(decision.end.place, @recovered) { return }
-  orders = if @replaying.swap_remove(decision.end.place) {
-    stack = @partition.stack(decision.end.place) else panic("a node replays its own stacks")
-    stack.flat_map(container => @debts.searches_for(container))
-  } else if decision.verdict == :accepted and decision.end.place == decision.move.order.to {
-    @debts.searches_for(decision.move.order.container)
-  } else {
-    return
-  }
-
+  orders = @finder.take_due_searches(decision, @partition, @debts)
   for order in orders.sorted_by(order => order.request) {
-    move = @find(order) else continue
+    move = @finder.find(order, @partition) else continue
     for asker in @debts.release(:search(order), now) { @send(asker, :found(move), edit output) }
   }
 }

@@ -62,13 +62,6 @@ test "a move that was in time still is when it's replayed after its deadline" {
     == List.filled(2 + crashed.size, Verdict.accepted)
 }
 
-test "a container's last arrival counts, in whatever order the stacks replay" {
-  var arrivals = Arrivals.at_start(ship_and_yard, 0)
-  arrivals.note(1, 9, 5)
-  arrivals.note(1, 3, 6)
-  expect arrivals.latest.get(1) == (9, 5) and arrivals.latest.get(0) == (-1, 0)
-}
-
 test "a receipt that's asked for early is sent once the move is decided, and again if it's asked for" {
   var output = Output {}, nodes = started(edit output), receipts = List<Envelope>()
   end = End { position: 0, place: 0 }
