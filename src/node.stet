@@ -6,7 +6,7 @@ import ./desk { Desk }
 import ./disk { Disk, began_in_turn, is_new }
 import ./finder { Finder }
 import ./messages { Envelope, Message, Output }
-import ./partition { Decision, Partition, Progress, Receipt }
+import ./partition { Decision, Partition, Progress, Reading, Receipt }
 import ./questions { Question, Questions }
 import ./sequencer { Proposals, Sequencer }
 import ./serial { Plan }
@@ -379,6 +379,7 @@ fn Node.catch_up(edit self, now: Int, edit output: Output) {
   @ask_for_receipts(wanted, edit output)
 }
 
+// Passes what the stacks have just done on to the rest of the node, and to its peers.
 fn Node.follow_up(edit self, progress: Progress, now: Int, edit output: Output) {
   claim @desk.requests == old @desk.requests and identical(@waitlist, old @waitlist)
   claim identical(@sequencer, old @sequencer) and identical(@partition, old @partition)
@@ -395,41 +396,51 @@ fn Node.follow_up(edit self, progress: Progress, now: Int, edit output: Output) 
     }
   }
 
-  // The prover can find these two invariants, but only by a long search.
-  for reading in progress.readings {
-    invariant every plan: Plan {
-      if (old output).follows(@partition.layout, plan)
-          and progress.is_true(@partition.layout, plan) {
-        output.follows(@partition.layout, plan)
-      }
-    }
-
-    @send(@owner(reading.topic.partner), :reading(reading), edit output)
-    _ = @debts.release(:reading(reading.topic), now)
-    @questions.add(:reading(reading.topic.counterpart()))
-  }
-
+  for reading in progress.readings { @swap_reading(reading, now, edit output) }
   for decision in progress.decisions {
-    invariant every plan: Plan {
-      if (old output).follows(@partition.layout, plan)
-          and progress.is_true(@partition.layout, plan) {
-        output.follows(@partition.layout, plan)
-      }
-    }
-
     @finder.note(decision)
-    if @desk.conclude(decision) is some(next) { @ask(:search(next), edit output) }
-    for asker in @debts.release(:receipt(decision.end), now) {
-      @send(asker, :receipt(Receipt { end: decision.end, verdict: decision.verdict }), edit output)
-    }
-
-    output.decisions.push(decision)
+    if @desk.conclude(decision) is some(next_try) { @ask(:search(next_try), edit output) }
+    @announce(decision, now, edit output)
   }
 
+  // The stacks are already as the last of these decisions left them. So no search is answered until
+  // the finder has noted them all, or it could look for a container in a stack that it has left.
   for decision in progress.decisions { @answer_searches(decision, now, edit output) }
 }
 
+// Sends a reading to the move's other stack, and begins to wait for that one's.
+fn Node.swap_reading(edit self, reading: Reading, now: Int, edit output: Output) {
+  claim output.still_agrees(old output)
+  claim every plan: Plan {
+    if (old output).follows(@partition.layout, plan) and reading.is_true(@partition.layout, plan) {
+      output.follows(@partition.layout, plan)
+    }
+  }
+
+  @send(@owner(reading.topic.partner), :reading(reading), edit output)
+  _ = @debts.release(:reading(reading.topic), now)
+  @questions.add(:reading(reading.topic.counterpart()))
+}
+
+// Adds a decision to the output, with a receipt for each node that has asked for one.
+fn Node.announce(edit self, decision: Decision, now: Int, edit output: Output) {
+  claim output.still_agrees(old output)
+  claim every plan: Plan {
+    if (old output).follows(@partition.layout, plan) and decision.is_true(@partition.layout, plan) {
+      output.follows(@partition.layout, plan)
+    }
+  }
+
+  for asker in @debts.release(:receipt(decision.end), now) {
+    @send(asker, :receipt(Receipt { end: decision.end, verdict: decision.verdict }), edit output)
+  }
+
+  output.decisions.push(decision)
+}
+
 fn Node.answer_searches(edit self, decision: Decision, now: Int, edit output: Output) {
+  claim output.stays_true(old output)
+
   orders = @finder.take_due_searches(decision, @partition, @debts)
   for order in orders.sorted_by(order => order.request) {
     move = @finder.find(order, @partition) else continue
@@ -451,10 +462,14 @@ fn Node.ask_for_all(edit self, edit output: Output) {
 }
 
 fn Node.send_notices(self, edit output: Output) {
+  claim output.stays_true(old output)
+
   for peer in @notices.unaware { @send(peer, :restarted, edit output) }
 }
 
 fn Node.ask_for_parts(self, edit output: Output) {
+  claim output.stays_true(old output)
+
   for slot in @sequencer.missing() { @send(slot.author, :want_part(slot), edit output) }
 }
 
