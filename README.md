@@ -137,7 +137,7 @@ When a stack first reaches a move that has a deadline, its node stamps the time 
 
 A node asks again for what it lacks, in case a message was lost (src/questions.stet). A peer that can't answer yet promises to, and from then on it's the peer that repeats the answer until it has come (src/debts.stet). So a move that's far back in a queue sends nothing while it waits. A restart cancels a node's promises, and its peers ask again.
 
-src/messages.stet lists all that the nodes say to each other, src/cluster.stet holds the nodes and the messages in flight, and src/simulation.stet chooses what happens to them next.
+src/node.stet and its parts in src/node/ make a node from these pieces, and src/messages.stet lists all that nodes say to each other. src/cluster.stet holds the nodes and the messages in flight, and src/simulation.stet chooses what happens to them next.
 
 ## What's proved
 These are proved of the nodes' own code, for any number of nodes and any order of deliveries, losses, repeats and crashes (src/cluster.stet and src/serial.stet).
