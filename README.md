@@ -135,7 +135,7 @@ A job's step waits at its destination's node before it's predicted (src/waitlist
 
 When a stack first reaches a move that has a deadline, its node stamps the time on its disk. The stack sends that stamp with its contents or its height, and both stacks compare the later of the two with the deadline. So they agree with no extra message, and a replay gives the same verdict however late it runs.
 
-A node asks again for what it lacks, in case a message was lost (src/questions.stet). A peer that can't answer yet promises to, and from then on it's the peer that repeats the answer until it has come (src/debts.stet). So a move that's far back in a queue sends nothing while it waits. A restart cancels a node's promises, and its peers ask again.
+A node asks again for what it lacks, in case a message was lost (src/questions.stet). A peer that can't answer yet promises to, and from then on it's the peer that repeats the answer until it has come (src/debts.stet). So a move that's far back in a queue sends nothing while it waits. A restart cancels a node's promises, and its peers ask again. The longer a node has been stuck, the longer it waits between retries (src/stuck.stet).
 
 src/node.stet and its parts in src/node/ make a node from these pieces, and src/messages.stet lists all that nodes say to each other. src/cluster.stet holds the nodes and the messages in flight, and src/simulation.stet chooses what happens to them next.
 

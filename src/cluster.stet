@@ -277,7 +277,7 @@ fn post(
 
 // Whether every node has the same batches, and nothing left to do.
 pub fn Cluster.is_settled(self) -> Bool {
-  @nodes.all(node => node.is_idle() and node.sequencer.epoch() == @nodes[0].sequencer.epoch())
+  @nodes.all(node => node.work() == :idle and node.sequencer.epoch() == @nodes[0].sequencer.epoch())
 }
 
 // Collects each stack from its node, and each verdict from the node of the move's destination.

@@ -13,6 +13,7 @@ import ./partition { Decision, Partition, Progress, Reading, Receipt }
 import ./questions { Question, Questions }
 import ./sequencer { Proposals, Sequencer }
 import ./serial { Plan }
+import ./stuck { Retry, Status, Work }
 import ./terminal { End, Layout, NodeId, Order, Place, are_stamped }
 import ./waitlist { Waitlist }
 
@@ -236,6 +237,7 @@ pub fn Node.receive(edit self, from: NodeId, message: Message, now: Int, edit ou
     }
     :receipt(receipt) => @take_receipt(receipt, edit output)
     :restarted => {
+      @notices.take_notice()
       @questions.void_promises(from, now)
       @send(from, :welcome(now), edit output)
     }
@@ -271,22 +273,29 @@ fn Node.take_receipt(edit self, receipt: Receipt, edit output: Output) {
   }
 }
 
-pub fn Node.needs_retry(self) -> Bool {
-  @is_asking() or @debts.needs_retry() or @notices.needs_retry()
+pub fn Node.work(self) -> Work {
+  if not (@desk.is_idle() and @sequencer.is_idle() and @partition.is_idle()) { return :moves }
+  if @waitlist.is_idle() { :idle } else { :receipts }
 }
 
-// A node that has been promised all that it lacks asks for nothing, though it isn't idle.
-pub fn Node.is_asking(self) -> Bool {
-  not @sequencer.is_idle() or (@questions.needs_retry() and not @is_idle())
+fn Node.next_retry(self) -> Retry {
+  if not @sequencer.is_idle() or (@questions.needs_retry() and @work() != :idle) {
+    return :questions
+  }
+
+  if @debts.needs_retry() or @notices.needs_retry() { :reminders } else { :nothing }
 }
 
-pub fn Node.is_idle(self) -> Bool { not @is_working() and @waitlist.is_idle() }
+pub fn Node.needs_retry(self) -> Bool { @next_retry() != :nothing }
 
-// Whether receipts for its steps are all that it lacks.
-pub fn Node.is_only_waiting(self) -> Bool { not @waitlist.is_idle() and not @is_working() }
-
-fn Node.is_working(self) -> Bool {
-  not (@desk.is_idle() and @sequencer.is_idle() and @partition.is_idle())
+pub fn Node.status(self) -> Status {
+  Status {
+    work: @work(),
+    retry: @next_retry(),
+    batches: @sequencer.epoch(),
+    waiting_steps: @waitlist.step_count(),
+    restarts_heard: @notices.heard,
+  }
 }
 
 fn Node.send(self, to: NodeId, take message: Message, edit output: Output) {

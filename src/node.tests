@@ -27,7 +27,7 @@ test "a request is found, agreed and carried out, and then the nodes fall silent
   expect output.decisions.map(decision => decision.verdict) == [:accepted, :accepted]
 
   for edit node in nodes { node.retry(0, edit output) }
-  expect nodes.all(node => node.is_idle()) and output.sent == []
+  expect nodes.all(node => node.work() == :idle) and output.sent == []
 }
 
 test "a crash loses the stacks, and a replay rebuilds them, even if both nodes crash" {
@@ -43,7 +43,7 @@ test "a crash loses the stacks, and a replay rebuilds them, even if both nodes c
 
   deliver_all(edit nodes, edit output)
   expect nodes[0].partition.stack(0) == [0] and nodes[1].partition.stack(1) == [1]
-  expect nodes.all(node => node.is_idle() and node.sequencer.log.agreed.size == 1)
+  expect nodes.all(node => node.work() == :idle and node.sequencer.log.agreed.size == 1)
 }
 
 test "a move that was in time still is when it's replayed after its deadline" {

@@ -5,6 +5,7 @@ import ./terminal { NodeId }
 pub type Notices {
   restarted_at: Int = 0,
   pub readonly unaware: Set<NodeId> = Set(),  // The peers that may not have heard.
+  pub readonly heard: Size = 0,               // How many notices it has had from its peers.
 }
 
 pub fn Notices.new() -> Notices { Notices {} }
@@ -15,6 +16,8 @@ pub fn Notices.note_restart(edit self, me: NodeId, node_count: Size, now: Int) {
     if peer != me { @unaware.add(peer) }
   }
 }
+
+pub fn Notices.take_notice(edit self) { @heard += 1 }
 
 // A welcome that's no later than the restart may be for an earlier one, so it doesn't count.
 pub fn Notices.take_welcome(edit self, peer: NodeId, heard_at: Int) {

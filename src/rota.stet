@@ -5,10 +5,16 @@ import ./terminal { NodeId }
 // `silences` counts the retries since the peer was last heard from.
 data Peer { added_at: Map<Question, Int> = Map(), silences: Size = 0 }
 
+const quota_after_one_silence = 500
+
 // How many of its questions a retry raises. The longer it's silent, the likelier it is to be down,
 // and the fewer it gets. They're still enough for a reply from one that's up, on a bad network.
 fn Peer.quota(self) -> Size {
-  if @silences == 0 { @added_at.size } else { min(@added_at.size, 500.ceil_div(@silences)) }
+  if @silences == 0 {
+    @added_at.size
+  } else {
+    min(@added_at.size, quota_after_one_silence.ceil_div(@silences))
+  }
 }
 
 pub type Rota { peers: Map<NodeId, Peer> = Map() }

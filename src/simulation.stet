@@ -3,6 +3,7 @@
 import random
 import ./cluster { Cluster, Event, MessageId, Outcome }
 import ./partition { Decision }
+import ./stuck { is_progress, retry_wait }
 import ./terminal { End, Layout, Millis, NodeId, Order }
 
 pub type Delay = Int where 1 <= it <= 1_000_000_000
@@ -76,7 +77,9 @@ type Simulation {
   trace: List<Entry> = [],
 }
 
-const longest_retry_wait = 3_600_000
+// For placing random crashes, these are about how many of the longest delays a move takes.
+const delays_per_move = 4
+const delays_per_resubmitted_move = 10
 
 fn is_sooner(a: Due, b: Due) -> Bool { (a.at, a.number) < (b.at, b.number) }
 
@@ -137,8 +140,7 @@ fn Simulation.new(layout: Layout, conditions: Conditions) -> Simulation {
 fn Simulation.plan(edit self, script: Script) {
   for crash in script.crashes { @plan_crash(crash.node, crash.at, crash.outage) }
 
-  // Ten delays are about as long as a move takes, if it has to be resubmitted.
-  span = 10 * @conditions.max_delay
+  span = delays_per_resubmitted_move * @conditions.max_delay
   busy_until = (likely_times(script.requests, @conditions.max_delay).max() else 0) + span
   for _ in 0..@conditions.random_crashes {
     @plan_crash(@rng.below(@hosts.size), @rng.below(busy_until), 1 + @rng.below(span))
@@ -153,7 +155,10 @@ fn likely_times(requests: [Request], max_delay: Delay) -> List<Int> {
   var times = List<Int>()
   for request in requests {
     var time: Int = request.at
-    for earlier in request.order.after { time = max(time, times[earlier] + 4 * max_delay) }
+    for earlier in request.order.after {
+      time = max(time, times[earlier] + delays_per_move * max_delay)
+    }
+
     times.push(time)
   }
 
@@ -175,11 +180,7 @@ fn Simulation.perform(edit self, action: Action) {
     :request(order) => @hand_in(order)
     :arrive(id) => {
       to = @cluster.in_flight[id].to
-      if not @is_up(to) { return @lose(id) }
-
-      // The peer may be all that this node was stuck for.
-      if @cluster.in_flight[id].message is :restarted { @note_progress(to) }
-      @step(to, :deliver(id))
+      if @is_up(to) { @step(to, :deliver(id)) } else { @lose(id) }
     }
     :ring(node) => @ring(node)
     :crash(node) => {
@@ -194,7 +195,6 @@ fn Simulation.perform(edit self, action: Action) {
       @hosts[node].outages -= 1
       if not @is_up(node) { return }
       @record(node, :restarted(@epoch(node)))
-      @note_progress(node)
       @step(node, :restart(node))
       for order in replace(edit @hosts[node].held, []) { @hand_in(order) }
     }
@@ -208,13 +208,12 @@ fn Simulation.hand_in(edit self, order: Order) {
 }
 
 fn Simulation.step(edit self, node: NodeId, event: Event) {
-  epoch = @epoch(node)
   begun = @begun(node).size
-  was_asking = @cluster.nodes[node].is_asking()
-  was_only_waiting = @cluster.nodes[node].is_only_waiting()
+  before = @cluster.nodes[node].status()
   decisions = @cluster.apply(event, @now)
+  after = @cluster.nodes[node].status()
   for at in begun..@begun(node).size { @record(node, :requested(@begun(node)[at])) }
-  if @epoch(node) > epoch { @record(node, :agreed(epoch)) }
+  if after.batches > before.batches { @record(node, :agreed(before.batches)) }
   for decision in decisions {
     if @decided_at.has(decision.end) {
       @record(node, :replayed(decision))
@@ -224,31 +223,17 @@ fn Simulation.step(edit self, node: NodeId, event: Event) {
     }
   }
 
-  if @epoch(node) > epoch or not decisions.is_empty() or @hosts[node].ring_at is none {
-    @note_progress(node)
-  }
-
-  // A node that had nothing to ask wasn't stuck, though its timer may have been running for a peer.
-  if not was_asking and @cluster.nodes[node].is_asking() { @note_progress(node) }
-
-  // The time that a step has spent waiting mustn't slow its own retries, or those of other work.
-  has_released_step = event is :deliver(_) and @begun(node).size > begun
-  if has_released_step or (was_only_waiting and not @cluster.nodes[node].is_only_waiting()) {
-    @note_progress(node)
+  // A node can only be stuck while its timer is running.
+  if @hosts[node].ring_at is none
+      or is_progress(before, after, not decisions.is_empty(), has_restarted: event is :restart(_)) {
+    @hosts[node].progress_at = @now
+    @set_timer(node)
   }
 }
 
-// The node isn't stuck, so any long wait that it had begun is cut short.
-fn Simulation.note_progress(edit self, node: NodeId) {
-  @hosts[node].progress_at = @now
-  @set_timer(node)
-}
-
-// A node waits for more than a round trip, and longer once it has been stuck for a while. A timer
-// that will ring sooner is left as it is.
+// This cuts a long wait short, but a timer that will ring sooner is left as it is.
 fn Simulation.set_timer(edit self, node: NodeId) {
-  stuck_for = @now - @hosts[node].progress_at
-  wait = max(2 * @conditions.max_delay + 1, min(stuck_for / 8, longest_retry_wait))
+  wait = retry_wait(@now - @hosts[node].progress_at, @conditions.max_delay)
   if @hosts[node].ring_at is some(time) and time <= @now + wait { return }
   @hosts[node].ring_at = @now + wait
   @schedule(@now + wait, :ring(node))

@@ -325,7 +325,7 @@ test "a node never waits to ask again for longer than it has been stuck, or a ro
   while simulation.agenda.pop(is_sooner) is some(due) {
     afresh = Patience { stuck_since: due.at, quiet_since: due.at }
     for node, edit patience in watched {
-      if not simulation.is_up(node) or not simulation.cluster.nodes[node].is_asking() {
+      if not simulation.is_up(node) or simulation.cluster.nodes[node].status().retry != :questions {
         patience = afresh
       }
 

@@ -326,4 +326,6 @@ pub fn Waitlist.orders(self) -> List<Order> {
   @steps.map((_, step) => step.order)
 }
 
+pub fn Waitlist.step_count(self) -> Size { @steps.size }
+
 pub fn Waitlist.is_idle(self) -> Bool { @inquiries.is_empty() }
