@@ -118,38 +118,76 @@ test "a seed repeats its run, and another seed doesn't" {
   expect run(script, rough).trace != run(script, Conditions { ..rough, seed: 2 }).trace
 }
 
-// Takes a run's actions one by one, and follows each message from the cluster's side. It counts as
-// lost any that the nodes sent to each other and never got.
-fn watched_counts(script: Script, conditions: Conditions) -> Counts {
-  var simulation = Simulation(script.layout, conditions), counts = Counts {}
-  var sent_at = List<Int>(), delivered = 0
+// One action of a run, as it's seen from the cluster's side.
+data Beat {
+  at: Int,
+  action: Action,
+  before: List<NodeState>,
+  after: List<NodeState> = [],
+  arrived: Envelope? = none,  // It may have come to a node that's down.
+  sent: List<Envelope> = [],
+  repeats: Size = 0,  // How many copies of those the network made.
+  trace: List<Entry> = [],
+}
+
+type NodeState = down | asking | quiet
+
+fn Simulation.node_states(self) -> List<NodeState> {
+  List.filled_by(@hosts.size, node => {
+    if not @is_up(node) { return NodeState.down }
+    if @cluster.nodes[node].status().retry == :questions { :asking } else { :quiet }
+  })
+}
+
+// Takes a run's actions one by one, as `run` does.
+fn beats_of(script: Script, conditions: Conditions) -> List<Beat> {
+  var simulation = Simulation(script.layout, Conditions { ..conditions, is_traced: true })
+  var beats = List<Beat>()
   simulation.plan(script)
   while simulation.agenda.pop(is_sooner) is some(due) {
     expect due.at >= simulation.now
-    simulation.now = due.at
-    if due.action is :arrive(id) {
-      Envelope { from, to, .. } = simulation.cluster.in_flight[id]
-      delay = due.at - sent_at[id]
-      expect if from == to { delay == 0 } else { 1 <= delay <= conditions.max_delay }
-      if from != to and simulation.is_up(to) { delivered += 1 }
-    }
+    var beat = Beat { at: due.at, action: due.action, before: simulation.node_states() }
+    if due.action is :arrive(id) { beat.arrived = simulation.cluster.in_flight[id] }
 
-    if due.action is :crash(node) and simulation.is_up(node) { counts.crashes += 1 }
+    first_sent = simulation.cluster.sent_count
+    simulation.now = due.at
     simulation.perform(due.action)
-    first_copy = simulation.cluster.sent_count
-    for id in sent_at.size..first_copy {
-      envelope = simulation.cluster.in_flight[id]
-      expect simulation.is_up(envelope.from)
-      if envelope.from != envelope.to { counts.sent += 1 }
-    }
+    first_repeat = simulation.cluster.sent_count
+    for id in first_sent..first_repeat { beat.sent.push(simulation.cluster.in_flight[id]) }
 
     simulation.route_messages()
-    counts.repeated += simulation.cluster.sent_count - first_copy
-    sent_at.grow_to(simulation.cluster.sent_count, due.at)
+    beat.repeats = simulation.cluster.sent_count - first_repeat
+    beat.after = simulation.node_states()
+    beat.trace = replace(edit simulation.trace, [])
+    beats.push(beat)
   }
 
   expect simulation.cluster.in_flight.is_empty()
-  counts.sent += counts.repeated
+  beats
+}
+
+// The node whose timer has just made it send something.
+fn Beat.retrier(self) -> NodeId? {
+  if @action is :ring(node) and not @sent.is_empty() { node } else { none }
+}
+
+// Follows each message. It counts as lost any that the nodes sent to each other and never got.
+fn watched_counts(script: Script, conditions: Conditions) -> Counts {
+  var counts = Counts {}, sent_at = List<Int>(), delivered = 0
+  for beat in beats_of(script, conditions) {
+    if beat.action is :arrive(id) and beat.arrived is some(Envelope { from, to, .. }) {
+      delay = beat.at - sent_at[id]
+      expect if from == to { delay == 0 } else { 1 <= delay <= conditions.max_delay }
+      if from != to and beat.before[to] != :down { delivered += 1 }
+    }
+
+    if beat.action is :crash(node) and beat.before[node] != :down { counts.crashes += 1 }
+    for envelope in beat.sent { expect beat.after[envelope.from] != :down }
+    counts.sent += beat.sent.count(envelope => envelope.from != envelope.to) + beat.repeats
+    counts.repeated += beat.repeats
+    sent_at.grow_by(beat.sent.size + beat.repeats, beat.at)
+  }
+
   counts.lost = counts.sent - delivered
   counts
 }
@@ -170,22 +208,15 @@ test "no message is late or from a node that's down, and each is counted" (seed:
 
 // When node 1 asks again, if node 0 has its container and is down for this long.
 fn times_of_retries(outage: Millis, max_delay: Delay) -> List<Int> {
-  var simulation = Simulation(three_nodes, Conditions { max_delay }), times = List<Int>()
-  simulation.plan(Script {
+  script = Script {
     layout: three_nodes,
     requests: [request_for(0, 1, 0)],
     crashes: [Crash { at: 0, node: 0, outage }],
-  })
-
-  while simulation.agenda.pop(is_sooner) is some(due) and due.at < outage {
-    sent = simulation.cluster.sent_count
-    simulation.now = due.at
-    simulation.perform(due.action)
-    if due.action is :ring(_) and simulation.cluster.sent_count > sent { times.push(due.at) }
-    simulation.route_messages()
   }
 
-  times
+  beats_of(script, Conditions { max_delay })
+    .filter(beat => beat.at < outage and beat.retrier() is not none)
+    .map(beat => beat.at)
 }
 
 test "a stuck node asks again after a round trip, and then less and less often, up to an hour" {
@@ -312,41 +343,23 @@ test "a node never waits to ask again for longer than it has been stuck, or a ro
 ) {
   var rng = random.new(seed)
   script = stop_and_go(edit rng, each(false, true))
-  conditions = Conditions {
-    seed,
-    max_delay: 1 + rng.below(20),
-    loss: 20 * rng.below(3),
-    is_traced: true,
-  }
+  conditions = Conditions { seed, max_delay: 1 + rng.below(20), loss: 20 * rng.below(3) }
 
-  var simulation = Simulation(script.layout, conditions)
   var watched = List.filled(script.layout.node_count, Patience {})
-  simulation.plan(script)
-  while simulation.agenda.pop(is_sooner) is some(due) {
-    afresh = Patience { stuck_since: due.at, quiet_since: due.at }
+  for beat in beats_of(script, conditions) {
+    afresh = Patience { stuck_since: beat.at, quiet_since: beat.at }
     for node, edit patience in watched {
-      if not simulation.is_up(node) or simulation.cluster.nodes[node].status().retry != :questions {
-        patience = afresh
-      }
-
+      if beat.before[node] != :asking { patience = afresh }
       stuck_for = patience.quiet_since - patience.stuck_since
-      expect due.at - patience.quiet_since
+      expect beat.at - patience.quiet_since
         <= max(2 * conditions.max_delay + 1, min(stuck_for, 3_600_000))
     }
 
-    sent = simulation.cluster.sent_count
-    simulation.now = due.at
-    simulation.perform(due.action)
-    if due.action is :ring(node) and simulation.cluster.sent_count > sent {
-      watched[node].quiet_since = due.at
-    }
-
-    for entry in replace(edit simulation.trace, []) {
+    if beat.retrier() is some(node) { watched[node].quiet_since = beat.at }
+    for entry in beat.trace {
       is_plain_request = entry.what is :requested(order) and order.after.is_empty()
       if not is_plain_request { watched[entry.node] = afresh }
     }
-
-    simulation.route_messages()
   }
 }
 
@@ -444,16 +457,7 @@ test "with a fifth of the messages lost, a queue takes little more than a longes
 
 // Every message that's delivered in a run.
 fn delivered_messages(script: Script, conditions: Conditions) -> List<Message> {
-  var simulation = Simulation(script.layout, conditions), messages = List<Message>()
-  simulation.plan(script)
-  while simulation.agenda.pop(is_sooner) is some(due) {
-    if due.action is :arrive(id) { messages.push(simulation.cluster.in_flight[id].message) }
-    simulation.now = due.at
-    simulation.perform(due.action)
-    simulation.route_messages()
-  }
-
-  messages
+  beats_of(script, conditions).filter_map(beat => beat.arrived?.message)
 }
 
 test "a move onto a tall stack takes only short messages" {
