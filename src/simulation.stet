@@ -282,7 +282,8 @@ fn Simulation.record(edit self, node: NodeId, take what: Happening) {
 }
 
 fn Simulation.is_local(self, id: MessageId) -> Bool {
-  @cluster.in_flight[id].from == @cluster.in_flight[id].to
+  envelope = @cluster.in_flight[id]
+  envelope.from == envelope.to
 }
 
 fn Simulation.is_up(self, node: NodeId) -> Bool { @hosts[node].outages == 0 }

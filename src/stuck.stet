@@ -24,17 +24,15 @@ pub data Status {
 
 // Whether an event ends the time that a node has been stuck for.
 pub fn is_progress(before: Status, after: Status, has_decided: Bool, has_restarted: Bool) -> Bool {
-  has_advanced =
-    has_decided or after.batches > before.batches or after.waiting_steps < before.waiting_steps
+  if has_decided or after.batches > before.batches { return true }
+  if after.waiting_steps < before.waiting_steps { return true }
 
   // The node that's back may be all that this one was stuck for.
-  is_node_back = has_restarted or after.restarts_heard > before.restarts_heard
+  if has_restarted or after.restarts_heard > before.restarts_heard { return true }
 
   // Time that was spent on reminders or on receipts mustn't slow the retries of other work.
-  is_wait_over = (before.retry != :questions and after.retry == :questions)
+  (before.retry != :questions and after.retry == :questions)
     or (before.work == :receipts and after.work != :receipts)
-
-  has_advanced or is_node_back or is_wait_over
 }
 
 const longest_retry_wait = 3_600_000
