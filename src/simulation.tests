@@ -1,7 +1,40 @@
 import ./model
 import ./messages { Envelope, Message }
 import ./samples
-import ./terminal { Place, RequestId, Site, Verdict }
+import ./terminal { Container, Place, RequestId, Site, Verdict }
+
+fn script_on(layout: Layout) -> Script { Script { layout, requests: [] } }
+
+fn Script.add_stack(edit self, owner: NodeId, limit: Size, start: [Container]) -> Place {
+  @layout.sites.push(Site { owner, limit, start })
+  @layout.sites.size - 1
+}
+
+fn Script.add_move(
+  edit self,
+  at: Millis,
+  to: Place,
+  container: Container = 0,
+  after: [RequestId] = [],
+  deadline: Millis? = none,
+) {
+  order = Order { request: @requests.size, container, to, after, deadline }
+  @requests.push(Request { at, order })
+}
+
+fn Script.add_random_move(edit self, edit rng: random.Rng, at: Millis, may_be_step: Bool) {
+  order = model.random_order(edit rng, @layout, @requests.size, may_be_step)
+  @add_move(at, order.to, order.container, order.after)
+}
+
+fn Script.add_crash(edit self, at: Millis, node: NodeId, outage: Millis) {
+  @crashes.push(Crash { at, node, outage })
+}
+
+// What the next step of a chain is after. The first is after nothing.
+fn Script.previous(self) -> List<RequestId> {
+  if @requests.is_empty() { [] } else { [@requests.size - 1] }
+}
 
 // Node 0 holds container 0, and each of the other two has an empty stack.
 const three_nodes = Layout {
@@ -13,25 +46,16 @@ const three_nodes = Layout {
   ],
 }
 
-fn request_for(request: RequestId, to: Place, at: Millis) -> Request {
-  Request { at, order: Order { request, container: 0, to } }
-}
-
 test "every run ends, and ends as the serial run does" (
   seed: Int,
   loss: Percent,
   repeats: Percent,
 ) {
-  var rng = random.new(seed)
-  layout = model.random_layout(edit rng)
+  var rng = random.new(seed), script = script_on(model.random_layout(edit rng))
   has_steps = each(false, true)
-  orders = List.filled_by(rng.below(12), request => {
-    model.random_order(edit rng, layout, request, has_steps)
-  })
-
-  var script = Script {
-    layout,
-    requests: orders.map(order => Request { at: rng.below(300), order }),
+  for _ in 0..rng.below(12) {
+    at = rng.below(300)
+    script.add_random_move(edit rng, at, has_steps)
   }
 
   if each(false, true) {
@@ -47,17 +71,20 @@ test "every run ends, and ends as the serial run does" (
   }
 
   outcome = run(script, conditions).outcome
-  model.check_outcome(layout, script.requests.map(request => request.order), outcome)
+  model.check_outcome(script.layout, script.requests.map(request => request.order), outcome)
 }
 
 test "a move gets through the worst network" {
-  script = Script { layout: three_nodes, requests: [request_for(0, 1, 0)] }
+  var script = script_on(three_nodes)
+  script.add_move(at: 0, to: 1)
   done = run(script, Conditions { loss: each(0, 99), repeats: each(0, 99) })
   expect done.outcome.stacks == [[], [0], []]
 }
 
 test "of two moves that race for a container, the second is resubmitted" {
-  script = Script { layout: three_nodes, requests: [request_for(0, 1, 0), request_for(1, 2, 0)] }
+  var script = script_on(three_nodes)
+  script.add_move(at: 0, to: 1)
+  script.add_move(at: 0, to: 2)
   done = run(script, Conditions { max_delay: 1 })
   expect done.outcome.verdicts == [:accepted, :stale, :accepted]
   expect done.outcome.stacks == [[], [], [0]]
@@ -65,19 +92,13 @@ test "of two moves that race for a container, the second is resubmitted" {
 
 test "a move waits out the longest outage of any node, even with a shorter one inside it" {
   node = each(0..3)
-  script = Script {
-    layout: three_nodes,
-    requests: [request_for(0, 1, 5)],
-    crashes: [Crash { at: 0, node, outage: 1_000_000_000_000 }, Crash { at: 1, node, outage: 1 }],
-  }
-
+  var script = script_on(three_nodes)
+  script.add_move(at: 5, to: 1)
+  script.add_crash(at: 0, node: node, outage: 1_000_000_000_000)
+  script.add_crash(at: 1, node: node, outage: 1)
   done = run(script, Conditions {})
   expect done.outcome.stacks == [[], [0], []] and done.counts.crashes == 1
   expect done.done_at[0] > 1_000_000_000_000
-}
-
-fn due_by(deadline: Millis, request: Request) -> Request {
-  Request { ..request, order: Order { ..request.order, deadline } }
 }
 
 test "a resubmitted move keeps its deadline, and isn't resubmitted once that has passed" {
@@ -90,19 +111,19 @@ test "a resubmitted move keeps its deadline, and isn't resubmitted once that has
     (10, [Verdict.accepted, :stale, :accepted][..]),
   )
 
-  requests: List<Request> = [request_for(0, 1, 0), due_by(deadline, request_for(1, 2, 0))]
-  done = run(Script { layout: three_nodes, requests }, Conditions { max_delay: 1 })
+  var script = script_on(three_nodes)
+  script.add_move(at: 0, to: 1)
+  script.add_move(at: 0, to: 2, deadline: deadline)
+  done = run(script, Conditions { max_delay: 1 })
   expect done.outcome.verdicts == verdicts
 }
 
 test "an outage makes a move too late, unless both its stacks had reached it" {
   // Node 1 proposes the move at 2 ms, and the others answer at 3 ms. It's logged at 4 ms.
   (node, at) = (each(0..3), each(0..8))
-  script = Script {
-    layout: three_nodes,
-    requests: [due_by(500, request_for(0, 1, 0))],
-    crashes: [Crash { at, node, outage: 1000 }],
-  }
+  var script = script_on(three_nodes)
+  script.add_move(at: 0, to: 1, deadline: 500)
+  script.add_crash(at, node, outage: 1000)
 
   // Node 2 has no stack in the move, so only its part of the batch is needed.
   is_late = at <= if node == 2 { 3 } else { 4 }
@@ -112,7 +133,9 @@ test "an outage makes a move too late, unless both its stacks had reached it" {
 }
 
 test "a seed repeats its run, and another seed doesn't" {
-  script = Script { layout: three_nodes, requests: [request_for(0, 1, 0), request_for(1, 2, 9)] }
+  var script = script_on(three_nodes)
+  script.add_move(at: 0, to: 1)
+  script.add_move(at: 9, to: 2)
   rough = Conditions { loss: 20, repeats: 20, random_crashes: 3, is_traced: true }
   expect run(script, rough) == run(script, rough)
   expect run(script, rough).trace != run(script, Conditions { ..rough, seed: 2 }).trace
@@ -208,12 +231,9 @@ test "no message is late or from a node that's down, and each is counted" (seed:
 
 // When node 1 asks again, if node 0 has its container and is down for this long.
 fn times_of_retries(outage: Millis, max_delay: Delay) -> List<Int> {
-  script = Script {
-    layout: three_nodes,
-    requests: [request_for(0, 1, 0)],
-    crashes: [Crash { at: 0, node: 0, outage }],
-  }
-
+  var script = script_on(three_nodes)
+  script.add_move(at: 0, to: 1)
+  script.add_crash(at: 0, node: 0, outage: outage)
   beats_of(script, Conditions { max_delay })
     .filter(beat => beat.at < outage and beat.retrier() is not none)
     .map(beat => beat.at)
@@ -229,91 +249,74 @@ test "a stuck node asks again after a round trip, and then less and less often, 
 
 test "a long outage that's over doesn't slow the recovery from a short one" {
   day = 86_400_000
-  script = Script {
-    layout: three_nodes,
-    requests: [request_for(0, 1, 0), request_for(1, 2, day + 1000), request_for(2, 1, day + 2010)],
-    crashes: [Crash { at: 0, node: 2, outage: day }, Crash { at: day + 2000, node: 2, outage: 50 }],
-  }
-
+  var script = script_on(three_nodes)
+  script.add_move(at: 0, to: 1)
+  script.add_crash(at: 0, node: 2, outage: day)
+  script.add_move(at: day + 1000, to: 2)
+  script.add_crash(at: day + 2000, node: 2, outage: 50)
+  script.add_move(at: day + 2010, to: 1)
   done = run(script, Conditions {})
   expect done.done_at.last() is some(time) and time <= day + 2200
-}
-
-fn step_for(request: RequestId, to: Place, at: Millis, after: RequestId) -> Request {
-  Request { at, order: Order { request, container: 0, to, after: [after] } }
 }
 
 test "a discharge of 50 and its reloading run in order, and only a crash makes a step stale" (
   seed: Int,
 ) {
   var rng = random.new(seed)
-  cargo = List.filled_by(50, container => Size(container))
-  var layout = Layout { node_count: 4, sites: [Site { owner: 0, limit: 50, start: cargo }] }
-  for _ in 0..4 {
-    layout.sites.push(Site { owner: rng.below(4), limit: 50, start: [] })
+  var script = script_on(Layout { node_count: 4, sites: [] })
+  cargo = List.filled_by(50, container => Container(container))
+  bay = script.add_stack(0, 50, cargo)
+  for _ in 0..4 { _ = script.add_stack(rng.below(4), 50, []) }
+  for container in reverse cargo {
+    script.add_move(0, 1 + rng.below(4), container, after: script.previous())
   }
 
-  requests = List.filled_by(100, request => {
-    (container, to) = if request < 50 {
-      (49 - request, 1 + rng.below(4))
-    } else {
-      (request - 50, 0)
-    }
-
-    after: List<RequestId> = if request == 0 { [] } else { [request - 1] }
-    Request { at: 0, order: Order { request, container, to, after } }
-  })
-
-  crashes = List.filled_by(each(0, 5), _ => Crash {
-    at: rng.below(5000),
-    node: rng.below(4),
-    outage: rng.below(100),
-  })
+  for container in cargo { script.add_move(0, bay, container, after: script.previous()) }
+  for _ in 0..each(0, 5) {
+    script.add_crash(rng.below(5000), rng.below(4), rng.below(100))
+  }
 
   conditions = Conditions { seed, loss: 20 * rng.below(3), repeats: 20 * rng.below(3) }
-  outcome = run(Script { layout, requests, crashes }, conditions).outcome
-  model.check_outcome(layout, requests.map(request => request.order), outcome)
+  outcome = run(script, conditions).outcome
+  model.check_outcome(script.layout, script.requests.map(request => request.order), outcome)
   expect outcome.verdicts.count(verdict => verdict == :accepted) == 100
     and outcome.stacks[0] == cargo
-  if crashes.is_empty() { expect outcome.moves.size == 100 }
+  if script.crashes.is_empty() { expect outcome.moves.size == 100 }
 }
 
 test "for random crashes, a step is at its own time, or four delays after those that it waits for" {
-  requests: List<Request> = [
-    request_for(0, 1, 100),
-    step_for(1, 2, 100, after: 0),
-    request_for(2, 1, 5),
-    Request { at: 0, order: Order { request: 3, container: 0, to: 1, after: [2, 1, 2] } },
-    step_for(4, 2, 500, after: 3),
-    step_for(5, 1, 500, after: 4),
-    step_for(6, 1, 0, after: 2),
-  ]
-
-  expect likely_times(requests, 3) == [100, 112, 5, 124, 500, 512, 17]
+  var script = script_on(three_nodes)
+  script.add_move(at: 100, to: 1)
+  script.add_move(at: 100, to: 2, after: [0])
+  script.add_move(at: 5, to: 1)
+  script.add_move(at: 0, to: 1, after: [2, 1, 2])
+  script.add_move(at: 500, to: 2, after: [3])
+  script.add_move(at: 500, to: 1, after: [4])
+  script.add_move(at: 0, to: 1, after: [2])
+  expect likely_times(script.requests, 3) == [100, 112, 5, 124, 500, 512, 17]
 }
 
 test "a step sends nothing while it waits, however long that is" {
   runs = [Millis(1000), 1_000_000_000_000].map(at => {
-    requests: List<Request> = [request_for(0, 1, at), step_for(1, 2, 0, after: 0)]
-    run(Script { layout: three_nodes, requests }, Conditions {})
+    var script = script_on(three_nodes)
+    script.add_move(at: at, to: 1)
+    script.add_move(at: 0, to: 2, after: [0])
+    run(script, Conditions {})
   })
 
   expect runs[1].outcome.stacks == [[], [], [0]] and runs[1].counts == runs[0].counts
 }
 
 test "a step that has long been stuck doesn't slow another request's retries" {
-  var layout = copy three_nodes
-  layout.sites[0] = Site { owner: 0, limit: 2, start: [1, 0] }
+  var script = script_on(three_nodes)
+  script.layout.sites[0] = Site { owner: 0, limit: 2, start: [1, 0] }
   day = 86_400_000
 
   // The step lacks a receipt from node 0 all day. The last request's first search is lost.
-  last = Request { at: day - 50, order: Order { request: 2, container: 1, to: 2 } }
-  script = Script {
-    layout,
-    requests: [request_for(0, 1, 0), step_for(1, 2, 2000, after: 0), last],
-    crashes: [Crash { at: 1000, node: 0, outage: day - 1000 }],
-  }
-
+  script.add_move(at: 0, to: 1)
+  script.add_crash(at: 1000, node: 0, outage: day - 1000)
+  script.add_move(at: 2000, to: 2, after: [0])
+  script.add_move(at: day - 50, to: 2, container: 1)
   done = run(script, Conditions {})
   expect done.done_at.size == 3 and done.done_at.all(time => time <= day + 200)
 }
@@ -323,13 +326,13 @@ data Patience { stuck_since: Int = 0, quiet_since: Int = 0 }
 
 // Up to ten outages and bursts of requests, each of which may come just as the last outage ends.
 fn stop_and_go(edit rng: random.Rng, has_steps: Bool) -> Script {
-  var script = Script { layout: model.random_layout(edit rng), requests: [] }, now = 0
+  var script = script_on(model.random_layout(edit rng)), now = 0
   for _ in 0..rng.below(11) {
     outage = rng.below(10.pow(1 + rng.below(8)))
-    script.crashes.push(Crash { at: now, node: rng.below(script.layout.node_count), outage })
+    script.add_crash(now, rng.below(script.layout.node_count), outage)
     for _ in 0..rng.below(4) {
-      order = model.random_order(edit rng, script.layout, script.requests.size, has_steps)
-      script.requests.push(Request { at: now + rng.below(100), order })
+      at = now + rng.below(100)
+      script.add_random_move(edit rng, at, has_steps)
     }
 
     now += outage + rng.below(200)
@@ -376,17 +379,6 @@ test "once every node is back, the moves are soon done, however long the outages
   for time in done.done_at { expect time <= calm_from + delays * max_delay }
 }
 
-fn Script.add_stack(edit self, owner: NodeId, limit: Size, start: [Size]) -> Place {
-  @layout.sites.push(Site { owner, limit, start })
-  @layout.sites.size - 1
-}
-
-fn Script.add_move(edit self, at: Millis, container: Size, to: Place, is_step: Bool = false) {
-  request = @requests.size
-  after: List<RequestId> = if is_step and request > 0 { [request - 1] } else { [] }
-  @requests.push(Request { at, order: Order { request, container, to, after } })
-}
-
 const power_cut_at = 36_000_000
 
 // `idle_node_down_at` is when a node that has no part in the queue goes down for ten hours.
@@ -398,26 +390,29 @@ data Queue { seed: Int, is_chain: Bool, has_steps: Bool, idle_node_down_at: Mill
 fn Queue.script(self, length: Size) -> Script {
   var rng = random.new(@seed)
   busy_nodes = 3 + rng.below(3)
-  var script = Script { layout: Layout { node_count: busy_nodes + 1, sites: [] }, requests: [] }
+  var script = script_on(Layout { node_count: busy_nodes + 1, sites: [] })
   for node in rng.below(2)..busy_nodes {
-    script.crashes.push(Crash { at: power_cut_at, node, outage: 1000 - 100 * rng.below(3) })
+    script.add_crash(power_cut_at, node, outage: 1000 - 100 * rng.below(3))
   }
 
-  if @idle_node_down_at is some(at) {
-    script.crashes.push(Crash { at, node: busy_nodes, outage: 36_000_000 })
-  }
+  if @idle_node_down_at is some(at) { script.add_crash(at, busy_nodes, outage: 36_000_000) }
 
   var head = script.add_stack(0, length, [])
   for container in 0..length {
     from = script.add_stack(1 + rng.below(busy_nodes - 1), 1, [container])
     if @is_chain {
-      script.add_move(if @has_steps { 0 } else { 1000 * container }, container, head, @has_steps)
+      if @has_steps {
+        script.add_move(0, head, container, after: script.previous())
+      } else {
+        script.add_move(1000 * container, head, container)
+      }
+
       head = from
     } else {
-      script.add_move(0, container, head)
+      script.add_move(0, head, container)
       if @has_steps {
         other = script.add_stack(rng.below(busy_nodes), 1, [length + container])
-        script.add_move(0, length + container, other, is_step: true)
+        script.add_move(0, other, length + container, after: script.previous())
       }
     }
   }
@@ -425,7 +420,7 @@ fn Queue.script(self, length: Size) -> Script {
   if @is_chain {
     for container in 0..length {
       to = script.add_stack(rng.below(busy_nodes + 1), 1, [])
-      script.add_move(power_cut_at + 1000, container, to)
+      script.add_move(power_cut_at + 1000, to, container)
     }
   }
 
@@ -461,30 +456,27 @@ fn delivered_messages(script: Script, conditions: Conditions) -> List<Message> {
 }
 
 test "a move onto a tall stack takes only short messages" {
-  var layout = copy three_nodes
-  layout.sites[1] = Site { owner: 1, limit: 2000, start: List.filled_by(1000, at => Size(at + 1)) }
-  messages = delivered_messages(Script { layout, requests: [request_for(0, 1, 0)] }, Conditions {})
+  var script = script_on(three_nodes)
+  tall = List.filled_by(1000, at => Container(at + 1))
+  script.layout.sites[1] = Site { owner: 1, limit: 2000, start: tall }
+  script.add_move(at: 0, to: 1)
+  messages = delivered_messages(script, Conditions {})
   expect messages.map(message => "{message}".size).max() is some(longest) and longest < 500
 }
 
 test "a stack that's only added to keeps its contents to itself, even in a replay" (seed: Int) {
-  var rng = random.new(seed), layout = model.random_layout(edit rng)
-  container_count = layout.sites.sum(site => site.start.size)
+  var rng = random.new(seed), script = script_on(model.random_layout(edit rng))
+  container_count = script.layout.sites.sum(site => site.start.size)
   marker = 777_777
-  layout.sites.push(Site {
-    owner: rng.below(layout.node_count),
-    limit: 1 + rng.below(5),
-    start: [marker],
-  })
+  _ = script.add_stack(rng.below(script.layout.node_count), 1 + rng.below(5), [marker])
 
   // Each of the other containers is asked for once, so none is lifted from the new stack.
-  requests = List.filled_by(container_count, container => {
-    order = Order { request: container, container, to: rng.below(layout.sites.size) }
-    Request { at: rng.below(200), order }
-  })
+  for container in 0..container_count {
+    script.add_move(rng.below(200), rng.below(script.layout.sites.size), container)
+  }
 
   conditions = Conditions { seed, loss: 20, repeats: 20, random_crashes: u16(rng.below(4)) }
-  for message in delivered_messages(Script { layout, requests }, conditions) {
+  for message in delivered_messages(script, conditions) {
     // A late search may find its container there, but that answer isn't kept.
     expect message is :found(_) or not "{message}".contains("{marker}")
   }
