@@ -329,14 +329,7 @@ test "the trace, the tables and the summary tell the same story as the scenario"
   var rng = random.new(seed)
   given =
     samples.random_scenario(edit rng, has_jobs: each(false, true), has_deadlines: each(false, true))
-  conditions = Conditions {
-    seed,
-    max_delay: 1 + rng.below(20),
-    loss: 20 * rng.below(3),
-    repeats: 20 * rng.below(3),
-    random_crashes: u16(2 * rng.below(3)),
-  }
-
+  conditions = samples.random_conditions(edit rng, seed)
   run = simulation.run(given.script, Conditions { ..conditions, is_traced: true })
   var sections = sections_of(render(given, run))
   var reader = Reader { given, run, stories: List.filled(given.nodes.size, Story {}) }

@@ -1,9 +1,9 @@
-// Random scenarios, and the text that a user would write for them.
+// Random scenarios, the text that a user would write for them, and conditions to run them in.
 import random
 import ./jobs { Job, JobId }
 import ./model
 import ./scenario { Scenario }
-import ./simulation { Crash, Request, Script }
+import ./simulation { Conditions, Crash, Request, Script }
 import ./terminal { Layout, Order }
 
 // Its times are close together and in no order, so they tie, and outages overlap.
@@ -100,4 +100,19 @@ pub fn text_of(given: Scenario) -> Text {
   }
 
   text
+}
+
+pub fn random_conditions(edit rng: random.Rng, seed: Int) -> Conditions {
+  Conditions {
+    seed,
+    max_delay: 1 + rng.below(20),
+    loss: 10 * fault_level(edit rng),
+    repeats: 10 * fault_level(edit rng),
+    random_crashes: u16(fault_level(edit rng)),
+  }
+}
+
+// A third of the runs are free of each kind of fault, and the others have from 1 to 6 units of it.
+fn fault_level(edit rng: random.Rng) -> Int {
+  if rng.below(3) == 0 { 0 } else { 1 + rng.below(6) }
 }

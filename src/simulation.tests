@@ -62,14 +62,7 @@ test "every run ends, and ends as the serial run does" (
     for edit request in script.requests { request.order.deadline = request.at + rng.below(1000) }
   }
 
-  conditions = Conditions {
-    seed,
-    max_delay: 1 + rng.below(20),
-    loss,
-    repeats,
-    random_crashes: u16(rng.below(6)),
-  }
-
+  conditions = Conditions { ..samples.random_conditions(edit rng, seed), loss, repeats }
   outcome = run(script, conditions).outcome
   model.check_outcome(script.layout, script.requests.map(request => request.order), outcome)
 }
@@ -218,14 +211,7 @@ fn watched_counts(script: Script, conditions: Conditions) -> Counts {
 test "no message is late or from a node that's down, and each is counted" (seed: Int) {
   var rng = random.new(seed)
   script = samples.random_scenario(edit rng, has_jobs: each(false, true)).script
-  conditions = Conditions {
-    seed,
-    max_delay: 1 + rng.below(20),
-    loss: 30 * rng.below(3),
-    repeats: 30 * rng.below(3),
-    random_crashes: u16(rng.below(3)),
-  }
-
+  conditions = samples.random_conditions(edit rng, seed)
   expect run(script, conditions).counts == watched_counts(script, conditions)
 }
 
