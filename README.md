@@ -187,7 +187,7 @@ If one of these failed, the command would panic and print no report.
 - That a step begins once, no sooner than its job's time, and only when both stacks have decided what it waits for. So without crashes, a job that has its stacks to itself never goes stale.
 - That a stack stamps a move just as it first reaches it, by the clock that the trace shows. src/report.tests works out each move's turn from the trace, and checks that deadlines which are met change nothing that's printed.
 - That a valid scenario is accepted and read as it was written, and the messages for one that isn't.
-- The simulated clock and network. src/simulation.tests follows each message of generated runs, to check its delay, the counts and the waits between retries, and src/main.tests checks each option against what `--help` says.
+- The simulated clock and network. src/simulation.tests follows each message of generated runs, to check its delay, the counts and the waits between retries, and src/command/options.tests checks each option against what `--help` says.
 - That a message costs no more in a large run, such as one of 40,000 steps (test/scale.sh), and that a destination sends only its height.
 - That the messages grow no faster than a queue of moves does, even with losses, a power cut or a node that stays down.
 - The printed report, including how it says that each job ended. src/report.tests checks the trace, the tables and the summary of generated runs against the scenario and each other. test/large.sh checks the outcomes and stacks of 50,000 requests against a serial run of its own, though of a move that's too late it only checks that its deadline had passed.
