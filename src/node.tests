@@ -1,4 +1,4 @@
-import ./terminal { Site, Verdict }
+import ./terminal { Move, Site, Verdict }
 
 const ship_and_yard = Layout {
   node_count: 2,
@@ -60,6 +60,25 @@ test "a move that was in time still is when it's replayed after its deadline" {
   expect nodes[0].partition.stack(0) == [0] and nodes[1].partition.stack(1) == [1]
   expect output.decisions.map(decision => decision.verdict)
     == List.filled(2 + crashed.size, Verdict.accepted)
+}
+
+test "a search waits for the replay of its container's stack, and no longer" {
+  var output = Output {}, nodes = started(edit output)
+  nodes[1].request(unload, edit output)
+  deliver_all(edit nodes, edit output)
+
+  // The ship's stack has container 0 throughout, but only a replay takes container 1 off it.
+  order = Order { request: 1, container: 0, to: 1 }
+  nodes[0] = Node.start(ship_and_yard, 0, nodes[0].disk(), 0, edit output)
+  output = Output {}
+  nodes[0].receive(1, :ask(:search(order)), 0, edit output)
+  expect output.sent == []
+
+  [topic] = nodes[0].partition.missing() else panic("the replay lacks one reading")
+  reading = nodes[1].partition.reading(topic) else panic("the yard keeps its readings")
+  nodes[0].receive(1, :reading(reading), 0, edit output)
+  expect output.sent
+    == [Envelope { from: 0, to: 1, message: :found(Move { order, from: 0, predicted: [0] }) }]
 }
 
 test "a receipt that's asked for early is sent once the move is decided, and again if it's asked for" {

@@ -12,6 +12,17 @@ pub const one_port = """
 
 pub fn at_port(lines: Str) -> Text { "{one_port}\n{lines}\n" }
 
+const three_nodes = """
+  node ship
+    stack BAY1 max 3 holds TEA RICE WOOL
+  node yard
+    stack Y1 max 2
+  node gate
+    stack LANE max 1
+  """
+
+pub fn on_three_nodes(lines: Str) -> Text { "{three_nodes}\n{lines}\n" }
+
 // This is for use inside `with_tool`.
 pub fn report_of(options: Str, input: Str) -> Text {
   finished = run_command(options, input: input)
@@ -19,9 +30,9 @@ pub fn report_of(options: Str, input: Str) -> Text {
   finished.stdout
 }
 
-pub fn check_report(input: Str, printed: Str) {
+pub fn check_report(input: Str, printed: Str, options: Str = "") {
   with_tool(() => {
-    expect run_command("", input: input) == CommandResult { stdout: "{printed}\n" }
+    expect run_command(options, input: input) == CommandResult { stdout: "{printed}\n" }
   })
 }
 

@@ -1,6 +1,6 @@
 // What the command prints for jobs.
 import server/scenarios
-import ./helpers { at_port, check_mistake, check_report }
+import ./helpers { at_port, check_mistake, check_report, on_three_nodes }
 
 test "a job's steps run in order" with scenarios {
   lines = """
@@ -223,6 +223,47 @@ test "jobs survive a crash, and wait for a node that's down" with scenarios {
     """
 
   check_report(at_port(lines), printed)
+}
+
+test "jobs keep their order through losses, repeats and crashes on three nodes" with scenarios {
+  lines = """
+    at 0 job unload
+      move WOOL to Y1
+      move RICE to Y1
+      move TEA to LANE
+    at 0 job deliver after unload
+      move RICE to LANE
+      move WOOL to BAY1
+    at 60 crash gate for 5000
+    """
+
+  printed = """
+    Moves, in the agreed order
+    #  batch  try  step       move              predicted      done at  outcome
+    1      1    1  unload.1   WOOL BAY1 -> Y1   TEA RICE WOOL    95 ms  accepted
+    2      2    1  unload.2   RICE BAY1 -> Y1   TEA RICE       5188 ms  accepted
+    3      3    1  unload.3   TEA BAY1 -> LANE  TEA            5422 ms  accepted
+    4      4    1  deliver.1  RICE Y1 -> LANE   WOOL RICE      5470 ms  rejected: no room
+
+    Jobs
+    job      steps   outcome
+    unload   3 of 3  done at 5422 ms
+    deliver  0 of 2  stopped at #4
+
+    Final stacks
+    node  stack  bottom to top
+    ship  BAY1   -
+    yard  Y1     WOOL RICE
+    gate  LANE   TEA
+
+    Requests: 3 accepted, 1 rejected, 1 skipped
+    Jobs: 1 done, 1 stopped, 0 skipped
+    Moves: 4 agreed, 0 stale, 0 overtook an earlier one
+    Messages: 276 sent, 140 lost, 30 repeated
+    Crashes: 1
+    """
+
+  check_report(on_three_nodes(lines), printed, "--seed 7 --loss 30 --repeat 10 --crashes 2")
 }
 
 test "a mistake in a job is reported at its line" with scenarios {

@@ -128,7 +128,11 @@ test "random crashes reach the whole of a long job, or of a chain of jobs" with 
   })
 }
 
-test "an option that's out of range is refused" with scenarios {
+test "an option that's out of range is refused by name" with scenarios {
   option = each("--delay 0", "--loss 100", "--repeat 100", "--crashes -1")
-  with_tool(() => { expect run_command("morning {option}").exit_code == 2 })
+  with_tool(() => {
+    refused = run_command("morning {option}")
+    expect refused.exit_code == 2 and refused.stdout == ""
+    expect refused.stderr.contains(option.cut(' ').0)
+  })
 }

@@ -1,7 +1,7 @@
 // What happens to moves after an outage.
 import server/scenarios
 import /src/main { with_tool }
-import ./helpers { at_port, check_report, report_of }
+import ./helpers { at_port, check_report, on_three_nodes, report_of }
 
 // The words of the report's last row for a container's move, from the container's name on.
 fn last_move(report: Str, container: Str) -> List<Str> {
@@ -112,4 +112,79 @@ test "after an outage, a lone node goes on at once from the stacks that it had" 
     """
 
   check_report(at_port(lines), printed)
+}
+
+test "an outage may take no time, or be as late and as long as is allowed" with scenarios {
+  lines = """
+    at 5 crash port for 0
+    at 5 move WOOL to Y1 by 5
+    at 1000000000000 crash port for 1000000000000
+    at 1000000000000 move RICE to Y1
+    """
+
+  printed = """
+    Moves, in the agreed order
+    #  batch  try  move             predicted               done at  outcome
+    1      1    1  WOOL BAY1 -> Y1  TEA RICE WOOL              5 ms  accepted
+    2      2    1  RICE BAY1 -> Y1  TEA RICE       2000000000000 ms  accepted
+
+    Final stacks
+    node  stack  bottom to top
+    port  BAY1   TEA
+    port  Y1     WOOL RICE
+    port  Y2     SALT
+    port  LANE   -
+
+    Requests: 2 accepted, 0 rejected
+    Moves: 2 agreed, 0 stale, 0 overtook an earlier one
+    Messages: 0 sent, 0 lost, 0 repeated
+    Crashes: 2
+    """
+
+  check_report(at_port(lines), printed, "--loss 99 --repeat 99")
+}
+
+test "the trace shows a replay, and then the move that was waiting for it" with scenarios {
+  lines = """
+    at 0 move WOOL to Y1 by 10
+    at 20 crash yard for 28800000
+    at 30 move WOOL to LANE by 28800200
+    """
+
+  printed = """
+    Trace
+           0 ms  yard  is asked to move WOOL to Y1
+           4 ms  gate  logs batch 1
+           4 ms  ship  logs batch 1
+           4 ms  yard  logs batch 1
+           5 ms  yard  decides #1 (WOOL BAY1 -> Y1) at Y1: accepted
+           5 ms  ship  decides #1 (WOOL BAY1 -> Y1) at BAY1: accepted
+          20 ms  yard  crashes
+          30 ms  gate  is asked to move WOOL to LANE
+    28800020 ms  yard  restarts with 1 batch in its log
+    28800022 ms  yard  replays #1 (WOOL BAY1 -> Y1) at Y1: accepted
+    28800028 ms  yard  logs batch 2
+    28800028 ms  ship  logs batch 2
+    28800028 ms  gate  logs batch 2
+    28800029 ms  gate  decides #2 (WOOL Y1 -> LANE) at LANE: accepted
+    28800029 ms  yard  decides #2 (WOOL Y1 -> LANE) at Y1: accepted
+
+    Moves, in the agreed order
+    #  batch  try  move             predicted          done at  outcome
+    1      1    1  WOOL BAY1 -> Y1  TEA RICE WOOL         5 ms  accepted
+    2      2    1  WOOL Y1 -> LANE  WOOL           28800029 ms  accepted
+
+    Final stacks
+    node  stack  bottom to top
+    ship  BAY1   TEA RICE
+    yard  Y1     -
+    gate  LANE   WOOL
+
+    Requests: 2 accepted, 0 rejected
+    Moves: 2 agreed, 0 stale, 0 overtook an earlier one
+    Messages: 174 sent, 128 lost, 0 repeated
+    Crashes: 1
+    """
+
+  check_report(on_three_nodes(lines), printed, "--trace --delay 1")
 }
