@@ -561,7 +561,6 @@ pub proof fn steps_wait_their_turn(cluster: Cluster, leader: NodeId, position: P
 
   spec all = cluster.nodes.map(node => node.sequencer.log.proposals)
   prove every node in cluster.nodes { node.sequencer.log.follows(all, all.size) }
-  prove every node in cluster.nodes { node.sequencer.log.keeps_order(cluster.layout, plan) }
   prove every author in 0..all.size {
     every epoch in 0..all[author].size {
       cluster.nodes[author].sequencer.log.start_of(epoch) <= order_of(all, all.size, epoch).size
