@@ -119,16 +119,16 @@ A plain move or a job's step may end with a deadline. That's a time on the scena
       move FIGS to BAY1 by 900
 
 - A move whose turn comes after its deadline ends as `rejected: too late`, whatever held it up. The deadline itself is still in time, and a resubmitted move keeps it.
-- A move's turn comes when both its stacks have reached it in the agreed order. They still have to swap readings, so a move that was in time can be done after its deadline, and long after if a node crashes just then.
+- A move's turn comes when both its stacks have reached it in the agreed order. They still have to hear from each other, so a move that was in time can be done after its deadline, and long after if a node crashes just then.
 - Too late comes before every other verdict, stale included. The move is still predicted, agreed, listed and traced, and counts as rejected. It moves nothing, and is never tried again.
 - A step that's too late stops its job. A skipped step stays skipped, whatever its deadline.
 
 In [examples/cutoff.yard](examples/cutoff.yard), an outage costs a truck its slot, and a ship its last container ([the report](test/cutoff.out)).
 
 ## How it works
-1. **Predict** (src/desk.stet and src/finder.stet). A request goes to the node that holds its destination. That asks where the container is, and takes the answer's stack as the move's prediction.
+1. **Predict** (src/desk.stet and src/finder.stet). A request goes to the node that holds its destination. That node sends out a search, which asks where the container is, and takes the answer's stack as the move's prediction.
 2. **Agree** (src/sequencer.stet). Each node logs its part of the next batch, and sends it to the others. The batch is all the parts, in node order.
-3. **Execute** (src/partition.stet). Each stack serves its moves in the agreed order. The source sends its contents to the destination, which sends its height to the source. Both apply the same rule (src/terminal.stet). If the source isn't as predicted, the request goes back to step 1.
+3. **Execute** (src/partition.stet). Each stack serves its moves in the agreed order. The source sends its contents to the destination, which sends its height to the source. These values are the move's readings. Both stacks then apply the same rule (src/terminal.stet). If the source isn't as predicted, the request goes back to step 1.
 4. **Replay** (src/node.stet). A crash leaves only the logs of requests and batches, and the stamps described below (src/disk.stet). The node runs its batches again from the first stacks, and asks its peers for the values that they had sent. It tells them that it's back, so that they don't go on waiting (src/notices.stet). A stack answers no search until its own replay is over, so only a request for one of its containers waits for that.
 
 A job's step waits at its destination's node before it's predicted (src/waitlist.stet). That node asks nothing until it logs a move that the step is waiting for. It then asks both of the move's stacks for a receipt, which each sends once it has decided. That's no vote, since no stack waits for a receipt. The waiting steps are on the node's disk, and after a crash it asks for their receipts again.
@@ -140,6 +140,8 @@ A node asks again for what it lacks, in case a message was lost (src/questions.s
 src/node.stet and its parts in src/node/ make a node from these pieces, and src/messages.stet lists all that nodes say to each other. src/cluster.stet holds the nodes and the messages in flight, and src/simulation.stet chooses what happens to them next.
 
 ## What's proved
+`stet prove --thorough` checks the proofs, and `stet test --thorough --scripts` runs the tests.
+
 These are proved of the nodes' own code, for any number of nodes and any order of deliveries, losses, repeats and crashes (src/cluster.stet and src/serial.stet).
 
 These hold at every moment:
@@ -180,14 +182,15 @@ If one of these failed, the command would panic and print no report.
 - The nodes have settled when nothing is left to happen.
 
 ## What's only tested
-- That every run settles, and doesn't panic.
-- That every answer to a search has the newest contents that its stack has ever had, whatever crashes, and that a request's tries are numbered 1, 2, 3 and so on.
-- That the moves are soon done once every node is back, however long the outages were, and that every promise of an answer is kept or cancelled.
-- That unrelated moves and jobs overlap, and that a waiting step holds up nobody else.
-- That a step begins once, no sooner than its job's time, and only when both stacks have decided what it waits for. So without crashes, a job that has its stacks to itself never goes stale.
-- That a stack stamps a move just as it first reaches it, by the clock that the trace shows. src/report.tests works out each move's turn from the trace, and checks that deadlines which are met change nothing that's printed.
-- That a valid scenario is accepted and read as it was written, and the messages for one that isn't.
-- The simulated clock and network. src/simulation.tests follows each message of generated runs, to check its delay, the counts and the waits between retries, and src/command/options.tests checks each option against what `--help` says.
-- That a message costs no more in a large run, such as one of 40,000 steps (test/scale.sh), and that a destination sends only its height.
-- That the messages grow no faster than a queue of moves does, even with losses, a power cut or a node that stays down.
-- The printed report, including how it says that each job ended. src/report.tests checks the trace, the tables and the summary of generated runs against the scenario and each other. test/large.sh checks the outcomes and stacks of 50,000 requests against a serial run of its own, though of a move that's too late it only checks that its deadline had passed.
+Tests check each of these, but none is proved.
+- Every run settles, and doesn't panic.
+- Every answer to a search has the newest contents that its stack has ever had, whatever crashes. A request's tries are numbered 1, 2, 3 and so on.
+- The moves are soon done once every node is back, however long the outages were. Every promise of an answer is kept or cancelled.
+- Unrelated moves and jobs overlap, and a waiting step holds up nobody else.
+- A step begins just once, whatever crashes. It begins no sooner than its job's time, and only when both stacks have decided what it waits for. So without crashes, a job that has its stacks to itself never goes stale.
+- A stack stamps a move just as it first reaches it, by the clock that the trace shows. src/report.tests works out each move's turn from the trace, and checks that deadlines which are met change nothing that's printed.
+- A valid scenario is accepted and read as it was written, and any other is refused with the right message.
+- The simulated clock and network behave as described. src/simulation.tests follows each message of generated runs, to check its delay, the counts and the waits between retries, and src/command/options.tests checks each option against what `--help` says.
+- A message costs no more in a large run, such as one of 40,000 steps (test/scale.sh). A destination sends only its height.
+- The messages grow no faster than a queue of moves does, even with losses, a power cut or a node that stays down.
+- The printed report is right, including how it says that each job ended. src/report.tests checks the trace, the tables and the summary of generated runs against the scenario and each other. test/large.sh checks the outcomes and stacks of 50,000 requests against a serial run of its own, though of a move that's too late it only checks that its deadline had passed.
