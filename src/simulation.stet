@@ -223,9 +223,11 @@ fn Simulation.step(edit self, node: NodeId, event: Event) {
     }
   }
 
+  has_decided = not decisions.is_empty()
+  has_progressed = is_progress(before, after, has_decided, has_restarted: event is :restart(_))
+
   // A node can only be stuck while its timer is running.
-  if @hosts[node].ring_at is none
-      or is_progress(before, after, not decisions.is_empty(), has_restarted: event is :restart(_)) {
+  if has_progressed or @hosts[node].ring_at is none {
     @hosts[node].progress_at = @now
     @set_timer(node)
   }
